@@ -1,0 +1,38 @@
+// An edit sets or clears one field of one facility. Once it's made, it never changes.
+
+// Each contributor's edits are numbered 1, 2, 3 and so on.
+pub data EditId { author: Text, number: Int }
+
+// Places an edit in the one order that all nodes agree on.
+pub data Stamp { time: Int, id: EditId }
+
+pub data Edit {
+  stamp: Stamp,
+  facility: Text,
+  field: Text,
+  value: Text?,             // This is none if the edit clears the field.
+  basis: List<Stamp> = [],  // The edits that its author could see in the facility's record.
+} where every seen in basis { seen.time < stamp.time }
+
+pub fn EditId.label(self) -> Text { "{@author}#{@number}" }
+
+// Nodes that can't reach each other may pick the same time, so the id breaks a tie.
+pub fn Stamp.is_before(self, other: Stamp) -> Bool {
+  claim if @time != other.time { result == (@time < other.time) }
+
+  (@time, @id.author[..], @id.number) < (other.time, other.id.author[..], other.id.number)
+}
+
+// Of two different edits, exactly one is the later, so there's never a choice for a node to make.
+pub proof fn stamps_are_totally_ordered(a: Stamp, b: Stamp, c: Stamp) {
+  claim a == b or a.is_before(b) or b.is_before(a)
+  claim not (a.is_before(b) and b.is_before(a))
+  claim if a.is_before(b) and b.is_before(c) { a.is_before(c) }
+}
+
+test "the time decides which edit is later, and then the author" {
+  ann = EditId { author: "ann", number: 9 }
+  bo = EditId { author: "bo", number: 1 }
+  expect Stamp { time: 1, id: bo }.is_before(Stamp { time: 2, id: ann })
+  expect Stamp { time: 2, id: ann }.is_before(Stamp { time: 2, id: bo })
+}

@@ -1,0 +1,75 @@
+// The moderators' notices, and which edits they distrust.
+import ./edits { EditId }
+
+// How many of a contributor's edits are still trusted. With 0, none of them is.
+pub type Cutoff = Int where it >= 0
+
+// What one moderator says about one contributor. To narrow or lift a notice, its moderator issues
+// it again with the next revision.
+pub data Notice {
+  moderator: Text,
+  contributor: Text,
+  revision: Int,
+  after: Cutoff?,  // Edits with higher numbers are distrusted. This is none once it's lifted.
+}
+
+// The newest revision that a node has heard of each notice. A lifted notice stays here, so that a
+// late copy of an older revision is known to be stale.
+pub type Trust { notices: Map<Text, Map<Text, Notice>> }  // By contributor, and then by moderator.
+  claim every contributor, about in @notices {
+    every moderator, notice in about {
+      notice.contributor == contributor and notice.moderator == moderator
+    }
+  }
+
+pub fn Trust.new() -> Trust {
+  claim every moderator: Text, contributor: Text { result.notice(moderator, contributor) is none }
+
+  Trust { notices: Map() }
+}
+
+pub fn Trust.notice(self, moderator: Str, contributor: Str) -> read Notice? {
+  about = try @notices.get(contributor)
+  about.get(moderator)
+}
+
+// Returns true if this is a newer revision than any that has been heard.
+pub fn Trust.is_news(self, notice: Notice) -> Bool {
+  known = @notice(notice.moderator, notice.contributor) else return true
+  known.revision < notice.revision
+}
+
+pub fn Trust.hear(edit self, notice: Notice) {
+  // A newer revision takes over, and a stale one changes nothing.
+  claim if (old self).notice(notice.moderator, notice.contributor) is some(known)
+      and known.revision >= notice.revision {
+    identical(self, old self)
+  } else {
+    @notice(notice.moderator, notice.contributor) == notice
+  }
+
+  // Every other notice stays as it was.
+  claim every moderator: Text, contributor: Text {
+    (moderator == notice.moderator and contributor == notice.contributor)
+      or @notice(moderator, contributor) == (old self).notice(moderator, contributor)
+  }
+
+  if not @is_news(notice) { return }
+  edit about = @notices.get_or_insert(notice.contributor, Map())
+  about[notice.moderator] = notice
+}
+
+pub fn Trust.distrusts(self, id: EditId) -> Bool {
+  // An edit is distrusted just when some moderator's notice names its author and a lower number.
+  claim result == any moderator: Text {
+    @notice(moderator, id.author) is some(notice)
+      and notice.after is some(cutoff)
+      and id.number > cutoff
+  }
+
+  about = @notices.get(id.author) else return false
+  about.any((_, notice) => notice.after is some(cutoff) and id.number > cutoff)
+}
+
+// Returns every notice, including those that were lifted.
+pub fn Trust.all(self) -> List<Notice> { @notices.values().flat_map(about => about.values()) }

@@ -1,0 +1,31 @@
+fn by(moderator: Str, revision: Int, after: Cutoff?) -> Notice {
+  Notice { moderator, contributor: "bot", revision, after }
+}
+
+// Returns which of an author's first four edits are distrusted after these notices.
+fn distrusted(notices: [Notice], author: Str = "bot") -> List<Int> {
+  var trust = Trust()
+  for notice in notices { trust.hear(notice) }
+  [1, 2, 3, 4].filter(number => trust.distrusts(EditId { author, number }))
+}
+
+test "a notice covers one contributor's edits after its number" {
+  expect distrusted([]) == []
+  expect distrusted([by("lin", 1, 2)]) == [3, 4]
+  expect distrusted([by("lin", 1, 0)]) == [1, 2, 3, 4]
+  expect distrusted([by("lin", 1, 0)], author: "ann") == []
+}
+
+test "the newest revision counts, in whichever order they arrive" {
+  issued = by("lin", 1, 1)
+  narrowed = by("lin", 2, 3)
+  lifted = by("lin", 3, none)
+  expect distrusted([issued, narrowed]) == [4]
+  expect distrusted([narrowed, issued]) == [4]
+  expect distrusted([issued, lifted, narrowed, issued]) == []
+}
+
+test "one moderator's lift leaves another's notice in force" {
+  expect distrusted([by("lin", 1, 1), by("wu", 1, 3)]) == [2, 3, 4]
+  expect distrusted([by("lin", 1, 1), by("wu", 1, 3), by("lin", 2, none)]) == [4]
+}
