@@ -10,7 +10,7 @@ pub data Edit {
   stamp: Stamp,
   facility: Text,
   field: Text,
-  value: Text?,             // This is none if the edit clears the field.
+  new_value: Text?,         // This is none if the edit clears the field.
   basis: List<Stamp> = [],  // The edits that its author could see in the facility's record.
 } where every seen in basis { seen.time < stamp.time }
 

@@ -1,0 +1,146 @@
+// What one node knows, and the records that follow from it. Edits are only ever added, and a notice
+// only changes which of them show, so a rollback can always be undone.
+import ./edits { Edit, EditId }
+import ./trust { Notice, Trust }
+
+pub type Edits = Map<EditId, Frozen<Edit>>
+
+// The edit that decides each of a facility's fields.
+pub type Record = Map<Text, Frozen<Edit>>
+pub type Records = Map<Text, Record>
+
+pub type Dataset {
+  pub readonly edits: Edits,
+  pub readonly trust: Trust,
+  pub readonly records: Records,
+}
+  claim every id, change in @edits { change.stamp.id == id }
+  claim shows_only_trusted_edits(@records, @edits, @trust)
+  claim every id, change in @edits { @trust.distrusts(id) or is_as_new_as(@records, change) }
+
+pub spec fn shown(records: Records, facility: Text, field: Text) -> Frozen<Edit>? {
+  record = try records.get(facility)
+  record.get(field)
+}
+
+// Whatever a field shows is a trusted edit that was made to that field.
+spec fn shows_only_trusted_edits(records: Records, held: Edits, notices: Trust) -> Bool {
+  every facility, record in records {
+    every field, change in record {
+      held.get(change.stamp.id) == change
+        and change.facility == facility
+        and change.field == field
+        and not notices.distrusts(change.stamp.id)
+    }
+  }
+}
+
+// The edit's field shows that edit or a later one.
+spec fn is_as_new_as(records: Records, change: Edit) -> Bool {
+  shown(records, change.facility, change.field) is some(latest)
+    and not latest.stamp.is_before(change.stamp)
+}
+
+pub fn Dataset.new() -> Dataset {
+  claim result.edits.is_empty()
+
+  Dataset { edits: Map(), trust: Trust(), records: Map() }
+}
+
+pub fn Dataset.add_edit(edit self, change: Frozen<Edit>) {
+  // The edit is kept even if it's distrusted, and it displaces no other.
+  claim @edits.get(change.stamp.id) == ((old @edits).get(change.stamp.id) else change)
+  claim every id: EditId {
+    id == change.stamp.id or @edits.get(id) == (old @edits).get(id)
+  }
+
+  claim identical(@trust, old @trust)
+  claim if @trust.distrusts(change.stamp.id) { identical(@records, old @records) }
+
+  if @edits.has(change.stamp.id) { return }
+  @edits[change.stamp.id] = change
+  if not @trust.distrusts(change.stamp.id) { show_if_latest(edit @records, change) }
+}
+
+pub fn Dataset.add_notice(edit self, notice: Notice) {
+  // No notice erases an edit.
+  claim identical(@edits, old @edits)
+  claim if (old @trust).is_news(notice) {
+    @trust.notice(notice.moderator, notice.contributor) == notice
+  } else {
+    identical(self, old self)
+  }
+
+  if not @trust.is_news(notice) { return }
+  @trust.hear(notice)
+  @records = recompute(@edits, @trust)
+}
+
+fn recompute(held: Edits, notices: Trust) -> Records {
+  proved require every id, change in held { change.stamp.id == id }
+  claim shows_only_trusted_edits(result, held, notices)
+  claim every id, change in held { notices.distrusts(id) or is_as_new_as(result, change) }
+
+  var records: Records = Map()
+  for id, change in held {
+    if not notices.distrusts(id) { show_if_latest(edit records, change) }
+  }
+
+  records
+}
+
+fn show_if_latest(edit records: Records, change: Frozen<Edit>) {
+  edit record = records.get_or_insert(change.facility, Map())
+  if record.get(change.field) is some(current) and not current.stamp.is_before(change.stamp) {
+    return
+  }
+
+  record[change.field] = change
+}
+
+// Returns none if no trusted edit has set the field, or if the latest one cleared it.
+pub fn Dataset.value(self, facility: Str, field: Str) -> Text? {
+  record = try @records.get(facility)
+  change = try record.get(field)
+  change.new_value
+}
+
+spec fn trusted_edit(dataset: Dataset, id: EditId) -> Frozen<Edit>? {
+  if dataset.trust.distrusts(id) { none } else { dataset.edits.get(id) }
+}
+
+// The data depends on the trusted edits alone. A distrusted edit has no effect, and nor does the
+// order in which a node heard things.
+pub proof fn only_trusted_edits_matter(a: Dataset, b: Dataset, facility: Text, field: Text) {
+  require every id: EditId { trusted_edit(a, id) == trusted_edit(b, id) }
+  claim a.value(facility, field) == b.value(facility, field)
+
+  // Whichever edit one of them shows, the other holds and trusts, and so shows nothing older.
+  if shown(a.records, facility, field) is some(in_a) {
+    prove trusted_edit(a, in_a.stamp.id) == in_a
+    prove is_as_new_as(b.records, in_a)
+  }
+
+  if shown(b.records, facility, field) is some(in_b) {
+    prove trusted_edit(b, in_b.stamp.id) == in_b
+    prove is_as_new_as(a.records, in_b)
+  }
+}
+
+// Once every notice is lifted, a node shows the same data as one that never heard of any.
+pub proof fn lifting_restores_the_data(
+  lifted: Dataset,
+  untouched: Dataset,
+  facility: Text,
+  field: Text,
+) {
+  require lifted.edits == untouched.edits
+  require every moderator: Text, contributor: Text {
+    (lifted.trust.notice(moderator, contributor)?.after is none)
+      and untouched.trust.notice(moderator, contributor) is none
+  }
+
+  claim lifted.value(facility, field) == untouched.value(facility, field)
+
+  only_trusted_edits_matter(lifted, untouched, facility, field)
+}
