@@ -1,0 +1,74 @@
+// Finds the trusted edits that relied on distrusted ones. They stay in the data, but a person
+// should look at them.
+import ./dataset { Dataset }
+import ./edits { Edit, EditId, Stamp }
+
+pub data Flag {
+  change: Frozen<Edit>,
+  relied_on: List<EditId>,  // The edits in its basis that are distrusted, or flagged themselves.
+}
+
+// A trusted edit needs review if it relied on a distrusted edit, or on one that needs review. This
+// can't go in a circle, since an edit's basis is older than it is.
+spec fn needs_review(dataset: Dataset, change: Edit, flagged: Set<Stamp>) -> Bool {
+  not dataset.trust.distrusts(change.stamp.id)
+    and any seen in change.basis { dataset.trust.distrusts(seen.id) or flagged.has(seen) }
+}
+
+fn flagged_stamps(dataset: Dataset) -> Set<Stamp> {
+  claim every stamp in result {
+    dataset.edits.get(stamp.id) is some(held) and held.stamp == stamp
+  }
+
+  claim every _, change in dataset.edits {
+    result.has(change.stamp) == needs_review(dataset, change, result)
+  }
+
+  // In this order, an edit's whole basis has been judged before the edit itself is.
+  oldest_first = dataset.edits.values().sorted_by(change => change.stamp.time)
+  var flagged = Set<Stamp>()
+  for at, change in oldest_first {
+    invariant every stamp in flagged {
+      any i in 0..at { oldest_first[i].stamp == stamp }
+    }
+
+    invariant every i in 0..at {
+      flagged.has(oldest_first[i].stamp) == needs_review(dataset, oldest_first[i], flagged)
+    }
+
+    if dataset.trust.distrusts(change.stamp.id) { continue }
+    if change.basis.any(seen => is_doubtful(dataset, seen, flagged)) { flagged.add(change.stamp) }
+  }
+
+  flagged
+}
+
+fn is_doubtful(dataset: Dataset, seen: Stamp, flagged: Set<Stamp>) -> Bool {
+  dataset.trust.distrusts(seen.id) or flagged.has(seen)
+}
+
+spec fn is_listed(list: [Flag], stamp: Stamp) -> Bool {
+  any flag in list { flag.change.stamp == stamp }
+}
+
+// Returns the edits that need review, sorted by author and number.
+pub fn flags(dataset: Dataset) -> List<Flag> {
+  claim every flag in result { dataset.edits.get(flag.change.stamp.id) == flag.change }
+  claim every id, change in dataset.edits {
+    is_listed(result, change.stamp)
+      == (not dataset.trust.distrusts(id) and any seen in change.basis {
+        dataset.trust.distrusts(seen.id) or is_listed(result, seen)
+      })
+  }
+
+  flagged = flagged_stamps(dataset)
+  in_order = flagged.keys().sorted_by(stamp => (stamp.id.author[..], stamp.id.number))
+  list = in_order.map(stamp => {
+    change = dataset.edits[stamp.id]
+    doubtful = change.basis.filter(seen => is_doubtful(dataset, seen, flagged))
+    Flag { change, relied_on: doubtful.map(seen => seen.id) }
+  })
+
+  prove every stamp: Stamp { is_listed(list, stamp) == flagged.has(stamp) }
+  list
+}

@@ -1,0 +1,51 @@
+import ./trust { Cutoff, Notice }
+
+fn stamp(author: Str, number: Int, time: Int) -> Stamp {
+  Stamp { time, id: EditId { author, number } }
+}
+
+// bo saw the bot's second edit, and ann saw only bo's. cy saw only the bot's first.
+fn history() -> List<Frozen<Edit>> {
+  first = stamp("bot", 1, time: 1)
+  second = stamp("bot", 2, time: 2)
+  bo = stamp("bo", 1, time: 3)
+  made: List<(Stamp, List<Stamp>)> = [
+    (first, []),
+    (second, [first]),
+    (bo, [second]),
+    (stamp("cy", 1, time: 3), [first]),
+    (stamp("ann", 1, time: 4), [bo]),
+    (stamp("bot", 3, time: 5), [bo]),
+  ]
+  made.map(((stamp, basis)) => Frozen.of(Edit {
+    stamp,
+    facility: "library",
+    field: "address",
+    new_value: "here",
+    basis,
+  }))
+}
+
+fn listed(changes: [Frozen<Edit>], after: Cutoff?) -> List<Text> {
+  var dataset = Dataset()
+  dataset.add_notice(Notice { moderator: "lin", contributor: "bot", revision: 1, after })
+  for change in changes { dataset.add_edit(change) }
+  flags(dataset).map(flag => {
+    "{flag.change.stamp.id.label()} on {flag.relied_on.map(id => id.label()).join(" ")}"
+  })
+}
+
+test "reliance is followed through other people's edits, in any order of arrival" {
+  changes = if each(false, true) { history() } else { history().reversed() }
+  expect listed(changes, after: 1) == ["ann#1 on bo#1", "bo#1 on bot#2"]
+  expect listed(changes, after: 0) == ["ann#1 on bo#1", "bo#1 on bot#2", "cy#1 on bot#1"]
+}
+
+test "narrowing or lifting the notice clears the flags" {
+  expect listed(history(), after: 2) == []
+  expect listed(history(), after: none) == []
+}
+
+test "an edit is flagged before the distrusted edit that it relied on has arrived" {
+  expect listed([history()[2]], after: 1) == ["bo#1 on bot#2"]
+}
