@@ -1,0 +1,84 @@
+// The rules that a running node follows to take in edits, and to make its own.
+import ./dataset { Dataset }
+import ./edits { Edit, EditId, Stamp }
+import ./trust { Notice }
+
+pub type Replica {
+  pub readonly dataset: Dataset,
+  pub readonly edit_counts: Map<Text, Size>,  // By author.
+  pub readonly latest_time: Int,
+}
+  // A contributor's edits are held from the first on with no gap, so one number describes them.
+  claim every id: EditId {
+    @dataset.edits.has(id) == (1 <= id.number <= (@edit_counts.get(id.author) else 0))
+  }
+  claim every _, change in @dataset.edits { change.stamp.time <= @latest_time }
+
+// What a contributor wants a field to say. A value of none clears it.
+pub data Proposal { facility: Text, field: Text, new_value: Text? }
+
+pub fn Replica.new() -> Replica {
+  Replica { dataset: Dataset(), edit_counts: Map(), latest_time: 0 }
+}
+
+pub fn Replica.next_id(self, author: Str) -> EditId {
+  EditId { author, number: (@edit_counts.get(author) else 0) + 1 }
+}
+
+// Returns false for an edit that's already held, or that would leave a gap. Trust plays no part.
+pub fn Replica.add_edit(edit self, change: Frozen<Edit>) -> Bool {
+  claim result == (change.stamp.id == (old self).next_id(change.stamp.id.author))
+  claim every id: EditId {
+    @dataset.edits.get(id)
+      == if result and id == change.stamp.id { change } else { (old @dataset.edits).get(id) }
+  }
+
+  claim identical(@dataset.trust, old @dataset.trust)
+
+  id = change.stamp.id
+  if id != @next_id(id.author) { return false }
+  @dataset.add_edit(change)
+  @edit_counts[id.author] = id.number
+  @latest_time = max(@latest_time, change.stamp.time)
+  true
+}
+
+// Returns false for a revision that's no newer than the one that's held.
+pub fn Replica.add_notice(edit self, notice: Notice) -> Bool {
+  // Notices stay out of all that stamps an edit. If they didn't, they could change which of two
+  // edits is the later, and lifting them wouldn't undo that.
+  claim identical(@edit_counts, old @edit_counts) and @latest_time == old @latest_time
+  claim identical(@dataset.edits, old @dataset.edits)
+
+  is_news = @dataset.trust.is_news(notice)
+  @dataset.add_notice(notice)
+  is_news
+}
+
+// Makes an author's next edit, where `now` is the node's clock. Only the author's home node may do
+// this, since no other is sure to know which numbers are taken.
+pub fn Replica.draft_edit(self, author: Str, proposal: Proposal, now: Int) -> Edit {
+  claim result.stamp == Stamp { time: max(now, @latest_time + 1), id: @next_id(author) }
+  claim result.facility == proposal.facility and result.field == proposal.field
+  claim result.new_value == proposal.new_value
+
+  // It reuses no number, and even if the clock is slow, it's later than all that its author saw.
+  claim not @dataset.edits.has(result.stamp.id)
+  claim every _, held in @dataset.edits { held.stamp.is_before(result.stamp) }
+
+  // Its basis is just what the facility's record shows.
+  claim every seen: Stamp {
+    result.basis.has(seen)
+      == (@dataset.records.get(proposal.facility) is some(record)
+        and any _, change in record { change.stamp == seen })
+  }
+
+  record = @dataset.records.get(proposal.facility)
+  Edit {
+    stamp: Stamp { time: max(now, @latest_time + 1), id: @next_id(author) },
+    facility: proposal.facility,
+    field: proposal.field,
+    new_value: proposal.new_value,
+    basis: if record is some(fields) { fields.values().map(change => change.stamp) } else { [] },
+  }
+}

@@ -1,0 +1,32 @@
+fn Replica.write(edit self, author: Str, field: Str, text: Str, now: Int) -> Frozen<Edit> {
+  proposal = Proposal { facility: "library", field, new_value: text }
+  change = Frozen.of(@draft_edit(author, proposal, now))
+  expect @add_edit(change)
+  change
+}
+
+test "a repeat and an edit that skips a number are turned away" {
+  var home = Replica(), other = Replica()
+  first = home.write("ann", "hours", "9-17", now: 1)
+  second = home.write("ann", "hours", "9-21", now: 2)
+  expect not other.add_edit(second)
+  expect other.add_edit(first)
+  expect not other.add_edit(first)
+  expect other.add_edit(second)
+  expect other.dataset.value("library", "hours") == "9-21"
+}
+
+test "an edit replaces what its author saw, even on a node with a slow clock" {
+  var fast = Replica(), slow = Replica()
+  expect slow.add_edit(fast.write("bo", "hours", "9-17", now: 1_000_000))
+  _ = slow.write("ann", "hours", "9-21", now: 5)
+  expect slow.dataset.value("library", "hours") == "9-21"
+}
+
+test "an edit relies on what's shown, and not on what a notice has hidden" {
+  var replica = Replica()
+  hours = replica.write("bot", "hours", "9-17", now: 1)
+  _ = replica.write("bot", "phone", "000", now: 2)
+  expect replica.add_notice(Notice { moderator: "lin", contributor: "bot", revision: 1, after: 1 })
+  expect replica.write("ann", "phone", "02-1234", now: 3).basis == [hours.stamp]
+}
