@@ -1,15 +1,54 @@
 // A replica with a disk. Whatever it takes in is written to its journal before anybody can see it,
 // so a crash can't make it forget a notice, or give out an edit's number twice.
-import ./edits { Edit }
+import ./edits { Edit, EditId }
 import ./moderation { Action }
 import ./replica { Proposal, Replica }
-import ./trust { Notice }
+import ./trust { Notice, Trust }
 
 pub type Entry = change(Frozen<Edit>) | notice(Notice)
 
 pub type Node {
   pub readonly journal: List<Entry>,  // This stands for the disk.
   pub readonly memory: Replica?,      // This is none while the node is down.
+}
+  claim is_numbered_in_order(@journal)
+
+  // A running node holds all that it ever wrote down, and nothing that a crash could take away.
+  claim if @memory is some(replica) {
+    has_the_edits(replica, @journal) and has_the_notices(replica.dataset.trust, @journal)
+  }
+
+spec fn edits_by(author: Text, journal: [Entry]) -> Int {
+  journal.count(entry => entry is :change(change) and change.stamp.id.author == author)
+}
+
+spec fn is_numbered_in_order(journal: [Entry]) -> Bool {
+  every at, entry in journal {
+    if entry is :change(change) {
+      change.stamp.id.number == edits_by(change.stamp.id.author, journal[..at]) + 1
+    }
+  }
+}
+
+spec fn has_the_edits(replica: Replica, journal: [Entry]) -> Bool {
+  (every author: Text {
+    (replica.edit_counts.get(author) else 0) == edits_by(author, journal)
+  })
+    and (every entry in journal {
+      if entry is :change(change) { replica.dataset.edits.get(change.stamp.id) == change }
+    })
+    and every id: EditId {
+      if replica.dataset.edits.get(id) is some(change) { journal.has(:change(change)) }
+    }
+}
+
+spec fn has_the_notices(notices: Trust, journal: [Entry]) -> Bool {
+  (every entry in journal {
+    if entry is :notice(notice) { not notices.is_news(notice) }
+  })
+    and every moderator: Text, contributor: Text {
+      if notices.notice(moderator, contributor) is some(notice) { journal.has(:notice(notice)) }
+    }
 }
 
 pub fn Node.new() -> Node { Node { journal: [], memory: Replica() } }
@@ -65,11 +104,17 @@ pub fn Node.restart(edit self) {
 
   // The notices go first, while there are no records for each of them to recompute.
   var replica = Replica()
-  for entry in @journal {
+  for at, entry in @journal {
+    invariant has_the_notices(replica.dataset.trust, @journal[..at])
+    invariant has_the_edits(replica, [])
+
     if entry is :notice(notice) { _ = replica.add_notice(notice) }
   }
 
-  for entry in @journal {
+  for at, entry in @journal {
+    invariant has_the_notices(replica.dataset.trust, @journal)
+    invariant has_the_edits(replica, @journal[..at])
+
     if entry is :change(change) { _ = replica.add_edit(change) }
   }
 
