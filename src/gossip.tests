@@ -1,0 +1,161 @@
+// These tests play the network by hand: any batch that was ever sent may arrive anywhere, at any
+// time, whole or cut short. The nodes' clocks disagree.
+import ./edits { Edit }
+import ./moderation
+import ./node { Node }
+import ./replica { Proposal }
+import ./review
+import ./trust { Notice }
+
+// Each person has a node of their own, and is both a contributor and a moderator.
+type Person = ann | bo | bot
+type Place = library | park
+type Field = hours | phone
+type Few = Int where 0 <= it <= 3
+
+type Step =
+  | write(Person, Place, Field, clears: Bool, now: Few)
+  | distrust(Person, about: Person, after: Few)
+  | narrow(Person, about: Person, after: Few)
+  | lift(Person, about: Person)
+  | pull(Person, from: Person)
+  | ask(Person, from: Person)  // The answer stays on the wire.
+  | deliver(Person, batch: u8, cut: Few?)
+  | reboot(Person)
+
+type World { nodes: List<Node>, wire: List<Batch> = [], step_count: Int = 0 }
+
+fn World.new() -> World { World { nodes: Person.all.map(_ => Node()) } }
+
+fn World.answer_for(self, asker: Person, peer: Person) -> List<Batch> {
+  answer(@nodes[Int(peer)].running(), summarize(@nodes[Int(asker)].running()))
+}
+
+fn World.moderate(edit self, who: Person, about: Person, action: moderation.Action) {
+  @nodes[Int(who)].moderate(who.name, about.name, action) catch moderation.Refusal(_) {}
+}
+
+fn World.run(edit self, step: Step) {
+  @step_count += 1
+  match step {
+    :write(who, place, field, clears, now) => {
+      new_value: Text? = if clears { none } else { "{@step_count}" }
+      proposal = Proposal { facility: place.name, field: field.name, new_value }
+      @nodes[Int(who)].write(who.name, proposal, now)
+    }
+    :distrust(who, about, after) => @moderate(who, about, :distrust(after))
+    :narrow(who, about, after) => @moderate(who, about, :narrow(after))
+    :lift(who, about) => @moderate(who, about, :lift)
+    :pull(who, from) => for batch in @answer_for(who, from) {
+      for entry in batch { @nodes[Int(who)].store(entry) }
+    }
+    :ask(who, from) => @wire.append(@answer_for(who, from))
+    :deliver(who, which, cut) => if not @wire.is_empty() {
+      batch = @wire[Int(which) % @wire.size]
+      for entry in batch.first_items(cut else batch.size) { @nodes[Int(who)].store(entry) }
+    }
+    :reboot(who) => {
+      @nodes[Int(who)].crash()
+      @nodes[Int(who)].restart()
+    }
+  }
+}
+
+fn World.pull_everything(edit self) {
+  for who in Person.all {
+    for from in Person.all { @run(:pull(who, from)) }
+  }
+}
+
+// A slow model of the rules, which works from a journal alone.
+type Model { changes: List<Edit>, notices: List<Notice> }
+
+fn Model.new(journal: [Entry]) -> Model {
+  var model = Model { changes: [], notices: [] }
+  for entry in journal {
+    match entry {
+      :change(change) => model.changes.push(change)
+      :notice(notice) => model.notices.push(notice)
+    }
+  }
+
+  model
+}
+
+fn Model.distrusts(self, id: EditId) -> Bool {
+  Person.all.any(moderator => {
+    own = @notices.filter(
+      each => each.moderator == moderator.name and each.contributor == id.author
+    )
+    own.max_by(notice => notice.revision)?.after is some(after) and id.number > after
+  })
+}
+
+fn Model.value(self, place: Place, field: Field) -> Text? {
+  @changes
+    .filter(change => change.facility == place.name and change.field == field.name)
+    .filter(change => not @distrusts(change.stamp.id))
+    .max_by(change => (change.stamp.time, change.stamp.id.author[..]))?.new_value
+}
+
+// Spreads doubt from the distrusted edits until it can go no further.
+fn Model.to_review(self) -> Set<EditId> {
+  var found = Set<EditId>()
+  for _ in @changes {
+    for change in @changes {
+      relied = change.basis.any(seen => @distrusts(seen.id) or found.has(seen.id))
+      if relied and not @distrusts(change.stamp.id) { found.add(change.stamp.id) }
+    }
+  }
+
+  found
+}
+
+fn expect_matches(replica: Replica, model: Model) {
+  for place in Place.all {
+    for field in Field.all {
+      expect replica.dataset.value(place.name, field.name) == model.value(place, field)
+    }
+  }
+
+  expect Set.of(review.flags(replica.dataset).map(flag => flag.change.stamp.id))
+    == model.to_review()
+}
+
+test "each node follows the model at every step, and they end up agreeing" (steps: List<Step>) {
+  var world = World()
+  for step in steps {
+    world.run(step)
+    for node in world.nodes { expect_matches(node.running(), Model(node.journal)) }
+  }
+
+  everything = Model(world.nodes.flat_map(node => node.journal))
+  world.pull_everything()
+  for node in world.nodes {
+    expect node.running().dataset.edits.size == steps.count(step => step is :write(..))
+    expect_matches(node.running(), everything)
+  }
+
+  expect world.answer_for(:ann, :bo).is_empty()
+}
+
+test "lifting every notice gives the data of a world that never had any" (steps: List<Step>) {
+  var moderated = World(), untouched = World()
+  for step in steps {
+    // A delivery picks its batch by position, which the notices on the wire would shift.
+    if step is :deliver(..) { continue }
+    moderated.run(step)
+    is_notice = step is :distrust(..) | :narrow(..) | :lift(..)
+    if is_notice { untouched.step_count += 1 } else { untouched.run(step) }
+  }
+
+  for who in Person.all {
+    for about in Person.all { moderated.run(:lift(who, about)) }
+  }
+
+  moderated.pull_everything()
+  untouched.pull_everything()
+  for node in moderated.nodes {
+    expect_matches(node.running(), Model(untouched.nodes[0].journal))
+  }
+}
