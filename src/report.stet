@@ -1,0 +1,68 @@
+// Prints what a node knows. Everything is sorted, so nodes that agree print the same text.
+import unicode
+import ./dataset { Dataset }
+import ./review { Flag }
+
+type Row = List<Text>
+
+pub fn describe(known: Dataset) -> Text {
+  section("Data", ["facility", "field", "edit", "value"], data_rows(known))
+    + section(
+      "Notices in force",
+      ["contributor", "distrusted after", "moderator"],
+      notice_rows(known),
+    )
+    + section(
+      "Edits to review",
+      ["edit", "relied on", "status", "facility", "field", "value"],
+      review.flags(known).map(flag => review_row(known, flag)),
+    )
+}
+
+fn section(title: Str, heading: Row, rows: List<Row>) -> Text {
+  if rows.is_empty() { return "{title}: none\n" }
+
+  var text = "{title}:\n"
+  for line in unicode.format_table([heading] + rows, []).lines() { text.add("  {line}\n") }
+  text
+}
+
+fn data_rows(known: Dataset) -> List<Row> {
+  var rows = List<Row>()
+  for facility, record in known.records {
+    for field, change in record {
+      value = change.new_value else continue
+      rows.push([facility, field, change.stamp.id.label(), value])
+    }
+  }
+
+  rows.sort()
+  rows
+}
+
+fn notice_rows(known: Dataset) -> List<Row> {
+  var rows = List<Row>()
+  for notice in known.trust.all() {
+    after = notice.after else continue
+    rows.push([notice.contributor, "{after}", notice.moderator])
+  }
+
+  rows.sort()
+  rows
+}
+
+fn review_row(known: Dataset, flag: Flag) -> Row {
+  change = flag.change
+  relied_on = flag.relied_on.sorted_by(id => (id.author[..], id.number)).map(id => id.label())
+
+  // A flagged edit is trusted, so its field shows either it or a later one.
+  is_current = known.records[change.facility][change.field].stamp == change.stamp
+  [
+    change.stamp.id.label(),
+    relied_on.join(" "),
+    if is_current { "current" } else { "replaced" },
+    change.facility,
+    change.field,
+    change.new_value else "(cleared)",
+  ]
+}
