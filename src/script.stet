@@ -1,0 +1,89 @@
+// Reads the lines of a script, which says what people and the network do.
+import unicode
+import ./moderation { Action }
+import ./replica { Proposal }
+import ./trust { Cutoff }
+
+pub type Role = contributor | moderator
+
+pub type Command =
+  | add_nodes(List<Text>)
+  | add_person(Role, name: Text, home: Text)
+  | write(author: Text, Proposal)
+  | moderate(moderator: Text, contributor: Text, Action)
+  | partition(List<Text>)
+  | heal
+  | crash(Text)
+  | restart(Text)
+  | wait(ticks: Int)
+  | settle
+  | show(Text)
+
+// What's wrong with a line.
+pub data Mistake { message: Text }
+
+const usages: List<Text> = [
+  "nodes NODE...",
+  "contributor NAME at NODE",
+  "moderator NAME at NODE",
+  "set CONTRIBUTOR FACILITY FIELD VALUE",
+  "clear CONTRIBUTOR FACILITY FIELD",
+  "distrust MODERATOR CONTRIBUTOR after NUMBER",
+  "narrow MODERATOR CONTRIBUTOR after NUMBER",
+  "lift MODERATOR CONTRIBUTOR",
+  "partition NODE...",
+  "heal",
+  "crash NODE",
+  "restart NODE",
+  "wait TICKS",
+  "settle",
+  "show NODE",
+]
+
+// Returns none for a blank line or a comment.
+pub fn parse(line: Str) -> Command? {
+  words = unicode.words(line)
+  keyword = try words.first()
+  if keyword.starts_with("#") { return none }
+
+  match words {
+    ["nodes", _, ..] => :add_nodes(words[1..].map(name => "{name}"))
+    ["contributor", name, "at", home] => :add_person(:contributor, name, home)
+    ["moderator", name, "at", home] => :add_person(:moderator, name, home)
+    ["set", author, facility, field, _, ..] =>
+      :write(author, Proposal { facility, field, new_value: text_after(line, words[..4]) })
+    ["clear", author, facility, field] =>
+      :write(author, Proposal { facility, field, new_value: none })
+    ["distrust", moderator, contributor, "after", number] =>
+      :moderate(moderator, contributor, :distrust(whole_number(number)))
+    ["narrow", moderator, contributor, "after", number] =>
+      :moderate(moderator, contributor, :narrow(whole_number(number)))
+    ["lift", moderator, contributor] => :moderate(moderator, contributor, :lift)
+    ["partition", _, ..] => :partition(words[1..].map(name => "{name}"))
+    ["heal"] => :heal
+    ["crash", node] => :crash(node)
+    ["restart", node] => :restart(node)
+    ["wait", ticks] => :wait(whole_number(ticks))
+    ["settle"] => :settle
+    ["show", node] => :show(node)
+    else => fail misuse(keyword)
+  }
+}
+
+// Returns the rest of the line, with the spaces inside it as they were written.
+fn text_after(line: Str, leading_words: [Str]) -> Str {
+  var rest = unicode.trim(line)
+  for word in leading_words { rest = unicode.trim(rest[word.size..]) }
+  rest
+}
+
+fn whole_number(word: Str) -> Cutoff {
+  if word.to_int() is some(number) and number >= 0 { return number }
+  fail Mistake { message: "expected a number from 0 to {Int.max_value()}, but found {word}" }
+}
+
+fn misuse(keyword: Str) -> Mistake {
+  usage = usages.first_where(usage => usage.cut(' ').0 == keyword)
+    else return Mistake { message: "there's no command called {keyword}" }
+  Mistake { message: "expected: {usage}" }
+}
