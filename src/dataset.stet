@@ -100,6 +100,8 @@ fn show_if_latest(edit records: Records, change: Frozen<Edit>) {
 
 // Returns none if no trusted edit has set the field, or if the latest one cleared it.
 pub fn Dataset.value(self, facility: Str, field: Str) -> Text? {
+  claim result == shown(@records, facility, field)?.new_value
+
   record = try @records.get(facility)
   change = try record.get(field)
   change.new_value
@@ -113,6 +115,7 @@ spec fn trusted_edit(dataset: Dataset, id: EditId) -> Frozen<Edit>? {
 // order in which a node heard things.
 pub proof fn only_trusted_edits_matter(a: Dataset, b: Dataset, facility: Text, field: Text) {
   require every id: EditId { trusted_edit(a, id) == trusted_edit(b, id) }
+  claim shown(a.records, facility, field) == shown(b.records, facility, field)
   claim a.value(facility, field) == b.value(facility, field)
 
   // Whichever edit one of them shows, the other holds and trusts, and so shows nothing older.

@@ -13,6 +13,11 @@ pub type Node {
 }
   claim is_numbered_in_order(@journal)
 
+  // The journal only grows.
+  claim every method {
+    @journal.size >= (old @journal).size and @journal[..(old @journal).size] == old @journal
+  }
+
   // A running node holds all that it ever wrote down, and nothing that a crash could take away.
   claim if @memory is some(replica) {
     has_the_edits(replica, @journal) and has_the_notices(replica.dataset.trust, @journal)
@@ -64,7 +69,13 @@ pub fn Node.running(self) -> read Replica {
 // Takes in an edit or a notice, unless it's a repeat, stale or out of turn.
 pub fn Node.store(edit self, entry: Entry) {
   require @is_up()
-  claim @journal == old @journal or @journal == old @journal + [entry]
+  spec before = old @running()
+  spec is_due = match entry {
+    :change(change) => change.stamp.id == before.next_id(change.stamp.id.author)
+    :notice(notice) => before.dataset.trust.is_news(notice)
+  }
+
+  claim @journal == if is_due { old @journal + [entry] } else { old @journal }
 
   edit replica = @memory else panic("the node is up")
   if apply(edit replica, entry) { @journal.push(entry) }
@@ -80,6 +91,7 @@ fn apply(edit replica: Replica, entry: Entry) -> Bool {
 // Makes an edit for a contributor whose home this is.
 pub fn Node.write(edit self, author: Str, proposal: Proposal, now: Int) {
   require @is_up()
+  claim @journal.size == (old @journal).size + 1
 
   @store(:change(Frozen.of(@running().draft_edit(author, proposal, now))))
 }
@@ -87,7 +99,7 @@ pub fn Node.write(edit self, author: Str, proposal: Proposal, now: Int) {
 // Changes the notice of a moderator whose home this is.
 pub fn Node.moderate(edit self, moderator: Str, contributor: Str, action: Action) {
   require @is_up()
-  claim if fails { identical(self, old self) }
+  claim if fails { identical(self, old self) } else { @journal.size == (old @journal).size + 1 }
 
   notice = moderation.draft_notice(@running().dataset.trust, moderator, contributor, action)
   @store(:notice(notice))

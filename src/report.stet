@@ -31,7 +31,7 @@ fn data_rows(known: Dataset) -> List<Row> {
   var rows = List<Row>()
   for facility, record in known.records {
     for field, change in record {
-      value = change.new_value else continue
+      value = known.value(facility, field) else continue
       rows.push([facility, field, change.stamp.id.label(), value])
     }
   }
