@@ -12,6 +12,11 @@ SPEC.md leaves these open. Each has the answer that the program gives today.
   also covers the edits that the contributor makes after the import script is mended.
 - **What if moderators disagree?** Each has their own notice about a contributor, and only they can
   change it. An edit is distrusted while any notice covers it.
+- **Which edit is the latest?** The one with the later time on its node's clock, and in a tie the one
+  whose author's name sorts last. A slow clock is moved past every edit that its node holds, even a
+  distrusted one, or a lift couldn't restore the data exactly. So a bad edit from a fast clock could
+  sway which of two trusted edits is later, if neither author had seen the other's. The simulated
+  clocks agree, so in the command the later line of the script always wins.
 - **Can a node lie?** No. Nodes crash and the network fails, but nothing is forged, so edits and
   notices aren't signed.
 
@@ -24,3 +29,20 @@ SPEC.md leaves these open. Each has the answer that the program gives today.
 6. A notice that was narrowed or lifted doesn't come back when an old copy of it arrives late.
 7. Nodes that have heard the same edits and notices show the same data, and once the network lets
    them talk, they all hear everything.
+
+## Other rules
+- A distrusted contributor can go on editing. Those edits are kept and passed on, with no effect.
+- A notice may name a number that the contributor hasn't reached yet.
+- `distrust` is refused if it would narrow the moderator's notice, `narrow` if it wouldn't, and
+  `narrow` and `lift` if that moderator has no notice in force.
+- Nodes and people have to be added before they're named. One person may have both roles.
+- Names are compared exactly as they're written.
+- A facility with no values left isn't printed.
+- Control characters, including tabs, are printed as U+FFFD.
+- Nothing crosses the network between two lines, unless time passes. It passes at `wait` and `settle`,
+  and when a line needs a node that crashed at random, which is back within 10 ticks.
+- A line that needs a node that the script crashed is a mistake. After any mistake, only the error is
+  printed.
+- Faults go on during `settle`, for up to 1,000 ticks. Then they pause until it's done.
+- The seed and the faults never change the settled data. They can change what an author had seen, and
+  so the review list, as well as what `show` prints.
