@@ -33,8 +33,77 @@ test "a line that can't be followed is reported with its number" {
     == "6: this moderator has no notice in force about this contributor"
   expect mistake_in("crash north\nset ann park hours 9")
     == "7: that needs a node which has crashed, so restart it first"
+  expect mistake_in("crash south\ndistrust lin bot after 0")
+    == "7: that needs a node which has crashed, so restart it first"
+  expect mistake_in("crash east\nshow east")
+    == "7: that needs a node which has crashed, so restart it first"
   expect mistake_in("crash north\nrestart north\nset ann park hours 9") == "none"
   expect play("", 1, no_faults) fails :no_nodes
+}
+
+// Plays the lines, and returns the library's hours at north, south and east, with - for none.
+fn hours_after(lines: Str, seed: Int = 1) -> List<Text> {
+  output = output_of("{lines}\nshow north\nshow south\nshow east", seed)
+  ["north", "south", "east"].map(name => {
+    shown = output.cut_text("== {name} ==\n").1 else panic("each node is shown")
+    row = data_rows(shown).first() else return "-"
+    "{row.cut_last(' ').1 else row}"
+  })
+}
+
+test "an edit is made at its author's node, and goes no further until time passes" {
+  expect hours_after("set ann library hours 9") == ["9", "-", "-"]
+  expect hours_after("set bo library hours 9\nwait 0") == ["-", "9", "-"]
+  expect hours_after("set bot library hours 9\nheal") == ["-", "-", "9"]
+  expect hours_after("set bot library hours 9\n{each("wait 50", "settle")}") == ["9", "9", "9"]
+}
+
+test "a notice is made at its moderator's node, even if they contribute at another" {
+  spread = "moderator ann at east\nset bo library hours 9\nsettle"
+  expect hours_after("{spread}\ndistrust lin bo after 0") == ["9", "-", "9"]
+  expect hours_after("{spread}\ndistrust ann bo after 0") == ["9", "9", "-"]
+  expect hours_after("{spread}\ndistrust ann bo after 0\nsettle\nlift ann bo") == ["-", "-", "9"]
+  expect hours_after("{spread}\nset ann library hours 8") == ["8", "9", "9"]
+}
+
+test "wait lets just that many ticks pass" {
+  expect play("nodes a\nwait 7\nwait 5", 1, no_faults).statistics.starts_with("ticks 12,")
+}
+
+test "a partition cuts off every node that it names, until it's replaced or healed" {
+  seed = each(0..5)
+  cut = "partition north east\nset ann library hours 9\nwait 50"
+  expect hours_after(cut, seed) == ["9", "-", "9"]
+  expect hours_after("{cut}\nheal", seed) == ["9", "-", "9"]
+  expect hours_after("{cut}\nheal\nwait 50", seed) == ["9", "9", "9"]
+  expect hours_after("{cut}\nsettle\nset bo library hours 8\nwait 50", seed) == ["8", "8", "8"]
+  expect hours_after("{cut}\npartition north\nset bo library hours 8\nwait 50", seed)
+    == ["9", "8", "8"]
+}
+
+test "a crashed node hears nothing until it's restarted" {
+  missed = "crash east\nset ann library hours 9\nwait 50\nrestart east"
+  expect hours_after(missed) == ["9", "9", "-"]
+  expect hours_after("{missed}\nwait 50") == ["9", "9", "9"]
+}
+
+test "once settled, each of many nodes shows what's printed for all of them" {
+  names = List.filled_by(9, i => "more{i}")
+  lines = """
+    nodes {names.join(" ")}
+    set bot library hours 9
+    set bot library hours never
+    settle
+    set ann library phone 02-1234
+    distrust lin bot after 1
+    settle
+    {names.map(name => "show {name}").join("\n")}
+    """
+  output = output_of(lines, each(0..10), Faults { loss: 50, repeat: 10, crash: 5 })
+  (shown, some(agreed)) = output.cut_text("== Every node, once settled ==\n")
+    else panic("a script ends with its settled data")
+  expect data_rows(agreed) == ["library hours bot#1 9", "library phone ann#1 02-1234"]
+  expect shown == names.map(name => "== {name} ==\n{agreed}\n").join("")
 }
 
 type Author = ann | bo | bot
