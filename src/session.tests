@@ -1,4 +1,6 @@
+import ./edits { EditId }
 import ./network { no_faults }
+import ./script_model { Author, Model, Moderator, Step, View }
 
 const cast = """
   nodes north south east
@@ -39,6 +41,11 @@ test "a line that can't be followed is reported with its number" {
     == "7: that needs a node which has crashed, so restart it first"
   expect mistake_in("crash north\nrestart north\nset ann park hours 9") == "none"
   expect play("", 1, no_faults) fails :no_nodes
+}
+
+fn data_rows(output: Str) -> List<Text> {
+  rows = output.cut_text("Notices in force").0.lines().filter(line => line.contains("#"))
+  rows.map(row => row.words().list().join(" "))
 }
 
 // Plays the lines, and returns the library's hours at north, south and east, with - for none.
@@ -106,91 +113,89 @@ test "once settled, each of many nodes shows what's printed for all of them" {
   expect shown == names.map(name => "== {name} ==\n{agreed}\n").join("")
 }
 
-type Author = ann | bo | bot
-type NodeName = north | south | east
-type Few = Int where 0 <= it <= 3
-
-type Step =
-  | set(Author, facility: Bool, field: Bool)
-  | clear(Author, facility: Bool, field: Bool)
-  | notice(about: Author, after: Few)
-  | partition(NodeName)
-  | reboot(NodeName)
-  | wait(Few)
-  | settle
-
-// A script, and what it should come to. This is worked out from the script's order alone.
-type Plan {
-  lines: Text = "",
-  cutoffs: Map<Author, Int> = Map(),
-  changes: List<(Author, Text, Text?)> = [],  // The author, the facility and field, and the value.
+// Plays a drawn script, and returns its output with one space between words.
+fn printed(model: Model, seed: Int, faults: Faults) -> Text {
+  output = play(model.script, seed, faults).output
+  output.lines().map(line => "{line.words().list().join(" ")}\n").join("")
 }
 
-fn Plan.of(steps: [Step]) -> Plan {
-  var plan = Plan {}
-  for step in steps { plan.lines.add("{plan.line_for(step)}\n") }
-  plan
+// Few drawn scripts would get as far as a review list by themselves, so they may start from one.
+fn opened(steps: List<Step>, is_under_way: Bool) -> List<Step> {
+  opening: List<Step> = [
+    :set(:bot, :library, :hours),
+    :set(:bot, :park, :phone),
+    :settle,
+    :set(:bo, :library, :phone),
+    :set(:ann, :park, :hours),
+    :notice(:wu, about: :bot, after: 0),
+  ]
+  if is_under_way { opening + steps } else { steps }
 }
 
-fn Plan.line_for(edit self, step: Step) -> Text {
-  match step {
-    :set(author, facility, field) => {
-      value = "v{@changes.size}"
-      @changes.push((author, "{facility} {field}", value))
-      "set {author.name} {facility} {field} {value}"
-    }
-    :clear(author, facility, field) => {
-      @changes.push((author, "{facility} {field}", none))
-      "clear {author.name} {facility} {field}"
-    }
-    :notice(about, after) => {
-      narrows = @cutoffs.put(about, after) is some(before) and after > before
-      "{if narrows { "narrow" } else { "distrust" }} lin {about.name} after {after}"
-    }
-    :partition(node) => "partition {node.name}"
-    :reboot(node) => "crash {node.name}\nwait 2\nrestart {node.name}"
-    :wait(ticks) => "wait {ticks * 4}"
-    :settle => "settle"
-  }
-}
-
-fn Plan.expected_rows(self) -> List<Text> {
-  var numbers = Map<Author, Int>(), rows = Map<Text, Text>()
-  for (author, place, new_value) in @changes {
-    numbers.increment(author)
-    if @cutoffs.get(author) is some(cutoff) and numbers[author] > cutoff { continue }
-    if new_value is some(value) {
-      rows[place] = "{place} {author.name}#{numbers[author]} {value}"
-    } else {
-      rows.swap_remove(place)
-    }
-  }
-
-  rows.values().sorted()
-}
-
-fn data_rows(output: Str) -> List<Text> {
-  rows = output.cut_text("Notices in force").0.lines().filter(line => line.contains("#"))
-  rows.map(row => row.words().list().join(" "))
-}
-
-test "whatever the faults, the data is the trusted edits in the script's order" (
+test "with time to gossip, each node knows just what could reach it" (
   steps: List<Step>,
+  is_under_way: Bool,
+  seed: Int,
+) {
+  shows = script_model.NodeName.all.map(node => Step.show(node))
+  model = Model.of(opened(steps, is_under_way) + shows, ticks_per_wait: 60)
+  expect printed(model, seed, no_faults) == model.output()
+}
+
+// Plays the model's script as far as it's written, and returns how many lines that is.
+fn Session.catch_up(edit self, model: Model, played: Int) -> Int {
+  lines = model.script.lines()
+  for line in lines[played..] { @run_line(line) }
+  lines.size
+}
+
+fn Session.heard_at(edit self, node: Str, made: View) -> View {
+  known = @cluster.look_at(@node(node))
+  View {
+    changes: made.changes.filter(change => {
+      known.edits.has(EditId { author: change.author.name, number: change.number })
+    }),
+    rulings: made.rulings.filter(ruling => {
+      ruling.revision
+        <= (known.trust.notice(ruling.moderator.name, ruling.about.name)?.revision else 0)
+    }),
+  }
+}
+
+test "whatever the faults, the data, the notices and the review list are the model's" (
+  steps: List<Step>,
+  is_under_way: Bool,
   seed: Int,
   faults: Faults,
 ) {
-  plan = Plan.of(steps)
-  expect data_rows(output_of(plan.lines, seed, faults)) == plan.expected_rows()
+  set_time_limit(120s)
+
+  // The faults decide what has reached a node so far, so a rehearsal tells the model that much.
+  var rehearsal = Session { cluster: Cluster(seed, faults), nodes: Map(), homes: Map() }
+  var model = Model(ticks_per_wait: 4), played = 0
+  for step in opened(steps, is_under_way) {
+    if model.node_for(step) is some(node) {
+      model.wake(node)
+      played = rehearsal.catch_up(model, played)
+      model.heard[Int(node)] = rehearsal.heard_at(node.name, model.made)
+    }
+
+    model.take_step(step)
+  }
+
+  expect printed(model, seed, faults) == model.output()
 }
 
 test "lifting every notice prints what the script would have without them" (
   steps: List<Step>,
+  is_under_way: Bool,
   seed: Int,
   faults: Faults,
 ) {
-  plan = Plan.of(steps)
-  lifts = plan.cutoffs.map((about, _) => "lift lin {about.name}\n").join("")
-  without_notices = Plan.of(steps.filter(step => step is not :notice(..)))
-  expect output_of("{plan.lines}{lifts}", seed, faults)
-    == output_of(without_notices.lines, seed, faults)
+  set_time_limit(120s)
+  work = opened(steps, is_under_way).filter(step => step is not :show(_))
+  lifts = Moderator.all.flat_map(who => Author.all.map(about => Step.lift(who, about)))
+  moderated = Model.of(work + lifts, ticks_per_wait: 4)
+  untouched = Model.of(work.filter(step => step is not :notice(..)), ticks_per_wait: 4)
+  expect play(moderated.script, seed, faults).output == play(untouched.script, seed, faults).output
 }

@@ -1,0 +1,246 @@
+// Writes a script from drawn steps, and works out what it should print. This is a slow model of the
+// rules in SPEC.md and NOTES.md, and it shares no code with the program.
+
+pub type NodeName = north | south | east | west
+
+pub table Author | home: NodeName {
+  ann            | :north
+  bo             | :south
+  bot            | :east
+}
+
+pub table Moderator | home: NodeName {
+  lin               | :south
+  wu                | :west
+}
+
+pub const cast = """
+  nodes north south east west
+  contributor ann at north
+  contributor bo at south
+  contributor bot at east
+  moderator lin at south
+  moderator wu at west
+
+  """
+
+pub type Facility = library | park
+pub type Field = hours | phone
+pub type Few = Int where 0 <= it <= 3
+
+pub type Step =
+  | set(Author, Facility, Field)
+  | clear(Author, Facility, Field)
+  | notice(Moderator, about: Author, after: Few)
+  | lift(Moderator, about: Author)
+  | partition(NodeName, NodeName?)
+  | heal
+  | crash(NodeName)
+  | restart(NodeName)
+  | wait(Few)
+  | settle
+  | show(NodeName)
+
+pub data Change {
+  author: Author,
+  number: Int,
+  facility: Facility,
+  field: Field,
+  value: Text?,
+  saw: List<Text>,  // The labels of what its author's node showed for the facility.
+}
+
+fn Change.label(self) -> Text { "{@author.name}#{@number}" }
+
+pub data Ruling { moderator: Moderator, about: Author, revision: Int, after: Int? }
+
+// What a node has heard, in the script's order.
+pub data View { changes: List<Change> = [], rulings: List<Ruling> = [] }
+
+pub fn View.cutoff(self, moderator: Moderator, about: Author) -> Int? {
+  @rulings.last_where(ruling => ruling.moderator == moderator and ruling.about == about)?.after
+}
+
+fn View.trusts(self, change: Change) -> Bool {
+  not Moderator.all.any(each => @cutoff(each, change.author) is some(last) and change.number > last)
+}
+
+fn View.latest(self, facility: Facility, field: Field) -> Change? {
+  @changes.last_where(each => each.facility == facility and each.field == field and @trusts(each))
+}
+
+fn View.data_rows(self) -> List<Text> {
+  Facility.all.flat_map(facility => Field.all.filter_map(field => {
+    change = try @latest(facility, field)
+    "{facility.name} {field.name} {change.label()} {try change.value}"
+  }))
+}
+
+fn View.notice_rows(self) -> List<Text> {
+  rows = Author.all.flat_map(about => Moderator.all.filter_map(moderator => {
+    "{about.name} {try @cutoff(moderator, about)} {moderator.name}"
+  }))
+
+  rows.sorted()
+}
+
+// A notice can cover an edit that the node has only heard of in another's basis, so this goes
+// through all that was made.
+fn View.review_rows(self, made: [Change]) -> List<Text> {
+  var doubtful = Set<Text>(), rows = List<(Author, Text)>()
+  for change in made {
+    relied_on = made.filter(each => change.saw.has(each.label()) and doubtful.has(each.label()))
+    if not @trusts(change) {
+      doubtful.add(change.label())
+    } else if @changes.has(change) and not relied_on.is_empty() {
+      doubtful.add(change.label())
+      labels = relied_on.sorted_by(each => each.author.name).map(each => each.label()).join(" ")
+      status = if @latest(change.facility, change.field) == change { "current" } else { "replaced" }
+      what = "{change.facility.name} {change.field.name} {change.value else "(cleared)"}"
+      rows.push((change.author, "{change.label()} {labels} {status} {what}"))
+    }
+  }
+
+  rows.sorted_by(row => row.0.name).map(row => row.1)
+}
+
+fn section(title: Str, heading: Str, rows: List<Text>) -> Text {
+  if rows.is_empty() { "{title}: none\n" } else { "{title}:\n{heading}\n{rows.join("\n")}\n" }
+}
+
+pub type Model {
+  ticks_per_wait: Int,
+  pub script: Text = cast,
+  pub made: View = View {},
+  // By node. This supposes that any wait is long enough for all the gossip that's possible.
+  pub heard: List<View> = List.filled(4, View {}),
+  cut_off: List<NodeName> = [],
+  down: Set<NodeName> = Set(),
+  shown: Text = "",
+}
+
+pub fn Model.new(ticks_per_wait: Int) -> Model { Model { ticks_per_wait } }
+
+pub fn Model.of(steps: [Step], ticks_per_wait: Int) -> Model {
+  var model = Model(ticks_per_wait)
+  for step in steps {
+    if model.node_for(step) is some(node) { model.wake(node) }
+    model.take_step(step)
+  }
+
+  model
+}
+
+// Returns the node that has to be running for this step's line.
+pub fn Model.node_for(self, step: Step) -> NodeName? {
+  match step {
+    :set(author, ..) | :clear(author, ..) => author.home
+    :notice(moderator, ..) => moderator.home
+    :lift(moderator, about) if @made.cutoff(moderator, about) is not none => moderator.home
+    :show(node) => node
+    else => none
+  }
+}
+
+pub fn Model.wake(edit self, node: NodeName) {
+  if @down.has(node) { @take_step(:restart(node)) }
+}
+
+pub fn Model.take_step(edit self, step: Step) {
+  line = @line_for(step)
+  @script.add("{line}\n")
+}
+
+fn Model.line_for(edit self, step: Step) -> Text {
+  match step {
+    :set(author, facility, field) => {
+      value = "v{@made.changes.size}"
+      @write(author, facility, field, value)
+      "set {author.name} {facility.name} {field.name} {value}"
+    }
+    :clear(author, facility, field) => {
+      @write(author, facility, field, none)
+      "clear {author.name} {facility.name} {field.name}"
+    }
+    :notice(moderator, about, after) => {
+      narrows = @made.cutoff(moderator, about) is some(before) and after > before
+      @rule(moderator, about, after)
+      "{if narrows { "narrow" } else { "distrust" }} {moderator.name} {about.name} after {after}"
+    }
+    :lift(moderator, about) => {
+      if @made.cutoff(moderator, about) is none { return "# There's nothing to lift." }
+      @rule(moderator, about, none)
+      "lift {moderator.name} {about.name}"
+    }
+    :partition(first, second) => {
+      @cut_off = if second is some(other) { [first, other] } else { [first] }
+      "partition {@cut_off.map(node => node.name).join(" ")}"
+    }
+    :heal => {
+      @cut_off.clear()
+      "heal"
+    }
+    :crash(node) => {
+      @down.add(node)
+      "crash {node.name}"
+    }
+    :restart(node) => {
+      @down.swap_remove(node)
+      "restart {node.name}"
+    }
+    :wait(count) => {
+      if count > 0 { @gossip() }
+      "wait {count * @ticks_per_wait}"
+    }
+    :settle => {
+      @cut_off.clear()
+      @down.clear()
+      @gossip()
+      "settle"
+    }
+    :show(node) => {
+      @shown.add("== {node.name} ==\n{@describe(@heard[Int(node)])}\n")
+      "show {node.name}"
+    }
+  }
+}
+
+fn Model.write(edit self, author: Author, facility: Facility, field: Field, value: Text?) {
+  edit home = @heard[Int(author.home)]
+  saw = Field.all.filter_map(each => (try home.latest(facility, each)).label())
+  number = @made.changes.count(change => change.author == author) + 1
+  change = Change { author, number, facility, field, value, saw }
+  home.changes.push(change)
+  @made.changes.push(change)
+}
+
+fn Model.rule(edit self, moderator: Moderator, about: Author, after: Int?) {
+  revision = @made.rulings.count(each => each.moderator == moderator and each.about == about) + 1
+  ruling = Ruling { moderator, about, revision, after }
+  @heard[Int(moderator.home)].rulings.push(ruling)
+  @made.rulings.push(ruling)
+}
+
+// The running nodes on each side of the partition pool what they've heard.
+fn Model.gossip(edit self) {
+  for is_cut_off in [false, true] {
+    side = NodeName.all.filter(node => @cut_off.has(node) == is_cut_off and not @down.has(node))
+    views = side.map(node => copy @heard[Int(node)])
+    pooled = View {
+      changes: @made.changes.filter(change => views.any(view => view.changes.has(change))),
+      rulings: @made.rulings.filter(ruling => views.any(view => view.rulings.has(ruling))),
+    }
+
+    for node in side { @heard[Int(node)] = pooled }
+  }
+}
+
+fn Model.describe(self, view: View) -> Text {
+  review_rows = view.review_rows(@made.changes)
+  section("Data", "facility field edit value", view.data_rows())
+    + section("Notices in force", "contributor distrusted after moderator", view.notice_rows())
+    + section("Edits to review", "edit relied on status facility field value", review_rows)
+}
+
+// Returns the script's whole output, with one space between words.
+pub fn Model.output(self) -> Text { "{@shown}== Every node, once settled ==\n{@describe(@made)}" }
