@@ -66,3 +66,43 @@ test "a node that joins late catches up, and a lone node needs no network" {
   cluster.settle()
   expect cluster.hours_at_each_node() == ["9-21", "9-21"]
 }
+
+test "a node that crashed at random is back within 10 ticks" {
+  var downtimes = Set<Int>()
+  for seed in 0..100 {
+    var cluster = three_nodes(seed, Faults { ..no_faults, crash: 100 })
+    cluster.wait(1)
+    _ = cluster.look_at(1)
+    downtimes.add(cluster.network.ticks - 1)
+  }
+
+  expect downtimes.keys().sorted() == [1, 2, 3, 4, 5, 6, 7, 8, 9, 10]
+}
+
+test "a node that's crashed on purpose stays down, even if it had just crashed at random" {
+  var cluster = three_nodes(1, Faults { ..no_faults, crash: 100 })
+  cluster.wait(1)
+  cluster.crash(1)
+  cluster.wait(50)
+  expect cluster.look_at(1) fails NodeIsDown {}
+}
+
+test "faults go on for 1,000 ticks of settling, pause until it's done, and then resume" {
+  var cluster = three_nodes(1, Faults { ..no_faults, loss: 100 })
+  cluster.wait(100)
+  cluster.write(0, "ann", hours("9-21"))
+  cluster.settle()
+  expect cluster.network.lost == 3 * 1100
+
+  cluster.wait(10)
+  expect cluster.network.lost >= 3 * 1110
+}
+
+test "settling leaves every node running, with all that was made" {
+  var cluster = three_nodes(each(0..20), Faults { ..stormy, crash: 30 })
+  for _ in 0..4 { _ = cluster.add_node() }
+  cluster.write(6, "bot", hours("never"))
+  cluster.moderate(3, "lin", "bot", :distrust(0))
+  cluster.settle()
+  for host in cluster.hosts { expect host.node.is_up() and host.node.journal.size == 2 }
+}

@@ -55,6 +55,17 @@ test "a seed repeats its faults, and another seed has others" with scenarios {
   })
 }
 
+test "each option sets its own fault, and the defaults are those in README.md" with scenarios {
+  (options, seed, loss, repeat, crash) = each<(Text, Int, Percent, Percent, Percent)>(
+    ("", 1, 20, 10, 2),
+    ("--seed 7 --loss 60 --repeat 30 --crash 10", 7, 60, 30, 10),
+  )
+  expected = session.play(example.utf8_lossy(), seed, Faults { loss, repeat, crash })
+  with_tool(() => {
+    expect run_command("example {options}").stderr == "network: {expected.statistics}\n"
+  })
+}
+
 test "a script saved on Windows can come on standard input" with scenarios {
   with_tool(() => {
     input = "\u{feff}nodes a\r\ncontributor b at a\r\nset b c d e\r\n"

@@ -44,3 +44,13 @@ test "a partition stops only the packets that cross it, until it heals" {
   network.send(Packet { from: 0, to: 1, message: 1 }, no_faults, edit rng)
   expect network.drain() == [1]
 }
+
+test "a packet takes 1 to 5 ticks" {
+  var network = Network.new<Int>(), rng = random.new(1)
+  for message in 0..100 {
+    network.send(Packet { from: 0, to: 1, message }, no_faults, edit rng)
+  }
+
+  arrivals = List.filled_by(5, _ => network.tick().size)
+  expect not arrivals.has(0) and arrivals.sum() == 100
+}

@@ -94,6 +94,22 @@ test "a crashed node hears nothing until it's restarted" {
   expect hours_after("{missed}\nwait 50") == ["9", "9", "9"]
 }
 
+test "a name can't send commands to the terminal" {
+  name = "{Char(u8(27))}[2J"
+  lines = """
+    nodes {name}
+    contributor {name} at {name}
+    moderator {name} at {name}
+    set {name} {name} {name} 1
+    set {name} {name} hours 2
+    settle
+    set ann {name} phone 3
+    distrust {name} {name} after 1
+    show {name}
+    """
+  expect not output_of(lines).has(27)
+}
+
 test "once settled, each of many nodes shows what's printed for all of them" {
   names = List.filled_by(9, i => "more{i}")
   lines = """

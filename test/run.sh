@@ -27,3 +27,11 @@ code=0
 echo 'undo' | "$PROGRAM" 2> err || code=$?
 test "$code" = 1
 grep -q 'line 1' err
+
+# Every write to /dev/full fails, on the systems that have it.
+if [ -c /dev/full ]; then
+  code=0
+  "$PROGRAM" edits > /dev/full 2> err || code=$?
+  test "$code" = 3
+  grep -q 'the output is incomplete' err
+fi
