@@ -9,28 +9,31 @@ pub table Refusal | message: Str {
   would_narrow    | "that would trust some edits again, so write narrow if you mean it"
 }
 
+// Distrusting never trusts an edit again, and narrowing never distrusts another.
+pub spec fn is_allowed(action: Action, before: Cutoff?) -> Bool {
+  match action {
+    :distrust(after) => if before is some(cutoff) { after <= cutoff } else { true }
+    :narrow(after) => before is some(cutoff) and after > cutoff
+    :lift => before is not none
+  }
+}
+
+pub spec fn carries_out(notice: Notice, moderator: Str, contributor: Str, action: Action) -> Bool {
+  notice.moderator == moderator and notice.contributor == contributor and match action {
+    :distrust(after) | :narrow(after) => notice.after == after
+    :lift => notice.after is none
+  }
+}
+
 // Makes the next revision of a notice. Only the moderator's home node may do this, since no other
 // is sure to know the current one.
 pub fn draft_notice(notices: Trust, moderator: Str, contributor: Str, action: Action) -> Notice {
   spec before = notices.notice(moderator, contributor)?.after
   claim if succeeds {
-    result.moderator == moderator and result.contributor == contributor and notices.is_news(result)
+    carries_out(result, moderator, contributor, action) and notices.is_news(result)
   }
 
-  // Distrusting never trusts an edit again, and narrowing never distrusts another.
-  claim match action {
-    :distrust(after) => if before is some(cutoff) and after > cutoff {
-      fails
-    } else {
-      succeeds and result.after == after
-    }
-    :narrow(after) => if before is some(cutoff) and after > cutoff {
-      succeeds and result.after == after
-    } else {
-      fails
-    }
-    :lift => if before is none { fails } else { succeeds and result.after is none }
-  }
+  claim succeeds == is_allowed(action, before)
 
   current = notices.notice(moderator, contributor)
   after = next_cutoff(current?.after, action)

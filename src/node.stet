@@ -1,8 +1,8 @@
 // A replica with a disk. Whatever it takes in is written to its journal before anybody can see it,
 // so a crash can't make it forget a notice, or give out an edit's number twice.
-import ./edits { Edit, EditId }
-import ./moderation { Action }
-import ./replica { Proposal, Replica }
+import ./edits { Edit, EditId, Stamp }
+import ./moderation { Action, carries_out, is_allowed }
+import ./replica { Proposal, Replica, is_based_on, says }
 import ./trust { Notice, Trust }
 
 pub type Entry = change(Frozen<Edit>) | notice(Notice)
@@ -75,6 +75,7 @@ pub fn Node.store(edit self, entry: Entry) {
     :notice(notice) => before.dataset.trust.is_news(notice)
   }
 
+  claim @is_up()
   claim @journal == if is_due { old @journal + [entry] } else { old @journal }
 
   edit replica = @memory else panic("the node is up")
@@ -91,7 +92,16 @@ fn apply(edit replica: Replica, entry: Entry) -> Bool {
 // Makes an edit for a contributor whose home this is.
 pub fn Node.write(edit self, author: Str, proposal: Proposal, now: Int) {
   require @is_up()
-  claim @journal.size == (old @journal).size + 1
+  spec before = old @running()
+  claim @is_up() and @journal.size == (old @journal).size + 1
+
+  // The new entry is what was proposed, under the author's next number, with what they could see.
+  claim @journal.last() is some(:change(made))
+    and says(made, proposal)
+    and made.stamp.id.author == author
+    and made.stamp.id.number == edits_by(made.stamp.id.author, old @journal) + 1
+    and made.stamp.time == max(now, before.latest_time + 1)
+    and is_based_on(made, before.dataset)
 
   @store(:change(Frozen.of(@running().draft_edit(author, proposal, now))))
 }
@@ -99,14 +109,25 @@ pub fn Node.write(edit self, author: Str, proposal: Proposal, now: Int) {
 // Changes the notice of a moderator whose home this is.
 pub fn Node.moderate(edit self, moderator: Str, contributor: Str, action: Action) {
   require @is_up()
+  spec before = (old @running()).dataset.trust.notice(moderator, contributor)
+  claim @is_up() and succeeds == is_allowed(action, before?.after)
   claim if fails { identical(self, old self) } else { @journal.size == (old @journal).size + 1 }
+
+  // The new entry is the notice that was asked for, as its next revision, and it's in force at
+  // once.
+  claim if succeeds {
+    @journal.last() is some(:notice(made))
+      and carries_out(made, moderator, contributor, action)
+      and made.revision == (before?.revision else 0) + 1
+      and @running().dataset.trust.notice(moderator, contributor) == made
+  }
 
   notice = moderation.draft_notice(@running().dataset.trust, moderator, contributor, action)
   @store(:notice(notice))
 }
 
 pub fn Node.crash(edit self) {
-  claim @journal == old @journal
+  claim not @is_up() and @journal == old @journal
 
   @memory = none
 }

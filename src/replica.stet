@@ -17,6 +17,21 @@ pub type Replica {
 // What a contributor wants a field to say. A value of none clears it.
 pub data Proposal { facility: Text, field: Text, new_value: Text? }
 
+pub spec fn says(change: Edit, proposal: Proposal) -> Bool {
+  change.facility == proposal.facility
+    and change.field == proposal.field
+    and change.new_value == proposal.new_value
+}
+
+// The edit's basis is just what its facility's record shows.
+pub spec fn is_based_on(change: Edit, known: Dataset) -> Bool {
+  every seen: Stamp {
+    change.basis.has(seen)
+      == (known.records.get(change.facility) is some(record)
+        and any _, shown in record { shown.stamp == seen })
+  }
+}
+
 pub fn Replica.new() -> Replica {
   Replica { dataset: Dataset(), edit_counts: Map(), latest_time: 0 }
 }
@@ -59,19 +74,11 @@ pub fn Replica.add_notice(edit self, notice: Notice) -> Bool {
 // this, since no other is sure to know which numbers are taken.
 pub fn Replica.draft_edit(self, author: Str, proposal: Proposal, now: Int) -> Edit {
   claim result.stamp == Stamp { time: max(now, @latest_time + 1), id: @next_id(author) }
-  claim result.facility == proposal.facility and result.field == proposal.field
-  claim result.new_value == proposal.new_value
+  claim says(result, proposal) and is_based_on(result, @dataset)
 
   // It reuses no number, and even if the clock is slow, it's later than all that its author saw.
   claim not @dataset.edits.has(result.stamp.id)
   claim every _, held in @dataset.edits { held.stamp.is_before(result.stamp) }
-
-  // Its basis is just what the facility's record shows.
-  claim every seen: Stamp {
-    result.basis.has(seen)
-      == (@dataset.records.get(proposal.facility) is some(record)
-        and any _, change in record { change.stamp == seen })
-  }
 
   record = @dataset.records.get(proposal.facility)
   Edit {
