@@ -112,37 +112,52 @@ spec fn trusted_edit(dataset: Dataset, id: EditId) -> Frozen<Edit>? {
 }
 
 // The data depends on the trusted edits alone. A distrusted edit has no effect, and nor does the
-// order in which a node heard things.
+// order in which a node heard things, or what an edit's author had seen.
 pub proof fn only_trusted_edits_matter(a: Dataset, b: Dataset, facility: Text, field: Text) {
-  require every id: EditId { trusted_edit(a, id) == trusted_edit(b, id) }
-  claim shown(a.records, facility, field) == shown(b.records, facility, field)
+  require every id: EditId { is_same_work(trusted_edit(a, id), trusted_edit(b, id)) }
+  claim is_same_work(shown(a.records, facility, field), shown(b.records, facility, field))
+  claim if every id: EditId { trusted_edit(a, id) == trusted_edit(b, id) } {
+    shown(a.records, facility, field) == shown(b.records, facility, field)
+  }
+
   claim a.value(facility, field) == b.value(facility, field)
 
   // Whichever edit one of them shows, the other holds and trusts, and so shows nothing older.
   if shown(a.records, facility, field) is some(in_a) {
     prove trusted_edit(a, in_a.stamp.id) == in_a
-    prove is_as_new_as(b.records, in_a)
+    prove trusted_edit(b, in_a.stamp.id) is some(twin) and is_as_new_as(b.records, twin)
   }
 
   if shown(b.records, facility, field) is some(in_b) {
     prove trusted_edit(b, in_b.stamp.id) == in_b
-    prove is_as_new_as(a.records, in_b)
+    prove trusted_edit(a, in_b.stamp.id) is some(twin) and is_as_new_as(a.records, twin)
   }
 }
 
-// Once every notice is lifted, a node shows the same data as one that never heard of any.
+// The two are one piece of work, though their author may have seen different things beside it.
+pub spec fn is_same_work(a: Frozen<Edit>?, b: Frozen<Edit>?) -> Bool {
+  one = a else return b is none
+  other = b else return false
+  one.stamp == other.stamp
+    and one.facility == other.facility
+    and one.field == other.field
+    and one.new_value == other.new_value
+}
+
+pub spec fn has_the_same_work(a: Dataset, b: Dataset) -> Bool {
+  every id: EditId { is_same_work(a.edits.get(id), b.edits.get(id)) }
+}
+
+// Once every notice is lifted, a node shows the same data as one that never heard of any. An edit
+// that was made under a notice may have another basis in each of them.
 pub proof fn lifting_restores_the_data(
   lifted: Dataset,
   untouched: Dataset,
   facility: Text,
   field: Text,
 ) {
-  require lifted.edits == untouched.edits
-  require every moderator: Text, contributor: Text {
-    (lifted.trust.notice(moderator, contributor)?.after is none)
-      and untouched.trust.notice(moderator, contributor) is none
-  }
-
+  require has_the_same_work(lifted, untouched)
+  require lifted.trust.has_none_in_force() and untouched.trust.has_none_in_force()
   claim lifted.value(facility, field) == untouched.value(facility, field)
 
   only_trusted_edits_matter(lifted, untouched, facility, field)

@@ -11,7 +11,7 @@ pub type Node {
   pub readonly journal: List<Entry>,  // This stands for the disk.
   pub readonly memory: Replica?,      // This is none while the node is down.
 }
-  claim is_numbered_in_order(@journal)
+  claim is_numbered_in_order(@journal) and has_no_rival_notices(@journal)
 
   // The journal only grows.
   claim every method {
@@ -31,6 +31,21 @@ spec fn is_numbered_in_order(journal: [Entry]) -> Bool {
   every at, entry in journal {
     if entry is :change(change) {
       change.stamp.id.number == edits_by(change.stamp.id.author, journal[..at]) + 1
+    }
+  }
+}
+
+// One revision of a notice says one thing.
+spec fn has_no_rival_notices(journal: [Entry]) -> Bool {
+  every first in journal {
+    every second in journal {
+      if first is :notice(a)
+          and second is :notice(b)
+          and a.moderator == b.moderator
+          and a.contributor == b.contributor
+          and a.revision == b.revision {
+        a == b
+      }
     }
   }
 }
@@ -152,4 +167,17 @@ pub fn Node.restart(edit self) {
   }
 
   @memory = replica
+}
+
+// A running node knows just what its journal says. So a crash and a restart change nothing: no edit
+// is lost, and no notice that was narrowed or lifted comes back.
+pub proof fn the_journal_decides_what_is_known(a: Node, b: Node) {
+  require a.is_up() and b.is_up() and a.journal == b.journal
+
+  spec one = a.running().dataset
+  spec other = b.running().dataset
+  claim every id: EditId { one.edits.get(id) == other.edits.get(id) }
+  claim every moderator: Text, contributor: Text {
+    one.trust.notice(moderator, contributor) == other.trust.notice(moderator, contributor)
+  }
 }

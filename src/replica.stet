@@ -12,7 +12,11 @@ pub type Replica {
   claim every id: EditId {
     @dataset.edits.has(id) == (1 <= id.number <= (@edit_counts.get(id.author) else 0))
   }
-  claim every _, change in @dataset.edits { change.stamp.time <= @latest_time }
+
+  // The latest time depends on the edits alone, so no notice or restart can shift it.
+  claim @latest_time >= 0
+    and every _, change in @dataset.edits { change.stamp.time <= @latest_time }
+  claim @latest_time == 0 or any _, change in @dataset.edits { change.stamp.time == @latest_time }
 
 // What a contributor wants a field to say. A value of none clears it.
 pub data Proposal { facility: Text, field: Text, new_value: Text? }

@@ -71,5 +71,10 @@ pub fn Trust.distrusts(self, id: EditId) -> Bool {
   about.any((_, notice) => notice.after is some(cutoff) and id.number > cutoff)
 }
 
+// Every notice that has been heard of was lifted.
+pub spec fn Trust.has_none_in_force(self) -> Bool {
+  every moderator: Text, contributor: Text { @notice(moderator, contributor)?.after is none }
+}
+
 // Returns every notice, including those that were lifted.
 pub fn Trust.all(self) -> List<Notice> { @notices.values().flat_map(about => about.values()) }

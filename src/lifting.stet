@@ -1,0 +1,89 @@
+// Proves that lifting restores the data even if people went on working under the notices. It
+// follows a node through two histories, one with notices and one without. The command doesn't use
+// it.
+import ./dataset { has_the_same_work, is_same_work, lifting_restores_the_data }
+import ./edits { EditId }
+import ./moderation { Action, Refusal }
+import ./node { Node, the_journal_decides_what_is_known }
+import ./replica { Proposal, Replica }
+import ./trust { Notice }
+
+// The methods below are all that can happen to a node, so this covers any number of nodes, with any
+// clocks, and any order of events. A new way to change a Node needs a method here too.
+pub type Twins { moderated: Node, untouched: Node }
+  claim @moderated.memory is some(one)
+    and @untouched.memory is some(other)
+    and has_the_same_work(one.dataset, other.dataset)
+    and other.dataset.trust.has_none_in_force()
+
+pub fn Twins.new() -> Twins { Twins { moderated: Node(), untouched: Node() } }
+
+// The two edits get different bases if a notice hides something from their author.
+pub fn Twins.write(edit self, author: Str, proposal: Proposal, now: Int) {
+  proof next_stamps_agree(@moderated.running(), @untouched.running())
+  @moderated.write(author, proposal, now)
+  @untouched.write(author, proposal, now)
+}
+
+// Offers each twin the edit that its own peer holds. An edit never changes, so a peer still holds
+// any that it sent earlier.
+pub fn Twins.hear_edit(edit self, peer: Twins, id: EditId) {
+  proof next_stamps_agree(@moderated.running(), @untouched.running())
+  if peer.moderated.running().dataset.edits.get(id) is some(change) {
+    @moderated.store(:change(change))
+  }
+
+  if peer.untouched.running().dataset.edits.get(id) is some(change) {
+    @untouched.store(:change(change))
+  }
+}
+
+pub fn Twins.moderate(edit self, moderator: Str, contributor: Str, action: Action) {
+  @moderated.moderate(moderator, contributor, action) catch Refusal(_) {}
+}
+
+pub fn Twins.hear_notice(edit self, notice: Notice) { @moderated.store(:notice(notice)) }
+
+// Only one twin crashes, so their crashes needn't coincide.
+pub fn Twins.reboot(edit self, is_moderated: Bool) {
+  if is_moderated { reboot(edit @moderated) } else { reboot(edit @untouched) }
+}
+
+fn reboot(edit node: Node) {
+  require node.is_up()
+
+  spec before = node
+  node.crash()
+  node.restart()
+  proof the_journal_decides_what_is_known(before, node)
+}
+
+// Whatever has happened, a node with no notice in force shows what it would have without them.
+pub proof fn lifting_undoes_any_history(twins: Twins, facility: Text, field: Text) {
+  require twins.moderated.running().dataset.trust.has_none_in_force()
+  claim twins.moderated.running().dataset.value(facility, field)
+    == twins.untouched.running().dataset.value(facility, field)
+
+  lifting_restores_the_data(
+    twins.moderated.running().dataset,
+    twins.untouched.running().dataset,
+    facility,
+    field,
+  )
+}
+
+proof fn next_stamps_agree(one: Replica, other: Replica) {
+  require has_the_same_work(one.dataset, other.dataset)
+  claim every author: Text {
+    (one.edit_counts.get(author) else 0) == (other.edit_counts.get(author) else 0)
+  } by {
+    spec last = EditId {
+      author,
+      number: max(one.edit_counts.get(author) else 0, other.edit_counts.get(author) else 0),
+    }
+
+    prove is_same_work(one.dataset.edits.get(last), other.dataset.edits.get(last))
+  }
+
+  claim one.latest_time == other.latest_time
+}
