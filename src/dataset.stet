@@ -134,6 +134,14 @@ pub proof fn only_trusted_edits_matter(a: Dataset, b: Dataset, facility: Text, f
   }
 }
 
+// The two hold the same edits, bases included, and the same revision of every notice.
+pub spec fn has_heard_the_same(a: Dataset, b: Dataset) -> Bool {
+  (every id: EditId { a.edits.get(id) == b.edits.get(id) })
+    and every moderator: Text, contributor: Text {
+      a.trust.notice(moderator, contributor) == b.trust.notice(moderator, contributor)
+    }
+}
+
 // The two are one piece of work, though their author may have seen different things beside it.
 pub spec fn is_same_work(a: Frozen<Edit>?, b: Frozen<Edit>?) -> Bool {
   one = a else return b is none

@@ -1,5 +1,6 @@
 // A replica with a disk. Whatever it takes in is written to its journal before anybody can see it,
 // so a crash can't make it forget a notice, or give out an edit's number twice.
+import ./dataset { has_heard_the_same }
 import ./edits { Edit, EditId, Stamp }
 import ./moderation { Action, carries_out, is_allowed }
 import ./replica { Proposal, Replica, is_based_on, says }
@@ -174,10 +175,5 @@ pub fn Node.restart(edit self) {
 pub proof fn the_journal_decides_what_is_known(a: Node, b: Node) {
   require a.is_up() and b.is_up() and a.journal == b.journal
 
-  spec one = a.running().dataset
-  spec other = b.running().dataset
-  claim every id: EditId { one.edits.get(id) == other.edits.get(id) }
-  claim every moderator: Text, contributor: Text {
-    one.trust.notice(moderator, contributor) == other.trust.notice(moderator, contributor)
-  }
+  claim has_heard_the_same(a.running().dataset, b.running().dataset)
 }

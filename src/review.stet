@@ -1,6 +1,6 @@
 // Finds the trusted edits that relied on distrusted ones. They stay in the data, but a person
 // should look at them.
-import ./dataset { Dataset }
+import ./dataset { Dataset, has_heard_the_same }
 import ./edits { Edit, EditId, Stamp }
 
 pub data Flag {
@@ -24,6 +24,8 @@ fn flagged_stamps(dataset: Dataset) -> Set<Stamp> {
     result.has(change.stamp) == needs_review(dataset, change, result)
   }
 
+  claim if dataset.trust.has_none_in_force() { result.is_empty() }
+
   // In this order, an edit's whole basis has been judged before the edit itself is.
   oldest_first = dataset.edits.values().sorted_by(change => change.stamp.time)
   var flagged = Set<Stamp>()
@@ -35,6 +37,8 @@ fn flagged_stamps(dataset: Dataset) -> Set<Stamp> {
     invariant every i in 0..at {
       flagged.has(oldest_first[i].stamp) == needs_review(dataset, oldest_first[i], flagged)
     }
+
+    invariant if dataset.trust.has_none_in_force() { flagged.is_empty() }
 
     if dataset.trust.distrusts(change.stamp.id) { continue }
     if change.basis.any(seen => is_doubtful(dataset, seen, flagged)) { flagged.add(change.stamp) }
@@ -61,14 +65,51 @@ pub fn flags(dataset: Dataset) -> List<Flag> {
       })
   }
 
+  // Each is listed once, beside just those parts of its basis that put it on the list.
+  claim every i in 0..result.size {
+    every j in 0..i { result[i].change.stamp.id != result[j].change.stamp.id }
+  }
+
+  claim every flag in result {
+    every id: EditId {
+      flag.relied_on.has(id) == any seen in flag.change.basis {
+        seen.id == id and (dataset.trust.distrusts(id) or is_listed(result, seen))
+      }
+    }
+  }
+
+  // Nobody is asked to review anything once every notice is lifted.
+  claim if dataset.trust.has_none_in_force() { result.is_empty() }
+
   flagged = flagged_stamps(dataset)
   in_order = flagged.keys().sorted_by(stamp => (stamp.id.author[..], stamp.id.number))
-  list = in_order.map(stamp => {
-    change = dataset.edits[stamp.id]
-    doubtful = change.basis.filter(seen => is_doubtful(dataset, seen, flagged))
-    Flag { change, relied_on: doubtful.map(seen => seen.id) }
-  })
-
+  list = in_order.map(stamp => flag_for(dataset, dataset.edits[stamp.id], flagged))
   prove every stamp: Stamp { is_listed(list, stamp) == flagged.has(stamp) }
   list
+}
+
+fn flag_for(dataset: Dataset, change: Frozen<Edit>, flagged: Set<Stamp>) -> Flag {
+  claim result.change == change
+  claim every id: EditId {
+    result.relied_on.has(id) == any seen in change.basis {
+      seen.id == id and (dataset.trust.distrusts(id) or flagged.has(seen))
+    }
+  }
+
+  doubtful = change.basis.filter(seen => is_doubtful(dataset, seen, flagged))
+  Flag { change, relied_on: doubtful.map(seen => seen.id) }
+}
+
+// Nodes that have heard the same list the same edits, in whatever order they heard them.
+pub proof fn the_same_edits_are_listed(a: Dataset, b: Dataset, stamp: Stamp) {
+  require has_heard_the_same(a, b)
+  require flags(a) returns _, flags(b) returns _
+  claim is_listed(flags(a), stamp) == is_listed(flags(b), stamp)
+  decreases stamp.time - Int.min_value()
+
+  if a.edits.get(stamp.id) is some(change) and change.stamp == stamp {
+    prove every seen in change.basis { is_listed(flags(a), seen) == is_listed(flags(b), seen) } by {
+      the_same_edits_are_listed(a, b, seen)
+    }
+  }
 }
