@@ -5,7 +5,6 @@ import ./moderation
 import ./node { Node }
 import ./replica { Proposal }
 import ./review
-import ./trust { Notice }
 
 // Each person has a node of their own, and is both a contributor and a moderator.
 type Person = ann | bo | bot

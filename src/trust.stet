@@ -77,4 +77,11 @@ pub spec fn Trust.has_none_in_force(self) -> Bool {
 }
 
 // Returns every notice, including those that were lifted.
-pub fn Trust.all(self) -> List<Notice> { @notices.values().flat_map(about => about.values()) }
+pub fn Trust.all(self) -> List<Notice> {
+  claim every notice in result { @notice(notice.moderator, notice.contributor) == notice }
+  claim every moderator: Text, contributor: Text {
+    if @notice(moderator, contributor) is some(notice) { result.has(notice) }
+  }
+
+  @notices.values().flat_map(about => about.values())
+}
