@@ -1,11 +1,13 @@
 // Runs several nodes on the simulated network, and crashes them. The seed decides every fault.
 import random
 import ./dataset { Dataset }
+import ./edits { EditId }
 import ./gossip { Batch, Summary }
-import ./moderation { Action }
+import ./history { History }
+import ./moderation { Action, carries_out }
 import ./network { Faults, Network, Packet, happens, no_faults }
-import ./node { Node }
-import ./replica { Proposal }
+import ./node { Entry, Node }
+import ./replica { Proposal, says }
 
 const max_downtime_ticks = 10
 
@@ -28,6 +30,63 @@ pub type Cluster {
   // All that was made anywhere. No node sees this: it tells `settle` when to stop.
   issued: Summary,
   crashes: Int = 0,
+  pub readonly history: ProofOnly<History> = proof_only(History.new()),
+}
+  claim is_tallied(@history, @issued, @clock)
+  claim every method except [write, moderate] { identical(@history, old @history) }
+
+  // No node or packet holds anything that nobody made, so an edit's number names one edit
+  // everywhere.
+  claim every host in @hosts {
+    every entry in host.node.journal { @history.accounts_for(entry) }
+  }
+  claim carries_only(@network, @history)
+
+  // Whatever somebody made is in the journal at their home.
+  claim every id: EditId {
+    if @history.edits.get(id) is some(change) {
+      is_kept_at(@hosts, @history.author_homes.get(id.author), :change(change))
+    }
+  }
+  claim every moderator: Text, contributor: Text {
+    if @history.notices.get((moderator, contributor)) is some(notice) {
+      is_kept_at(@hosts, @history.moderator_homes.get(moderator), :notice(notice))
+    }
+  }
+
+spec fn is_tallied(made: History, issued: Summary, clock: Int) -> Bool {
+  clock >= 0
+    and (every id: EditId {
+      made.edits.has(id) == (1 <= id.number <= (issued.edit_counts.get(id.author) else 0))
+        and if made.edits.get(id) is some(change) {
+          change.stamp.id == id and change.stamp.time <= clock
+        }
+    })
+    and every moderator: Text, contributor: Text {
+      spec newest = made.notices.get((moderator, contributor))
+      issued.revisions.get((moderator, contributor)) == newest?.revision
+        and if newest is some(notice) {
+          notice.moderator == moderator and notice.contributor == contributor
+        }
+    }
+}
+
+spec fn is_genuine(message: Message, made: History) -> Bool {
+  if message is :answer(batch) {
+    every entry in batch { made.accounts_for(entry) }
+  } else {
+    true
+  }
+}
+
+spec fn carries_only(network: Network<Message>, made: History) -> Bool {
+  every _, packets in network.in_flight {
+    every packet in packets { is_genuine(packet.message, made) }
+  }
+}
+
+spec fn is_kept_at(hosts: [Host], home: Int?, entry: Entry) -> Bool {
+  home is some(at) and 0 <= at < hosts.size and hosts[at].node.journal.has(entry)
 }
 
 // The node was crashed on purpose, and hasn't been restarted.
@@ -44,19 +103,48 @@ pub fn Cluster.add_node(edit self) -> Int {
   @hosts.size - 1
 }
 
-// All of an author's edits have to be made at the same node.
 pub fn Cluster.write(edit self, home: Int, author: Str, proposal: Proposal) {
+  // All of an author's edits have to be made at the same node.
+  proved require (@history.author_homes.get(author) else home) == home
+  claim if fails { identical(@history, old @history) }
+  claim if succeeds {
+    @hosts[home].node.journal.last() is some(:change(made))
+      and identical(@history, (old @history).with_entry(:change(made), home))
+      and says(made, proposal)
+      and made.stamp.id.author == author
+      and made.stamp.id.number == ((old @issued).edit_counts.get(author) else 0) + 1
+      and made.stamp.time == old @clock + 1
+  }
+
   @wait_until_up(home)
+  proof a_home_knows_its_author(self, home, @hosts[home].node.running().next_id(author))
   @clock += 1
   @hosts[home].node.write(author, proposal, now: @clock)
   @issued.edit_counts.get_or_insert(author, 0) += 1
+  @history = proof_only(@history.with_entry(newest_entry(@hosts[home].node), home))
 }
 
-// All of a moderator's notices have to be made at the same node.
 pub fn Cluster.moderate(edit self, home: Int, moderator: Str, contributor: Str, action: Action) {
+  // All of a moderator's notices have to be made at the same node.
+  proved require (@history.moderator_homes.get(moderator) else home) == home
+  claim if fails { identical(@history, old @history) }
+  claim if succeeds {
+    @hosts[home].node.journal.last() is some(:notice(made))
+      and identical(@history, (old @history).with_entry(:notice(made), home))
+      and carries_out(made, moderator, contributor, action)
+  }
+
   @wait_until_up(home)
+  proof a_home_knows_its_notice(self, home, moderator, contributor)
   @hosts[home].node.moderate(moderator, contributor, action)
   @issued.revisions.increment((moderator, contributor))
+  @history = proof_only(@history.with_entry(newest_entry(@hosts[home].node), home))
+}
+
+spec fn newest_entry(node: Node) -> Entry {
+  require node.journal.size > 0
+
+  node.journal[node.journal.size - 1]
 }
 
 pub fn Cluster.look_at(edit self, at: Int) -> Dataset {
@@ -65,6 +153,8 @@ pub fn Cluster.look_at(edit self, at: Int) -> Dataset {
 }
 
 fn Cluster.wait_until_up(edit self, at: Int) {
+  claim if succeeds { 0 <= at < @hosts.size and @hosts[at].node.is_up() }
+
   while not @hosts[at].node.is_up() {
     if @hosts[at].restart_at is none { fail NodeIsDown {} }
     @tick(@faults)
@@ -134,13 +224,29 @@ fn Cluster.tick(edit self, faults: Faults) {
 }
 
 fn Cluster.deliver(edit self, packet: Packet<Message>, is_crashing: Bool, faults: Faults) {
+  proved require is_genuine(packet.message, @history)
+
   edit node = @hosts[packet.to].node
   if not node.is_up() { return }
 
   match packet.message {
-    :ask(summary) => for batch in take gossip.answer(node.running(), summary) {
-      reply = Packet { from: packet.to, to: packet.from, message: Message.answer(batch) }
-      @network.send(reply, faults, edit @rng)
+    :ask(summary) => {
+      batches = gossip.answer(node.running(), summary)
+      prove every batch in batches {
+        every entry in batch { node.journal.has(entry) }
+      }
+
+      prove every batch in batches {
+        every entry in batch { @history.accounts_for(entry) }
+      }
+
+      for batch in take batches {
+        invariant carries_only(@network, @history)
+
+        reply = Packet { from: packet.to, to: packet.from, message: Message.answer(batch) }
+        prove is_genuine(reply.message, @history)
+        @network.send(reply, faults, edit @rng)
+      }
     }
     :answer(batch) => {
       // A crash can come partway through a batch.
@@ -162,4 +268,37 @@ fn Cluster.ask_a_peer(edit self, from: Int, faults: Faults) {
 pub fn Cluster.statistics(self) -> Text {
   "ticks {@network.ticks}, packets {@network.sent}, lost {@network.lost}, "
     + "repeated {@network.repeated}, crashes {@crashes}"
+}
+
+// An author's next number at their home is the next one anywhere, and no node is ahead of the
+// clock.
+proof fn a_home_knows_its_author(cluster: Cluster, home: Int, next: EditId) {
+  require 0 <= home < cluster.hosts.size and cluster.hosts[home].node.is_up()
+  require (cluster.history.author_homes.get(next.author) else home) == home
+
+  spec replica = cluster.hosts[home].node.running()
+  claim (replica.edit_counts.get(next.author) else 0)
+    == (cluster.issued.edit_counts.get(next.author) else 0)
+  claim replica.latest_time <= cluster.clock
+
+  prove every id: EditId {
+    if replica.dataset.edits.get(id) is some(change) { cluster.history.edits.get(id) == change }
+  }
+
+  spec last = EditId {
+    ..next,
+    number: max(
+      replica.edit_counts.get(next.author) else 0,
+      cluster.issued.edit_counts.get(next.author) else 0,
+    ),
+  }
+
+  prove replica.dataset.edits.has(last) == cluster.history.edits.has(last)
+}
+
+proof fn a_home_knows_its_notice(cluster: Cluster, home: Int, moderator: Text, contributor: Text) {
+  require 0 <= home < cluster.hosts.size and cluster.hosts[home].node.is_up()
+  require (cluster.history.moderator_homes.get(moderator) else home) == home
+  claim cluster.hosts[home].node.running().dataset.trust.notice(moderator, contributor)
+    == cluster.history.notices.get((moderator, contributor))
 }

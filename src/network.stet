@@ -15,8 +15,8 @@ pub const max_delay_ticks = 5
 pub data Packet<T> { from: Int, to: Int, message: T }
 
 pub type Network<T> {
-  in_flight: Map<Int, List<Packet<T>>>,  // By the tick at which they arrive.
-  cut_off: Set<Int>,                     // These nodes can only reach each other.
+  pub readonly in_flight: Map<Int, List<Packet<T>>>,  // By the tick at which they arrive.
+  cut_off: Set<Int>,                                  // These nodes can only reach each other.
   pub readonly ticks: Int = 0,
   pub readonly sent: Int = 0,
   pub readonly lost: Int = 0,

@@ -15,6 +15,17 @@ type Session {
   homes: Map<(Role, Text), Int>,  // A home never changes, since it gives out its person's numbers.
   output: Text = "",
 }
+  // Everybody's edits and notices have been made at their own home.
+  claim every name: Text {
+    if @cluster.history.author_homes.get(name) is some(at) {
+      @homes.get((:contributor, name)) == at
+    }
+  }
+  claim every name: Text {
+    if @cluster.history.moderator_homes.get(name) is some(at) {
+      @homes.get((:moderator, name)) == at
+    }
+  }
 
 // Runs every line, lets the cluster settle, and reports what the nodes agree on.
 pub fn play(text: Str, seed: Int, faults: Faults) -> Outcome {
