@@ -1,6 +1,6 @@
 // Runs several nodes on the simulated network, and crashes them. The seed decides every fault.
 import random
-import ./dataset { Dataset }
+import ./dataset { Dataset, has_heard_the_same }
 import ./edits { EditId }
 import ./gossip { Batch, Summary }
 import ./history { History }
@@ -34,6 +34,9 @@ pub type Cluster {
 }
   claim is_tallied(@history, @issued, @clock)
   claim every method except [write, moderate] { identical(@history, old @history) }
+
+  // No node ever forgets.
+  claim every method { have_only_grown(old @hosts, @hosts) }
 
   // No node or packet holds anything that nobody made, so an edit's number names one edit
   // everywhere.
@@ -69,6 +72,12 @@ spec fn is_tallied(made: History, issued: Summary, clock: Int) -> Bool {
           notice.moderator == moderator and notice.contributor == contributor
         }
     }
+}
+
+spec fn have_only_grown(before: [Host], now: [Host]) -> Bool {
+  before.size <= now.size and every at, host in before {
+    every entry in host.node.journal { now[at].node.journal.has(entry) }
+  }
 }
 
 spec fn is_genuine(message: Message, made: History) -> Bool {
@@ -185,25 +194,56 @@ pub fn Cluster.wait(edit self, ticks: Int) {
 
 // Heals the network, restarts every node, and runs until each has heard everything.
 pub fn Cluster.settle(edit self) {
+  claim @is_settled()
+
   @heal()
   for at in 0..@hosts.size { @restart(at) }
 
   // A node never forgets, so one that has caught up needn't be looked at again.
   calm_from = @network.ticks + faulty_settling_ticks
   for at in 0..@hosts.size {
+    invariant every i in 0..at { @history.is_all_in(@hosts[i].node.journal) }
+
     while not @is_caught_up(at) {
+      invariant every i in 0..at { @history.is_all_in(@hosts[i].node.journal) }
+
       @tick(if @network.ticks < calm_from { @faults } else { no_faults })
     }
   }
 
-  for at in 0..@hosts.size { @restart(at) }
+  for at in 0..@hosts.size {
+    invariant every host in @hosts { @history.is_all_in(host.node.journal) }
+    invariant every i in 0..at { @hosts[i].node.is_up() }
+
+    @restart(at)
+  }
+}
+
+// Every node is running, and has heard all that was made anywhere.
+pub spec fn Cluster.is_settled(self) -> Bool {
+  every host in @hosts {
+    host.node.memory is some(replica) and @history.is_known_to(replica.dataset)
+  }
+}
+
+// Returns what every node knows.
+pub fn Cluster.agreed(self) -> read Dataset {
+  proved require @is_settled()
+  claim @history.is_known_to(result)
+  claim every host in @hosts { has_heard_the_same(host.node.running().dataset, result) }
+
+  @hosts[0].node.running().dataset
 }
 
 fn Cluster.is_caught_up(self, at: Int) -> Bool {
+  claim if result { @history.is_all_in(@hosts[at].node.journal) }
+
   @hosts[at].node.memory is some(replica) and gossip.summarize(replica) == @issued
 }
 
 fn Cluster.tick(edit self, faults: Faults) {
+  claim @hosts.size == (old @hosts).size
+
   var is_crashing = List<Bool>()
   for host in @hosts {
     is_crashing.push(host.node.is_up() and happens(faults.crash, edit @rng))

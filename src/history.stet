@@ -1,5 +1,6 @@
 // All that people have made, at any node. No node sees this and it's never built: the claims on the
 // cluster hold its nodes and packets up against it.
+import ./dataset { Dataset }
 import ./edits { Edit, EditId }
 import ./node { Entry }
 import ./trust { Notice }
@@ -42,4 +43,22 @@ pub spec fn History.accounts_for(self, entry: Entry) -> Bool {
     :notice(notice) => @notices.get((notice.moderator, notice.contributor)) is some(newest)
       and (notice.revision < newest.revision or notice == newest)
   }
+}
+
+// The journal has every edit, and the newest revision of every notice.
+pub spec fn History.is_all_in(self, journal: [Entry]) -> Bool {
+  (every id: EditId {
+    if @edits.get(id) is some(change) { journal.has(:change(change)) }
+  })
+    and every moderator: Text, contributor: Text {
+      if @notices.get((moderator, contributor)) is some(notice) { journal.has(:notice(notice)) }
+    }
+}
+
+// The dataset has heard all that was made, and nothing else.
+pub spec fn History.is_known_to(self, known: Dataset) -> Bool {
+  (every id: EditId { known.edits.get(id) == @edits.get(id) })
+    and every moderator: Text, contributor: Text {
+      known.trust.notice(moderator, contributor) == @notices.get((moderator, contributor))
+    }
 }

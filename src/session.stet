@@ -44,7 +44,7 @@ pub fn play(text: Str, seed: Int, faults: Faults) -> Outcome {
 
   if session.nodes.is_empty() { fail ScriptError.no_nodes }
   session.cluster.settle()
-  agreed = session.cluster.look_at(0) catch NodeIsDown(_) { panic("settling restarts every node") }
+  agreed = session.cluster.agreed()
   Outcome {
     output: "{session.output}== Every node, once settled ==\n{report.describe(agreed)}",
     statistics: session.cluster.statistics(),
