@@ -32,7 +32,8 @@ pub type Cluster {
   crashes: Int = 0,
   pub readonly history: ProofOnly<History> = proof_only(History.new()),
 }
-  claim is_tallied(@history, @issued, @clock)
+  claim @history.is_filed_by_name() and is_tallied(@history, @issued)
+  claim @history.is_stamped_in_order() and @clock == @history.writes.size
   claim every method except [write, moderate] { identical(@history, old @history) }
 
   // No node ever forgets.
@@ -57,20 +58,16 @@ pub type Cluster {
     }
   }
 
-spec fn is_tallied(made: History, issued: Summary, clock: Int) -> Bool {
-  clock >= 0
+spec fn is_tallied(made: History, issued: Summary) -> Bool {
+  (every author: Text {
+    (issued.edit_counts.get(author) else 0) == made.count_by(author)
+  })
     and (every id: EditId {
       made.edits.has(id) == (1 <= id.number <= (issued.edit_counts.get(id.author) else 0))
-        and if made.edits.get(id) is some(change) {
-          change.stamp.id == id and change.stamp.time <= clock
-        }
     })
     and every moderator: Text, contributor: Text {
-      spec newest = made.notices.get((moderator, contributor))
-      issued.revisions.get((moderator, contributor)) == newest?.revision
-        and if newest is some(notice) {
-          notice.moderator == moderator and notice.contributor == contributor
-        }
+      issued.revisions.get((moderator, contributor))
+        == made.notices.get((moderator, contributor))?.revision
     }
 }
 
@@ -121,7 +118,7 @@ pub fn Cluster.write(edit self, home: Int, author: Str, proposal: Proposal) {
       and identical(@history, (old @history).with_entry(:change(made), home))
       and says(made, proposal)
       and made.stamp.id.author == author
-      and made.stamp.id.number == ((old @issued).edit_counts.get(author) else 0) + 1
+      and made.stamp.id.number == (old @history).count_by(made.stamp.id.author) + 1
       and made.stamp.time == old @clock + 1
   }
 
@@ -217,6 +214,10 @@ pub fn Cluster.settle(edit self) {
 
     @restart(at)
   }
+
+  prove every host in @hosts { @history.is_known_to(host.node.running().dataset) } by {
+    history.a_full_journal_is_known(@history, host.node)
+  }
 }
 
 // Every node is running, and has heard all that was made anywhere.
@@ -231,6 +232,13 @@ pub fn Cluster.agreed(self) -> read Dataset {
   proved require @is_settled()
   claim @history.is_known_to(result)
   claim every host in @hosts { has_heard_the_same(host.node.running().dataset, result) }
+
+  // At every node, each field has the value of the last trusted line that wrote it.
+  claim every facility: Text, field: Text {
+    result.value(facility, field) == @history.value(facility, field)
+  } by {
+    history.the_last_trusted_line_decides(@history, result, facility, field)
+  }
 
   @hosts[0].node.running().dataset
 }

@@ -1,11 +1,26 @@
 // All that people have made, at any node. No node sees this and it's never built: the claims on the
 // cluster hold its nodes and packets up against it.
-import ./dataset { Dataset }
+import ./dataset { Dataset, shown }
 import ./edits { Edit, EditId }
-import ./node { Entry }
+import ./moderation { Action, carries_out }
+import ./node { Entry, Node }
+import ./replica { Proposal }
 import ./trust { Notice }
 
+// What a `set` or `clear` line did. Nothing in it depends on a notice, or on the network.
+pub spec data Written { id: EditId, facility: Text, field: Text, new_value: Text? }
+
+pub spec fn Written.of(change: Edit) -> Written {
+  Written {
+    id: change.stamp.id,
+    facility: change.facility,
+    field: change.field,
+    new_value: change.new_value,
+  }
+}
+
 pub spec data History {
+  writes: List<Written>,  // In the script's order.
   edits: SpecMap<EditId, Frozen<Edit>>,
   notices: SpecMap<(Text, Text), Notice>,  // The newest revisions, by moderator and contributor.
   author_homes: SpecMap<Text, Int>,        // Where each has made their edits so far.
@@ -14,6 +29,7 @@ pub spec data History {
 
 pub spec fn History.new() -> History {
   History {
+    writes: [],
     edits: SpecMap<EditId, Frozen<Edit>>(),
     notices: SpecMap<(Text, Text), Notice>(),
     author_homes: SpecMap<Text, Int>(),
@@ -25,6 +41,7 @@ pub spec fn History.with_entry(self, entry: Entry, home: Int) -> History {
   match entry {
     :change(change) => History {
       ..self,
+      writes: @writes + [Written.of(change)],
       edits: @edits.with_entry(change.stamp.id, change),
       author_homes: @author_homes.with_entry(change.stamp.id.author, home),
     }
@@ -34,6 +51,41 @@ pub spec fn History.with_entry(self, entry: Entry, home: Int) -> History {
       moderator_homes: @moderator_homes.with_entry(notice.moderator, home),
     }
   }
+}
+
+pub spec fn History.count_by(self, author: Text) -> Int {
+  @writes.count(write => write.id.author == author)
+}
+
+// All that's new is the author's next edit, which says what was proposed.
+pub spec fn History.is_after_write(
+  self,
+  before: History,
+  author: Text,
+  proposal: Proposal,
+) -> Bool {
+  write = @writes.last() else return false
+  @writes == before.writes + [write]
+    and write.id.author == author
+    and write.id.number == before.count_by(author) + 1
+    and write.facility == proposal.facility
+    and write.field == proposal.field
+    and write.new_value == proposal.new_value
+    and identical(@notices, before.notices)
+}
+
+// All that's new is the moderator's notice, which does what was asked.
+pub spec fn History.is_after_notice(
+  self,
+  before: History,
+  moderator: Text,
+  contributor: Text,
+  action: Action,
+) -> Bool {
+  notice = @notices.get((moderator, contributor)) else return false
+  carries_out(notice, moderator, contributor, action)
+    and identical(@notices, before.notices.with_entry((moderator, contributor), notice))
+    and @writes == before.writes
 }
 
 // The entry is one that somebody made, or else a notice that has been revised since.
@@ -61,4 +113,92 @@ pub spec fn History.is_known_to(self, known: Dataset) -> Bool {
     and every moderator: Text, contributor: Text {
       known.trust.notice(moderator, contributor) == @notices.get((moderator, contributor))
     }
+}
+
+pub proof fn a_full_journal_is_known(made: History, node: Node) {
+  require made.is_filed_by_name() and node.is_up() and made.is_all_in(node.journal)
+  require every entry in node.journal { made.accounts_for(entry) }
+  claim made.is_known_to(node.running().dataset)
+}
+
+pub spec fn History.is_filed_by_name(self) -> Bool {
+  (every id: EditId {
+    if @edits.get(id) is some(change) { change.stamp.id == id }
+  })
+    and every moderator: Text, contributor: Text {
+      if @notices.get((moderator, contributor)) is some(notice) {
+        notice.moderator == moderator and notice.contributor == contributor
+      }
+    }
+}
+
+// Each edit's time is its position in the script.
+pub spec fn History.is_stamped_in_order(self) -> Bool {
+  (every at, write in @writes {
+    @edits.get(write.id) is some(change) and change.stamp.time == at + 1
+  })
+    and every id: EditId {
+      if @edits.get(id) is some(change) {
+        1 <= change.stamp.time <= @writes.size
+          and @writes[change.stamp.time - 1] == Written.of(change)
+      }
+    }
+}
+
+pub spec fn History.distrusts(self, id: EditId) -> Bool {
+  any moderator: Text {
+    @notices.get((moderator, id.author))?.after is some(cutoff) and id.number > cutoff
+  }
+}
+
+pub spec fn History.has_no_notice_in_force(self) -> Bool {
+  every moderator: Text, contributor: Text { @notices.get((moderator, contributor))?.after is none }
+}
+
+// What the field should show: the value of the last trusted line that wrote it.
+pub spec fn History.value(self, facility: Text, field: Text) -> Text? {
+  at = try @writes.find_last_where(
+    write => write.facility == facility and write.field == field and not @distrusts(write.id)
+  )
+  @writes[at].new_value
+}
+
+pub proof fn the_last_trusted_line_decides(
+  made: History,
+  known: Dataset,
+  facility: Text,
+  field: Text,
+) {
+  require made.is_stamped_in_order() and made.is_known_to(known)
+  claim known.value(facility, field) == made.value(facility, field)
+
+  prove every id: EditId { known.trust.distrusts(id) == made.distrusts(id) }
+
+  if shown(known.records, facility, field) is some(latest) {
+    prove made.edits.get(latest.stamp.id) == latest
+    prove made.writes[latest.stamp.time - 1] == Written.of(latest)
+  }
+
+  if made.writes.find_last_where(
+    write => write.facility == facility and write.field == field and not made.distrusts(write.id)
+  ) is some(at) {
+    prove known.edits.get(made.writes[at].id) is some(change)
+      and change.stamp.time == at + 1
+      and change.facility == facility
+      and change.field == field
+    prove shown(known.records, facility, field) is some(latest) and latest.stamp.time >= at + 1
+  }
+}
+
+// Two runs with the same `set` and `clear` lines end with the same data once every notice is
+// lifted, whatever notices, faults and outages each had on the way.
+pub proof fn lifted_notices_leave_no_trace(
+  lifted: History,
+  untouched: History,
+  facility: Text,
+  field: Text,
+) {
+  require lifted.writes == untouched.writes
+  require lifted.has_no_notice_in_force() and untouched.has_no_notice_in_force()
+  claim lifted.value(facility, field) == untouched.value(facility, field)
 }

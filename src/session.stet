@@ -56,6 +56,17 @@ fn Session.run_line(edit self, line: Str) {
 }
 
 fn Session.run(edit self, command: Command) {
+  // Only a line that writes or moderates makes anything, and it makes just what it says.
+  spec before = old @cluster.history
+  claim if succeeds {
+    match command {
+      :write(author, proposal) => @cluster.history.is_after_write(before, author, proposal)
+      :moderate(moderator, contributor, action) =>
+        @cluster.history.is_after_notice(before, moderator, contributor, action)
+      else => identical(@cluster.history, before)
+    }
+  }
+
   match command {
     :add_nodes(names) => for name in names { @add_node(name) }
     :add_person(role, name, home) => @add_person(role, name, home)
