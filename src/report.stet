@@ -1,6 +1,7 @@
 // Prints what a node knows. Everything is sorted, so nodes that agree print the same text.
 import unicode
 import ./dataset { Dataset }
+import ./edits { Edit }
 import ./review { Flag }
 
 type Row = List<Text>
@@ -28,6 +29,14 @@ fn section(title: Str, heading: Row, rows: List<Row>) -> Text {
 }
 
 fn data_rows(known: Dataset) -> List<Row> {
+  // There's a row for each field that has a value, and no other row.
+  claim every row in result { row.size == 4 and known.value(row[0], row[1]) == row[3] }
+  claim every facility: Text, field: Text {
+    if known.value(facility, field) is some(value) {
+      any row in result { row[0] == facility and row[1] == field and row[3] == value }
+    }
+  }
+
   var rows = List<Row>()
   for facility, record in known.records {
     for field, change in record {
@@ -51,7 +60,21 @@ fn notice_rows(known: Dataset) -> List<Row> {
   rows
 }
 
+spec fn is_replaced(known: Dataset, change: Edit) -> Bool {
+  any id, other in known.edits {
+    other.facility == change.facility
+      and other.field == change.field
+      and change.stamp.is_before(other.stamp)
+      and not known.trust.distrusts(id)
+  }
+}
+
 fn review_row(known: Dataset, flag: Flag) -> Row {
+  proved require known.edits.get(flag.change.stamp.id) == flag.change
+  proved require not known.trust.distrusts(flag.change.stamp.id)
+  claim result.size == 6
+    and result[2] == if is_replaced(known, flag.change) { "replaced" } else { "current" }
+
   change = flag.change
   relied_on = flag.relied_on.sorted_by(id => (id.author[..], id.number)).map(id => id.label())
 
