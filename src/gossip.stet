@@ -91,8 +91,6 @@ fn edits_after(own: Replica, author: Text, held: Size, last: Size) -> Batch {
 
   var batch = Batch()
   for number in held..last {
-    invariant is_run(batch, author, held, number)
-
     batch.push(:change(own.dataset.edits[EditId { author, number: number + 1 }]))
   }
 

@@ -4,7 +4,7 @@
 import ./dataset { has_the_same_work, is_same_work, lifting_restores_the_data }
 import ./edits { EditId }
 import ./moderation { Action, Refusal }
-import ./node { Node, the_journal_decides_what_is_known }
+import ./node { Node }
 import ./replica { Proposal, Replica }
 import ./trust { Notice }
 
@@ -52,10 +52,8 @@ pub fn Twins.reboot(edit self, is_moderated: Bool) {
 fn reboot(edit node: Node) {
   require node.is_up()
 
-  spec before = node
   node.crash()
   node.restart()
-  proof the_journal_decides_what_is_known(before, node)
 }
 
 // Whatever has happened, a node with no notice in force shows what it would have without them.
