@@ -4,7 +4,7 @@ import ./dataset { Dataset, has_heard_the_same }
 import ./edits { EditId }
 import ./gossip { Batch, Summary }
 import ./history { History }
-import ./moderation { Action, carries_out }
+import ./moderation { Action, Refusal, carries_out, is_allowed }
 import ./network { Faults, Network, Packet, happens, no_faults }
 import ./node { Entry, Node }
 import ./replica { Proposal, says }
@@ -32,6 +32,7 @@ pub type Cluster {
   crashes: Int = 0,
   pub readonly history: ProofOnly<History> = proof_only(History.new()),
 }
+  // The tally and the clock keep step with what's made, and no fault or outage changes that.
   claim @history.is_filed_by_name() and is_tallied(@history, @issued)
   claim @history.is_stamped_in_order() and @clock == @history.writes.size
   claim every method except [write, moderate] { identical(@history, old @history) }
@@ -133,6 +134,11 @@ pub fn Cluster.write(edit self, home: Int, author: Str, proposal: Proposal) {
 pub fn Cluster.moderate(edit self, home: Int, moderator: Str, contributor: Str, action: Action) {
   // All of a moderator's notices have to be made at the same node.
   proved require (@history.moderator_homes.get(moderator) else home) == home
+
+  // If its node is running, an action is refused just when the newest notice anywhere rules it out.
+  spec is_due = is_allowed(action, (old @history).notices.get((moderator, contributor))?.after)
+  claim if succeeds { is_due }
+  claim if fails Refusal(_) { not is_due }
   claim if fails { identical(@history, old @history) }
   claim if succeeds {
     @hosts[home].node.journal.last() is some(:notice(made))
@@ -233,7 +239,7 @@ pub fn Cluster.agreed(self) -> read Dataset {
   claim @history.is_known_to(result)
   claim every host in @hosts { has_heard_the_same(host.node.running().dataset, result) }
 
-  // At every node, each field has the value of the last trusted line that wrote it.
+  // Each field has the value of the last trusted line that wrote it.
   claim every facility: Text, field: Text {
     result.value(facility, field) == @history.value(facility, field)
   } by {

@@ -163,6 +163,7 @@ pub spec fn History.value(self, facility: Text, field: Text) -> Text? {
   @writes[at].new_value
 }
 
+// This holds at every node of a settled cluster.
 pub proof fn the_last_trusted_line_decides(
   made: History,
   known: Dataset,

@@ -30,3 +30,13 @@ test "an edit relies on what's shown, and not on what a notice has hidden" {
   expect replica.add_notice(Notice { moderator: "lin", contributor: "bot", revision: 1, after: 1 })
   expect replica.write("ann", "phone", "02-1234", now: 3).basis == [hours.stamp]
 }
+
+// NOTES.md has this as an open question. The command's clocks agree, so it can't happen there.
+test "a distrusted edit from a fast clock still moves a slow clock on" {
+  var home = Replica(), other = Replica()
+  expect home.add_notice(Notice { moderator: "lin", contributor: "bot", revision: 1, after: 0 })
+  _ = home.write("bot", "phone", "000", now: 100)
+  _ = home.write("ann", "hours", "9-17", now: 1)
+  expect home.add_edit(other.write("bo", "hours", "9-21", now: 2))
+  expect home.dataset.value("library", "hours") == "9-17"
+}
