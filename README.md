@@ -58,26 +58,59 @@ name is one word, and a value is the rest of its line. Every script ends as if w
 restart replays a node's journal, so pass `--crash 0` if a script that large also waits for long.
 
 ## What's proved
-These hold for any edits and notices, in any order:
-- A field shows the latest trusted edit to it that its node holds, or nothing if there's none. Two
-  nodes that hold the same trusted edits show the same data, so a distrusted edit has no effect.
+A proof covers the runs that finish. That a run does finish is only tested.
+
+**For one node,** with any edits and notices, in any order:
+- A field shows the latest trusted edit to it that the node holds, or nothing if there's none. Two
+  nodes that hold the same trusted edits show the same data, whichever distrusted ones they hold.
+  This takes the edits' times as given: if clocks disagree, a distrusted edit can move a later edit's
+  time (NOTES.md).
 - An edit is distrusted just when some moderator's newest notice covers it. An older revision that
   arrives late changes nothing.
-- Once every notice is lifted, a node shows the same data as one that holds the same edits and never
-  heard a notice. Notices don't change the number or the time that a new edit gets.
-- A node's journal only grows, and a running node holds exactly the edits in it, also after a
-  restart. So neither a notice nor a crash erases an edit.
-- A new edit records just what its node showed for that facility. An edit is listed for review just
-  when it's trusted, and something that it recorded is distrusted or is listed itself.
+- Making an edit adds just that edit to the journal, with its author's next number and a record of
+  what the node showed for that facility. Making a notice adds just the one that was asked for, and
+  it's refused only as NOTES.md says.
+- The journal only grows, and a restart brings back the same edits and notices. So neither a notice
+  nor a crash erases an edit, and no crash undoes a lift.
+- An edit is listed for review, once, just when it's trusted and something that it recorded is
+  distrusted or is listed itself. Just those are what it's said to have relied on, and it's `replaced`
+  just when the node holds a later trusted edit to its field. With no notice in force, none is listed.
+- The data's table has a row with the facility, field and value for each field that has a value, and
+  for no other.
+
+**For several nodes,** with any clocks:
+- Once every notice is lifted, a node shows the data that it would have if there had been none, even
+  if people went on working in between. This compares two histories in which the same edits reach the
+  same nodes at the same points.
+- Nodes that have heard the same edits and notices show the same data, and list the same edits.
+- An answer to a peer has all that the peer lacks, and nothing that the sender doesn't hold.
+
+**For a script,** with any seed, faults, partitions and crashes:
+- Each person writes at only one node, so no two edits share a number. A parsed line that writes or
+  moderates makes just what it says, and no other line makes anything.
+- After `settle`, every node is running, and holds every edit and the newest revision of every notice.
+  So the final report, which is made from one node, holds for all of them.
+- Each field then has the value of the last trusted line that wrote it. So the faults can't change the
+  settled data, and nor can a notice that was lifted.
 
 ## What's only tested
-- That gossip brings every edit and notice to every node, whatever the faults.
-- That a whole script, with its notices lifted, prints the same as it would without them.
-- That each person writes at only one node, which is what stops two edits from sharing a number.
-- The simulated network, reading scripts, and the printed tables, with their `relied on` and `status`
-  columns.
+- That gossip gets through, so that `settle` ends, and that a `wait` spreads what it can.
+- That each line is read rightly and played once, in order. That a person's node is the one that the
+  script named, and what `wait`, `partition`, `heal`, `crash`, `restart` and `show` do.
+- The rates and delays of the simulated faults, the options, the messages and the exit codes.
+- The printed text: the order and layout of rows, the edits' labels, the table of notices, and copying
+  each flag into its row.
+
+Drawn scripts with two moderators compare the whole output, apart from its spacing, with a model's
+(src/script_model.tests). Without faults, the model also predicts what each node has heard. With
+faults it's told that, and works out the rest.
+
+## What's checked at run time
+An edit is later than all that it records having seen. A node is running when it's asked to do
+anything, indexes are in range, and numbers don't overflow. If one of these fails, the program stops.
 
 ## The code
 The rules that a node follows are in src/: edits, trust, moderation, dataset, review, replica, node
 and gossip. None of them does any input or output. network and cluster are the simulation, and script,
-session, report and main are the command. NOTES.md has the choices that the spec left open.
+session, report and main are the command. history and lifting are only for proofs. NOTES.md has the
+choices that the spec left open.
