@@ -40,3 +40,21 @@ test "a distrusted edit from a fast clock still moves a slow clock on" {
   expect home.add_edit(other.write("bo", "hours", "9-21", now: 2))
   expect home.dataset.value("library", "hours") == "9-17"
 }
+
+test "with clocks that agree, a distrusted import can't sway which trusted edit is the later" {
+  var home = Replica(), other = Replica()
+  expect home.add_notice(Notice { moderator: "lin", contributor: "bot", revision: 1, after: 0 })
+  for _ in 0..each(0, 100) { _ = home.write("bot", "phone", "000", now: 10) }
+  earlier = home.write("ann", "hours", "9-17", now: 20)
+  later = other.write("bo", "hours", "9-21", now: 30)
+  expect home.add_edit(later) and other.add_edit(earlier)
+  for replica in [home, other] { expect replica.dataset.value("library", "hours") == "9-21" }
+}
+
+test "a distrusted edit from the end of time doesn't stop anybody from editing" {
+  var broken = Replica(), home = Replica()
+  expect home.add_notice(Notice { moderator: "lin", contributor: "bot", revision: 1, after: 0 })
+  expect home.add_edit(broken.write("bot", "hours", "never", now: Int.max_value()))
+  _ = home.write("ann", "hours", "9-21", now: 1)
+  expect home.dataset.value("library", "hours") == "9-21"
+}
