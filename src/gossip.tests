@@ -34,14 +34,16 @@ fn World.moderate(edit self, who: Person, about: Person, action: moderation.Acti
   @nodes[Int(who)].moderate(who.name, about.name, action) catch moderation.Refusal(_) {}
 }
 
+fn World.write(edit self, who: Person, place: Place, field: Field, clears: Bool, now: Int) {
+  new_value: Text? = if clears { none } else { "{@step_count}" }
+  proposal = Proposal { facility: place.name, field: field.name, new_value }
+  @nodes[Int(who)].write(who.name, proposal, now)
+}
+
 fn World.run(edit self, step: Step) {
   @step_count += 1
   match step {
-    :write(who, place, field, clears, now) => {
-      new_value: Text? = if clears { none } else { "{@step_count}" }
-      proposal = Proposal { facility: place.name, field: field.name, new_value }
-      @nodes[Int(who)].write(who.name, proposal, now)
-    }
+    :write(who, place, field, clears, now) => @write(who, place, field, clears, now)
     :distrust(who, about, after) => @moderate(who, about, :distrust(after))
     :narrow(who, about, after) => @moderate(who, about, :narrow(after))
     :lift(who, about) => @moderate(who, about, :lift)
@@ -156,5 +158,32 @@ test "lifting every notice gives the data of a world that never had any" (steps:
   untouched.pull_everything()
   for node in moderated.nodes {
     expect_matches(node.running(), Model(untouched.nodes[0].journal))
+  }
+}
+
+test "with one clock, however coarse, no field shows an edit older than another trusted one" (
+  steps: List<(Step, Few)>,
+) {
+  var world = World(), clock = 0, made_at = Map<EditId, Int>()
+  for (step, repeats) in steps {
+    :write(who, place, field, clears, elapsed) = step else {
+      world.run(step)
+      continue
+    }
+
+    clock += elapsed
+    for _ in 0..=repeats {
+      made_at[world.nodes[Int(who)].running().next_id(who.name)] = clock
+      world.write(who, place, field, clears, now: clock)
+    }
+  }
+
+  world.pull_everything()
+  model = Model(world.nodes[0].journal)
+  for change in model.changes.filter(change => not model.distrusts(change.stamp.id)) {
+    for node in world.nodes {
+      latest = node.running().dataset.records[change.facility][change.field]
+      expect made_at[latest.stamp.id] >= made_at[change.stamp.id]
+    }
   }
 }

@@ -84,6 +84,10 @@ pub fn Replica.draft_edit(self, author: Str, proposal: Proposal, now: Int) -> Ed
   claim not @dataset.edits.has(result.stamp.id)
   claim every _, held in @dataset.edits { held.stamp.is_before(result.stamp) }
 
+  // However many edits there are, none is dated later than the fastest clock has read.
+  claim result.stamp.time <= max(now, 0)
+    or any _, held in @dataset.edits { result.stamp.time <= held.stamp.time }
+
   record = @dataset.records.get(proposal.facility)
   Edit {
     stamp: Stamp { time: max(now, @latest_time + 1), id: @next_id(author) },
