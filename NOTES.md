@@ -12,11 +12,14 @@ SPEC.md leaves these open. Each has the answer that the program gives today.
   also covers the edits that the contributor makes after the import script is mended.
 - **What if moderators disagree?** Each has their own notice about a contributor, and only they can
   change it. An edit is distrusted while any notice covers it.
-- **Which edit is the latest?** The one with the later time on its node's clock, and in a tie the one
-  whose author's name sorts last. A slow clock is moved past every edit that its node holds, even a
-  distrusted one, or a lift couldn't restore the data exactly. So a bad edit from a fast clock could
-  sway which of two trusted edits is later, if neither author had seen the other's. The simulated
-  clocks agree, so in the command the later line of the script always wins.
+- **Which edit is the latest?** The one with the later reading of its node's clock. Within one reading,
+  an edit follows those that its node held, and if that's a tie too, the author whose name sorts last
+  wins. A slow clock is moved up to every edit that its node holds, even a distrusted one, so that a
+  lift restores the data exactly. So a bad edit can sway which of two trusted edits is later, if neither
+  author had seen the other's, and either it came from a fast clock or all three share a reading. Nodes
+  could instead turn an edit away until their own clock has passed it, but one from a very fast clock
+  would then never spread. The command's clocks agree and move on at each edit, so there the later line
+  of the script always wins.
 - **Can a node lie?** No. Nodes crash and the network fails, but nothing is forged, so edits and
   notices aren't signed.
 

@@ -63,8 +63,8 @@ A proof covers the runs that finish. That a run does finish is only tested.
 **For one node,** with any edits and notices, in any order:
 - A field shows the latest trusted edit to it that the node holds, or nothing if there's none. Two
   nodes that hold the same trusted edits show the same data, whichever distrusted ones they hold.
-  This takes the edits' times as given: if clocks disagree, a distrusted edit can move a later edit's
-  time (NOTES.md).
+  This takes the edits' times as given. No edit is dated ahead of every clock, but a distrusted edit
+  can move another's time if its own clock was fast, or read the same (NOTES.md).
 - An edit is distrusted just when some moderator's newest notice covers it. An older revision that
   arrives late changes nothing.
 - Making an edit adds just that edit to the journal, with its author's next number and a record of

@@ -120,7 +120,7 @@ pub fn Cluster.write(edit self, home: Int, author: Str, proposal: Proposal) {
       and says(made, proposal)
       and made.stamp.id.author == author
       and made.stamp.id.number == (old @history).count_by(made.stamp.id.author) + 1
-      and made.stamp.time == old @clock + 1
+      and made.stamp.time.clock == old @clock + 1
   }
 
   @wait_until_up(home)
@@ -333,7 +333,7 @@ proof fn a_home_knows_its_author(cluster: Cluster, home: Int, next: EditId) {
   spec replica = cluster.hosts[home].node.running()
   claim (replica.edit_counts.get(next.author) else 0)
     == (cluster.issued.edit_counts.get(next.author) else 0)
-  claim replica.latest_time <= cluster.clock
+  claim replica.latest_time.clock <= cluster.clock
 
   prove every id: EditId {
     if replica.dataset.edits.get(id) is some(change) { cluster.history.edits.get(id) == change }

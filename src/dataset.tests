@@ -1,8 +1,8 @@
-import ./edits { Stamp }
+import ./edits { Stamp, Time }
 import ./trust { Cutoff }
 
 fn hours(author: Str, number: Int, time: Int, new_value: Text?) -> Frozen<Edit> {
-  stamp = Stamp { time, id: EditId { author, number } }
+  stamp = Stamp { time: Time { clock: time }, id: EditId { author, number } }
   Frozen.of(Edit { stamp, facility: "library", field: "hours", new_value })
 }
 

@@ -3,8 +3,20 @@
 // Each contributor's edits are numbered 1, 2, 3 and so on.
 pub data EditId { author: Text, number: Int }
 
+// A clock's reading, and a count that orders the edits that were made before it moved on.
+pub data Time { clock: Int, turn: Size = 0 }
+
+pub Time is Ordered
+
+// Returns the time for an edit that follows this one, where `now` is the node's clock.
+pub fn Time.next(self, now: Int) -> Time {
+  claim result > self and result.clock == max(now, @clock)
+
+  if now > @clock { Time { clock: now } } else { Time { clock: @clock, turn: @turn + 1 } }
+}
+
 // Places an edit in the one order that all nodes agree on.
-pub data Stamp { time: Int, id: EditId }
+pub data Stamp { time: Time, id: EditId }
 
 pub data Edit {
   stamp: Stamp,
@@ -33,6 +45,8 @@ pub proof fn stamps_are_totally_ordered(a: Stamp, b: Stamp, c: Stamp) {
 test "the time decides which edit is later, and then the author" {
   ann = EditId { author: "ann", number: 9 }
   bo = EditId { author: "bo", number: 1 }
-  expect Stamp { time: 1, id: bo }.is_before(Stamp { time: 2, id: ann })
-  expect Stamp { time: 2, id: ann }.is_before(Stamp { time: 2, id: bo })
+  time = Time { clock: 2, turn: 1 }
+  earlier = each(Time { clock: 1, turn: 9 }, Time { clock: 2 })
+  expect Stamp { time: earlier, id: bo }.is_before(Stamp { time, id: ann })
+  expect Stamp { time, id: ann }.is_before(Stamp { time, id: bo })
 }

@@ -135,12 +135,12 @@ pub spec fn History.is_filed_by_name(self) -> Bool {
 // Each edit's time is its position in the script.
 pub spec fn History.is_stamped_in_order(self) -> Bool {
   (every at, write in @writes {
-    @edits.get(write.id) is some(change) and change.stamp.time == at + 1
+    @edits.get(write.id) is some(change) and change.stamp.time.clock == at + 1
   })
     and every id: EditId {
       if @edits.get(id) is some(change) {
-        1 <= change.stamp.time <= @writes.size
-          and @writes[change.stamp.time - 1] == Written.of(change)
+        1 <= change.stamp.time.clock <= @writes.size
+          and @writes[change.stamp.time.clock - 1] == Written.of(change)
       }
     }
 }
@@ -177,17 +177,18 @@ pub proof fn the_last_trusted_line_decides(
 
   if shown(known.records, facility, field) is some(latest) {
     prove made.edits.get(latest.stamp.id) == latest
-    prove made.writes[latest.stamp.time - 1] == Written.of(latest)
+    prove made.writes[latest.stamp.time.clock - 1] == Written.of(latest)
   }
 
   if made.writes.find_last_where(
     write => write.facility == facility and write.field == field and not made.distrusts(write.id)
   ) is some(at) {
     prove known.edits.get(made.writes[at].id) is some(change)
-      and change.stamp.time == at + 1
+      and change.stamp.time.clock == at + 1
       and change.facility == facility
       and change.field == field
-    prove shown(known.records, facility, field) is some(latest) and latest.stamp.time >= at + 1
+    prove shown(known.records, facility, field) is some(latest)
+      and latest.stamp.time.clock >= at + 1
   }
 }
 

@@ -116,7 +116,7 @@ pub fn Node.write(edit self, author: Str, proposal: Proposal, now: Int) {
     and says(made, proposal)
     and made.stamp.id.author == author
     and made.stamp.id.number == edits_by(made.stamp.id.author, old @journal) + 1
-    and made.stamp.time == max(now, before.latest_time + 1)
+    and made.stamp.time == before.latest_time.next(now)
     and is_based_on(made, before.dataset)
 
   @store(:change(Frozen.of(@running().draft_edit(author, proposal, now))))

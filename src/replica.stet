@@ -1,12 +1,14 @@
 // The rules that a running node follows to take in edits, and to make its own.
 import ./dataset { Dataset }
-import ./edits { Edit, EditId, Stamp }
+import ./edits { Edit, EditId, Stamp, Time }
 import ./trust { Notice }
+
+const earliest = Time { clock: 0 }
 
 pub type Replica {
   pub readonly dataset: Dataset,
   pub readonly edit_counts: Map<Text, Size>,  // By author.
-  pub readonly latest_time: Int,
+  pub readonly latest_time: Time,
 }
   // A contributor's edits are held from the first on with no gap, so one number describes them.
   claim every id: EditId {
@@ -14,9 +16,10 @@ pub type Replica {
   }
 
   // The latest time depends on the edits alone, so no notice or restart can shift it.
-  claim @latest_time >= 0
+  claim @latest_time >= earliest
     and every _, change in @dataset.edits { change.stamp.time <= @latest_time }
-  claim @latest_time == 0 or any _, change in @dataset.edits { change.stamp.time == @latest_time }
+  claim @latest_time == earliest
+    or any _, change in @dataset.edits { change.stamp.time == @latest_time }
 
 // What a contributor wants a field to say. A value of none clears it.
 pub data Proposal { facility: Text, field: Text, new_value: Text? }
@@ -37,7 +40,7 @@ pub spec fn is_based_on(change: Edit, known: Dataset) -> Bool {
 }
 
 pub fn Replica.new() -> Replica {
-  Replica { dataset: Dataset(), edit_counts: Map(), latest_time: 0 }
+  Replica { dataset: Dataset(), edit_counts: Map(), latest_time: earliest }
 }
 
 pub fn Replica.next_id(self, author: Str) -> EditId {
@@ -77,7 +80,7 @@ pub fn Replica.add_notice(edit self, notice: Notice) -> Bool {
 // Makes an author's next edit, where `now` is the node's clock. Only the author's home node may do
 // this, since no other is sure to know which numbers are taken.
 pub fn Replica.draft_edit(self, author: Str, proposal: Proposal, now: Int) -> Edit {
-  claim result.stamp == Stamp { time: max(now, @latest_time + 1), id: @next_id(author) }
+  claim result.stamp == Stamp { time: @latest_time.next(now), id: @next_id(author) }
   claim says(result, proposal) and is_based_on(result, @dataset)
 
   // It reuses no number, and even if the clock is slow, it's later than all that its author saw.
@@ -85,12 +88,12 @@ pub fn Replica.draft_edit(self, author: Str, proposal: Proposal, now: Int) -> Ed
   claim every _, held in @dataset.edits { held.stamp.is_before(result.stamp) }
 
   // However many edits there are, none is dated later than the fastest clock has read.
-  claim result.stamp.time <= max(now, 0)
-    or any _, held in @dataset.edits { result.stamp.time <= held.stamp.time }
+  claim result.stamp.time.clock <= max(now, 0)
+    or any _, held in @dataset.edits { result.stamp.time.clock <= held.stamp.time.clock }
 
   record = @dataset.records.get(proposal.facility)
   Edit {
-    stamp: Stamp { time: max(now, @latest_time + 1), id: @next_id(author) },
+    stamp: Stamp { time: @latest_time.next(now), id: @next_id(author) },
     facility: proposal.facility,
     field: proposal.field,
     new_value: proposal.new_value,

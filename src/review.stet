@@ -105,7 +105,7 @@ pub proof fn the_same_edits_are_listed(a: Dataset, b: Dataset, stamp: Stamp) {
   require has_heard_the_same(a, b)
   require flags(a) returns _, flags(b) returns _
   claim is_listed(flags(a), stamp) == is_listed(flags(b), stamp)
-  decreases stamp.time - Int.min_value()
+  decreases (stamp.time.clock - Int.min_value(), stamp.time.turn)
 
   if a.edits.get(stamp.id) is some(change) and change.stamp == stamp {
     prove every seen in change.basis { is_listed(flags(a), seen) == is_listed(flags(b), seen) } by {

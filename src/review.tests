@@ -1,7 +1,8 @@
+import ./edits { Time }
 import ./trust { Cutoff, Notice }
 
 fn stamp(author: Str, number: Int, time: Int) -> Stamp {
-  Stamp { time, id: EditId { author, number } }
+  Stamp { time: Time { clock: time }, id: EditId { author, number } }
 }
 
 // bo saw the bot's second edit, and ann saw only bo's. cy saw only the bot's first.
