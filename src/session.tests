@@ -1,3 +1,4 @@
+import tasks
 import ./edits { EditId }
 import ./network { no_faults }
 import ./script_model { Author, Model, Moderator, Step, View }
@@ -214,4 +215,15 @@ test "lifting every notice prints what the script would have without them" (
   moderated = Model.of(work + lifts, ticks_per_wait: 4)
   untouched = Model.of(work.filter(step => step is not :notice(..)), ticks_per_wait: 4)
   expect play(moderated.script, seed, faults).output == play(untouched.script, seed, faults).output
+}
+
+// Plays the lines, and stops the test if they need more than 12 KB each.
+fn output_in_proportion(lines: [Text]) -> Text {
+  limits = tasks.Limits { memory: lines.size * 12_000 }
+  tasks.isolated(limits: limits, () => output_of(lines.join("\n")))
+}
+
+test "an import that mixed up facilities and fields can be rolled back in little memory" {
+  lines = List.filled_by(2000, i => "set bot hours library-{i} 9") + ["distrust lin bot after 0"]
+  expect output_in_proportion(lines).contains("Data: none")
 }
