@@ -227,3 +227,19 @@ test "an import that mixed up facilities and fields can be rolled back in little
   lines = List.filled_by(2000, i => "set bot hours library-{i} 9") + ["distrust lin bot after 0"]
   expect output_in_proportion(lines).contains("Data: none")
 }
+
+test "however edits are spread over facilities, fields and authors, they fit in little memory" {
+  set_time_limit(120s)
+  (facilities, fields) = each((1, 1), (1, 600), (1, 1200), (2, 600), (1200, 1))
+  authors = each(1, 1200)
+  var lines = List.filled_by(authors, i => "contributor c{i} at north")
+  for i in 0..1200 {
+    if i == 900 {
+      lines.append(["distrust lin c0 after 900", "crash north", "settle"])
+    }
+
+    lines.push("set c{i % authors} p{i % facilities} f{i / facilities % fields} v{i}")
+  }
+
+  expect data_rows(output_in_proportion(lines + ["lift lin c0"])).size == facilities * fields
+}
