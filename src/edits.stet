@@ -18,13 +18,61 @@ pub fn Time.next(self, now: Int) -> Time {
 // Places an edit in the one order that all nodes agree on.
 pub data Stamp { time: Time, id: EditId }
 
+// The edits that an author could see in a facility's record. They're kept in parts that edits can
+// share, since a faulty import may give one facility thousands of fields.
+pub data Basis { parts: List<Frozen<List<Stamp>>> = [] }
+
+const stamps_per_part = 64
+
 pub data Edit {
   stamp: Stamp,
   facility: Text,
   field: Text,
-  new_value: Text?,         // This is none if the edit clears the field.
-  basis: List<Stamp> = [],  // The edits that its author could see in the facility's record.
-} where every seen in basis { seen.time < stamp.time }
+  new_value: Text?,  // This is none if the edit clears the field.
+  basis: Basis = Basis {},
+}
+  where every part in basis.parts {
+    every seen in part.value { seen.time < stamp.time }
+  }
+
+pub spec fn Basis.has(self, seen: Stamp) -> Bool {
+  any part in @parts { part.has(seen) }
+}
+
+pub fn Basis.stamps(self) -> List<Stamp> {
+  claim every seen: Stamp { result.has(seen) == @has(seen) }
+
+  @parts.flat_map(part => part.value)
+}
+
+// Shares each part that's the same as in the earlier basis.
+pub fn Basis.of(shown: [Frozen<Edit>], earlier: Basis) -> Basis {
+  claim every seen: Stamp {
+    result.has(seen) == any change in shown { change.stamp == seen }
+  }
+
+  var basis = Basis {}, done = 0
+  while done < shown.size {
+    invariant 0 <= done <= shown.size
+    invariant every seen: Stamp {
+      basis.has(seen) == any i in 0..done { shown[i].stamp == seen }
+    }
+
+    changes = shown[done..].first_items(stamps_per_part)
+    done += changes.size
+    if earlier.parts.get(basis.parts.size) is some(part) and has_stamps(changes, part) {
+      basis.parts.push(part)
+    } else {
+      basis.parts.push(Frozen.of(changes.map(change => change.stamp)))
+    }
+  }
+
+  basis
+}
+
+fn has_stamps(changes: [Frozen<Edit>], stamps: [Stamp]) -> Bool {
+  changes.size == stamps.size and every at, change in changes { change.stamp == stamps[at] }
+}
 
 pub fn EditId.label(self) -> Text { "{@author}#{@number}" }
 

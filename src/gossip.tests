@@ -104,7 +104,7 @@ fn Model.to_review(self) -> Set<EditId> {
   var found = Set<EditId>()
   for _ in @changes {
     for change in @changes {
-      relied = change.basis.any(seen => @distrusts(seen.id) or found.has(seen.id))
+      relied = change.basis.stamps().any(seen => @distrusts(seen.id) or found.has(seen.id))
       if relied and not @distrusts(change.stamp.id) { found.add(change.stamp.id) }
     }
   }

@@ -13,7 +13,8 @@ test "work that's done under a notice has another basis, and lifting still resto
   lifted = twins.moderated.running().dataset
   untouched = twins.untouched.running().dataset
   by_ann = EditId { author: "ann", number: 1 }
-  expect lifted.edits[by_ann].basis.is_empty() and untouched.edits[by_ann].basis.size == 1
+  expect lifted.edits[by_ann].basis.stamps().is_empty()
+    and untouched.edits[by_ann].basis.stamps().size == 1
   for known in [lifted, untouched] {
     expect known.value("library", "hours") == "never"
     expect known.value("library", "phone") == "02-1234"

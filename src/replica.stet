@@ -1,6 +1,6 @@
 // The rules that a running node follows to take in edits, and to make its own.
 import ./dataset { Dataset }
-import ./edits { Edit, EditId, Stamp, Time }
+import ./edits { Basis, Edit, EditId, Stamp, Time }
 import ./trust { Notice }
 
 const earliest = Time { clock: 0 }
@@ -91,12 +91,18 @@ pub fn Replica.draft_edit(self, author: Str, proposal: Proposal, now: Int) -> Ed
   claim result.stamp.time.clock <= max(now, 0)
     or any _, held in @dataset.edits { result.stamp.time.clock <= held.stamp.time.clock }
 
-  record = @dataset.records.get(proposal.facility)
   Edit {
     stamp: Stamp { time: @latest_time.next(now), id: @next_id(author) },
     facility: proposal.facility,
     field: proposal.field,
     new_value: proposal.new_value,
-    basis: if record is some(fields) { fields.values().map(change => change.stamp) } else { [] },
+    basis: @basis_for(proposal.facility),
   }
+}
+
+fn Replica.basis_for(self, facility: Str) -> Basis {
+  record = @dataset.records.get(facility) else return Basis {}
+  shown = record.values()
+  newest = shown.max_by(change => change.stamp.time) else return Basis {}
+  Basis.of(shown, earlier: newest.basis)
 }

@@ -28,7 +28,7 @@ test "an edit relies on what's shown, and not on what a notice has hidden" {
   hours = replica.write("bot", "hours", "9-17", now: 1)
   _ = replica.write("bot", "phone", "000", now: 2)
   expect replica.add_notice(Notice { moderator: "lin", contributor: "bot", revision: 1, after: 1 })
-  expect replica.write("ann", "phone", "02-1234", now: 3).basis == [hours.stamp]
+  expect replica.write("ann", "phone", "02-1234", now: 3).basis.stamps() == [hours.stamp]
 }
 
 // NOTES.md has this as an open question. The command's clocks agree, so it can't happen there.
@@ -57,4 +57,18 @@ test "a distrusted edit from the end of time doesn't stop anybody from editing" 
   expect home.add_edit(broken.write("bot", "hours", "never", now: Int.max_value()))
   _ = home.write("ann", "hours", "9-21", now: 1)
   expect home.dataset.value("library", "hours") == "9-21"
+}
+
+test "in a record with many fields, each edit still relies on just what's shown" {
+  var replica = Replica()
+  for i in 0..400 {
+    if i == 300 {
+      notice = Notice { moderator: "lin", contributor: "bot", revision: 1, after: 20 }
+      expect replica.add_notice(notice)
+    }
+
+    shown = replica.dataset.records.values().flat_map(record => record.map((_, each) => each.stamp))
+    made = replica.write(if i % 3 == 0 { "bot" } else { "ann" }, "{i * 7 % 200}", "x", now: i)
+    expect made.basis.stamps() == shown
+  }
 }

@@ -11,8 +11,9 @@ pub data Flag {
 // A trusted edit needs review if it relied on a distrusted edit, or on one that needs review. This
 // can't go in a circle, since an edit's basis is older than it is.
 spec fn needs_review(dataset: Dataset, change: Edit, flagged: Set<Stamp>) -> Bool {
-  not dataset.trust.distrusts(change.stamp.id)
-    and any seen in change.basis { dataset.trust.distrusts(seen.id) or flagged.has(seen) }
+  not dataset.trust.distrusts(change.stamp.id) and any seen: Stamp {
+    change.basis.has(seen) and (dataset.trust.distrusts(seen.id) or flagged.has(seen))
+  }
 }
 
 fn flagged_stamps(dataset: Dataset) -> Set<Stamp> {
@@ -41,7 +42,9 @@ fn flagged_stamps(dataset: Dataset) -> Set<Stamp> {
     invariant if dataset.trust.has_none_in_force() { flagged.is_empty() }
 
     if dataset.trust.distrusts(change.stamp.id) { continue }
-    if change.basis.any(seen => is_doubtful(dataset, seen, flagged)) { flagged.add(change.stamp) }
+    if change.basis.parts.any(part => part.any(seen => is_doubtful(dataset, seen, flagged))) {
+      flagged.add(change.stamp)
+    }
   }
 
   flagged
@@ -60,8 +63,8 @@ pub fn flags(dataset: Dataset) -> List<Flag> {
   claim every flag in result { dataset.edits.get(flag.change.stamp.id) == flag.change }
   claim every id, change in dataset.edits {
     is_listed(result, change.stamp)
-      == (not dataset.trust.distrusts(id) and any seen in change.basis {
-        dataset.trust.distrusts(seen.id) or is_listed(result, seen)
+      == (not dataset.trust.distrusts(id) and any seen: Stamp {
+        change.basis.has(seen) and (dataset.trust.distrusts(seen.id) or is_listed(result, seen))
       })
   }
 
@@ -72,8 +75,10 @@ pub fn flags(dataset: Dataset) -> List<Flag> {
 
   claim every flag in result {
     every id: EditId {
-      flag.relied_on.has(id) == any seen in flag.change.basis {
-        seen.id == id and (dataset.trust.distrusts(id) or is_listed(result, seen))
+      flag.relied_on.has(id) == any seen: Stamp {
+        flag.change.basis.has(seen)
+          and seen.id == id
+          and (dataset.trust.distrusts(id) or is_listed(result, seen))
       }
     }
   }
@@ -91,12 +96,14 @@ pub fn flags(dataset: Dataset) -> List<Flag> {
 fn flag_for(dataset: Dataset, change: Frozen<Edit>, flagged: Set<Stamp>) -> Flag {
   claim result.change == change
   claim every id: EditId {
-    result.relied_on.has(id) == any seen in change.basis {
-      seen.id == id and (dataset.trust.distrusts(id) or flagged.has(seen))
+    result.relied_on.has(id) == any seen: Stamp {
+      change.basis.has(seen)
+        and seen.id == id
+        and (dataset.trust.distrusts(id) or flagged.has(seen))
     }
   }
 
-  doubtful = change.basis.filter(seen => is_doubtful(dataset, seen, flagged))
+  doubtful = change.basis.stamps().filter(seen => is_doubtful(dataset, seen, flagged))
   Flag { change, relied_on: doubtful.map(seen => seen.id) }
 }
 
@@ -108,7 +115,9 @@ pub proof fn the_same_edits_are_listed(a: Dataset, b: Dataset, stamp: Stamp) {
   decreases (stamp.time.clock - Int.min_value(), stamp.time.turn)
 
   if a.edits.get(stamp.id) is some(change) and change.stamp == stamp {
-    prove every seen in change.basis { is_listed(flags(a), seen) == is_listed(flags(b), seen) } by {
+    prove every seen: Stamp {
+      if change.basis.has(seen) { is_listed(flags(a), seen) == is_listed(flags(b), seen) }
+    } by {
       the_same_edits_are_listed(a, b, seen)
     }
   }

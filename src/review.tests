@@ -1,4 +1,4 @@
-import ./edits { Time }
+import ./edits { Basis, Time }
 import ./trust { Cutoff, Notice }
 
 fn stamp(author: Str, number: Int, time: Int) -> Stamp {
@@ -23,7 +23,7 @@ fn history() -> List<Frozen<Edit>> {
     facility: "library",
     field: "address",
     new_value: "here",
-    basis,
+    basis: Basis { parts: [Frozen.of(basis)] },
   }))
 }
 
