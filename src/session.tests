@@ -243,3 +243,23 @@ test "however edits are spread over facilities, fields and authors, they fit in 
 
   expect data_rows(output_in_proportion(lines + ["lift lin c0"])).size == facilities * fields
 }
+
+// Plays the lines, and stops the test if they need more than 30 us each. A test counts steps for
+// this, so the machine's speed doesn't matter.
+fn output_in_time(lines: [Text]) -> Text {
+  limits = tasks.Limits { cpu: :total(30us * lines.size) }
+  tasks.isolated(limits: limits, () => output_of(lines.join("\n")))
+}
+
+test "a wave of spammers can be rolled back quickly, beside a large list" {
+  var lines = List.filled_by(2000, i => "set ann p{i} hours 9") + ["settle"]
+  for i in 0..400 {
+    lines.append([
+      "contributor c{i} at south",
+      "set c{i} p{i} hours spam",
+      "distrust lin c{i} after 0",
+    ])
+  }
+
+  expect data_rows(output_in_time(lines)).count(row => row.ends_with(" 9")) == 2000
+}
