@@ -263,3 +263,16 @@ test "a wave of spammers can be rolled back quickly, beside a large list" {
 
   expect data_rows(output_in_time(lines)).count(row => row.ends_with(" 9")) == 2000
 }
+
+test "no kind of notice is slowed by the facilities that it leaves as they were" {
+  (there, back) = each<(Text, Text)>(
+    ("distrust lin bot after 2999", "narrow lin bot after 3000"),
+    ("distrust lin bot after 3000", "distrust lin bot after 3000"),
+    ("distrust lin ann after 0", "lift lin ann"),
+    ("distrust lin bo after 0", "lift lin bo"),
+  )
+  var lines = List.filled_by(3000, i => "set bot p{i} hours 9")
+  lines.append(["set ann p0 phone 1", "distrust lin bot after 3000", "settle"])
+  for _ in 0..400 { lines.append([there, back]) }
+  expect data_rows(output_in_time(lines)).size == 3001
+}
