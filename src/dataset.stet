@@ -1,7 +1,7 @@
 // What one node knows, and the records that follow from it. Edits are only ever added, and a notice
 // only changes which of them show, so a rollback can always be undone.
 import ./edits { Edit, EditId }
-import ./trust { Notice, Trust }
+import ./trust { Cutoff, Notice, Trust }
 
 pub type Edits = Map<EditId, Frozen<Edit>>
 
@@ -9,14 +9,29 @@ pub type Edits = Map<EditId, Frozen<Edit>>
 pub type Record = Map<Text, Frozen<Edit>>
 pub type Records = Map<Text, Record>
 
+type Index = Map<Text, List<Frozen<Edit>>>
+
 pub type Dataset {
   pub readonly edits: Edits,
   pub readonly trust: Trust,
   pub readonly records: Records,
+  // With these, a notice only has to redo the facilities that it affects.
+  by_author: Index = Map(),
+  by_facility: Index = Map(),
 }
   claim every id, change in @edits { change.stamp.id == id }
   claim shows_only_trusted_edits(@records, @edits, @trust)
   claim every id, change in @edits { @trust.distrusts(id) or is_as_new_as(@records, change) }
+  claim every id, change in @edits {
+    is_filed(@by_author, id.author, change) and is_filed(@by_facility, change.facility, change)
+  }
+  claim every _, changes in @by_facility {
+    every change in changes { @edits.get(change.stamp.id) == change }
+  }
+
+spec fn is_filed(index: Index, key: Text, change: Frozen<Edit>) -> Bool {
+  index.get(key) is some(changes) and changes.has(change)
+}
 
 pub spec fn shown(records: Records, facility: Text, field: Text) -> Frozen<Edit>? {
   record = try records.get(facility)
@@ -59,6 +74,8 @@ pub fn Dataset.add_edit(edit self, change: Frozen<Edit>) {
 
   if @edits.has(change.stamp.id) { return }
   @edits[change.stamp.id] = change
+  @by_author.get_or_insert(change.stamp.id.author, []).push(change)
+  @by_facility.get_or_insert(change.facility, []).push(change)
   if not @trust.distrusts(change.stamp.id) { show_if_latest(edit @records, change) }
 }
 
@@ -72,21 +89,80 @@ pub fn Dataset.add_notice(edit self, notice: Notice) {
   }
 
   if not @trust.is_news(notice) { return }
+  affected = @facilities_affected_by(notice)
   @trust.hear(notice)
-  @records = recompute(@edits, @trust)
-}
-
-fn recompute(held: Edits, notices: Trust) -> Records {
-  proved require every id, change in held { change.stamp.id == id }
-  claim shows_only_trusted_edits(result, held, notices)
-  claim every id, change in held { notices.distrusts(id) or is_as_new_as(result, change) }
-
-  var records: Records = Map()
-  for id, change in held {
-    if not notices.distrusts(id) { show_if_latest(edit records, change) }
+  prove every id, change in @edits {
+    affected.has(change.facility) or @trust.distrusts(id) == (old @trust).distrusts(id)
   }
 
-  records
+  remove_records(edit @records, affected)
+  changes = affected.keys().flat_map(facility => @by_facility[facility])
+  prove shows_only_trusted_edits(@records, @edits, @trust)
+  prove every change in changes { @edits.get(change.stamp.id) == change }
+  show_trusted(edit @records, changes, @trust)
+}
+
+// Returns the facilities with an edit that lies between the notice's old number and its new one.
+fn Dataset.facilities_affected_by(self, notice: Notice) -> Set<Text> {
+  claim every id, change in @edits {
+    if id.author == notice.contributor and not result.has(change.facility) {
+      covers(notice.after, id)
+        == covers(@trust.notice(notice.moderator, notice.contributor)?.after, id)
+    }
+  }
+
+  changes = @by_author.get(notice.contributor) else return Set()
+  before = @trust.notice(notice.moderator, notice.contributor)?.after
+  between = changes.filter(
+    change => covers(before, change.stamp.id) != covers(notice.after, change.stamp.id)
+  )
+  prove every id, change in @edits {
+    if id.author == notice.contributor { changes.has(change) }
+  }
+
+  Set.of(between.map(change => change.facility))
+}
+
+fn covers(after: Cutoff?, id: EditId) -> Bool { after is some(cutoff) and id.number > cutoff }
+
+fn remove_records(edit records: Records, facilities: Set<Text>) {
+  claim every facility, record in records {
+    not facilities.has(facility) and identical((old records).get(facility), record)
+  }
+
+  claim every facility: Text, field: Text {
+    shown(records, facility, field)
+      == if facilities.has(facility) { none } else { shown(old records, facility, field) }
+  }
+
+  for facility in facilities { _ = records.swap_remove(facility) }
+}
+
+fn show_trusted(edit records: Records, changes: [Frozen<Edit>], notices: Trust) {
+  claim every change in changes {
+    notices.distrusts(change.stamp.id) or is_as_new_as(records, change)
+  }
+
+  // A field only ever moves on, to one of these edits that's trusted.
+  claim every facility: Text, field: Text {
+    if shown(old records, facility, field) is some(before) {
+      shown(records, facility, field) is some(after) and not after.stamp.is_before(before.stamp)
+    }
+  }
+
+  claim every facility, record in records {
+    every field, change in record {
+      shown(old records, facility, field) == change
+        or (changes.has(change)
+          and change.facility == facility
+          and change.field == field
+          and not notices.distrusts(change.stamp.id))
+    }
+  }
+
+  for change in changes {
+    if not notices.distrusts(change.stamp.id) { show_if_latest(edit records, change) }
+  }
 }
 
 fn show_if_latest(edit records: Records, change: Frozen<Edit>) {
