@@ -99,6 +99,12 @@ spec fn is_kept_at(hosts: [Host], home: Int?, entry: Entry) -> Bool {
 // The node was crashed on purpose, and hasn't been restarted.
 pub data NodeIsDown {}
 
+spec fn Host.is_stopped(self) -> Bool { not @node.is_up() and @restart_at is none }
+
+spec fn has_the_same_stopped(before: [Host], now: [Host]) -> Bool {
+  before.size == now.size and every at, host in before { now[at].is_stopped() == host.is_stopped() }
+}
+
 pub fn Cluster.new(seed: Int, faults: Faults) -> Cluster {
   issued = Summary { edit_counts: Map(), revisions: Map() }
   Cluster { hosts: [], network: Network.new<Message>(), faults, rng: random.new(seed), issued }
@@ -113,6 +119,9 @@ pub fn Cluster.add_node(edit self) -> Int {
 pub fn Cluster.write(edit self, home: Int, author: Str, proposal: Proposal) {
   // All of an author's edits have to be made at the same node.
   proved require (@history.author_homes.get(author) else home) == home
+
+  // No notice or random fault turns an edit away.
+  claim fails == (old @hosts)[home].is_stopped()
   claim if fails { identical(@history, old @history) }
   claim if succeeds {
     @hosts[home].node.journal.last() is some(:change(made))
@@ -137,7 +146,7 @@ pub fn Cluster.moderate(edit self, home: Int, moderator: Str, contributor: Str, 
 
   // If its node is running, an action is refused just when the newest notice anywhere rules it out.
   spec is_due = is_allowed(action, (old @history).notices.get((moderator, contributor))?.after)
-  claim if succeeds { is_due }
+  claim succeeds == (is_due and not (old @hosts)[home].is_stopped())
   claim if fails Refusal(_) { not is_due }
   claim if fails { identical(@history, old @history) }
   claim if succeeds {
@@ -166,8 +175,11 @@ pub fn Cluster.look_at(edit self, at: Int) -> Dataset {
 
 fn Cluster.wait_until_up(edit self, at: Int) {
   claim if succeeds { 0 <= at < @hosts.size and @hosts[at].node.is_up() }
+  claim fails == (old @hosts)[at].is_stopped()
 
   while not @hosts[at].node.is_up() {
+    invariant has_the_same_stopped(old @hosts, @hosts)
+
     if @hosts[at].restart_at is none { fail NodeIsDown {} }
     @tick(@faults)
   }
@@ -256,16 +268,26 @@ fn Cluster.is_caught_up(self, at: Int) -> Bool {
 }
 
 fn Cluster.tick(edit self, faults: Faults) {
-  claim @hosts.size == (old @hosts).size
+  // A random crash never leaves a node down for good, and a node that was stopped stays down.
+  claim has_the_same_stopped(old @hosts, @hosts)
 
   var is_crashing = List<Bool>()
-  for host in @hosts {
+  for at, host in @hosts {
+    invariant is_crashing.size == at
+      and every i in 0..at { not (is_crashing[i] and @hosts[i].is_stopped()) }
+
     is_crashing.push(host.node.is_up() and happens(faults.crash, edit @rng))
   }
 
-  for packet in take @network.tick() { @deliver(packet, is_crashing[packet.to], faults) }
+  for packet in take @network.tick() {
+    invariant has_the_same_stopped(old @hosts, @hosts)
+
+    @deliver(packet, is_crashing[packet.to], faults)
+  }
 
   for at in 0..@hosts.size {
+    invariant has_the_same_stopped(old @hosts, @hosts)
+
     if is_crashing[at] {
       @crash(at)
       @hosts[at].restart_at = @network.ticks + 1 + @rng.below(max_downtime_ticks)

@@ -71,6 +71,10 @@ pub fn Replica.add_notice(edit self, notice: Notice) -> Bool {
   // edits is the later, and lifting them wouldn't undo that.
   claim identical(@edit_counts, old @edit_counts) and @latest_time == old @latest_time
   claim identical(@dataset.edits, old @dataset.edits)
+  claim result == (old @dataset.trust).is_news(notice)
+  claim if result {
+    @dataset.trust.notice(notice.moderator, notice.contributor) == notice
+  }
 
   is_news = @dataset.trust.is_news(notice)
   @dataset.add_notice(notice)
