@@ -9,7 +9,7 @@ import ./replica { Proposal, Replica }
 import ./trust { Notice }
 
 // The methods below are all that can happen to a node, so this covers any number of nodes, with any
-// clocks, and any order of events. A new way to change a Node needs a method here too.
+// clocks, and any order of events. A claim on Node rules out any other way to add to its journal.
 pub type Twins { moderated: Node, untouched: Node }
   claim @moderated.memory is some(one)
     and @untouched.memory is some(other)

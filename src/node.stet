@@ -19,6 +19,10 @@ pub type Node {
     @journal.size >= (old @journal).size and @journal[..(old @journal).size] == old @journal
   }
 
+  // The proof in lifting.stet follows just these. A method that's added here needs one on Twins
+  // too.
+  claim every method except [store, write, moderate] { @journal == old @journal }
+
   // A running node holds all that it ever wrote down, and nothing that a crash could take away.
   claim if @memory is some(replica) {
     has_the_edits(replica, @journal) and has_the_notices(replica.dataset.trust, @journal)
