@@ -106,3 +106,36 @@ test "settling leaves every node running, with all that was made" {
   cluster.settle()
   for host in cluster.hosts { expect host.node.is_up() and host.node.journal.size == 2 }
 }
+
+test "nodes crash as often as was asked" {
+  var cluster = Cluster(1, Faults { ..no_faults, crash: 20 })
+  for _ in 0..1000 { _ = cluster.add_node() }
+  cluster.wait(1)
+  expect 160 <= cluster.crashes <= 240
+}
+
+test "an answer can be lost or repeated, like any other packet" {
+  (loss, repeat, copies) =
+    each<(network.Percent, network.Percent, Int)>((0, 0, 1), (100, 0, 0), (0, 100, 2))
+  var cluster = three_nodes(1, no_faults)
+  cluster.write(0, "ann", hours("9-21"))
+  message = Message.ask(gossip.summarize(cluster.hosts[1].node.running()))
+  cluster.deliver(Packet { from: 1, to: 0, message }, false, Faults { loss, repeat, crash: 0 })
+  expect cluster.network.in_flight.values().sum(packets => packets.size) == copies
+}
+
+test "a crash can cut a batch short at any point, and the rest arrives later" {
+  var stored = Set<Int>()
+  for seed in 0..40 {
+    var cluster = three_nodes(seed, no_faults)
+    for text in ["9-17", "9-21", "9-22"] { cluster.write(0, "ann", hours(text)) }
+    message = Message.answer(cluster.hosts[0].node.journal)
+    cluster.deliver(Packet { from: 0, to: 1, message }, true, no_faults)
+    cluster.crash(1)
+    stored.add(cluster.hosts[1].node.journal.size)
+    cluster.settle()
+    expect cluster.hours_at_each_node() == ["9-22", "9-22", "9-22"]
+  }
+
+  expect stored.keys().sorted() == [0, 1, 2, 3]
+}
