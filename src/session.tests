@@ -244,6 +244,13 @@ test "however edits are spread over facilities, fields and authors, they fit in 
   expect data_rows(output_in_proportion(lines + ["lift lin c0"])).size == facilities * fields
 }
 
+test "a mixed-up import that goes on under a notice, beside other work, fits in little memory" {
+  lines = List.filled_by(1000, i => "set {["bot", "ann"][i % 2]} hours library-{i} 9")
+    + ["distrust lin bot after 500", "settle"]
+    + List.filled_by(1000, i => "set bot hours park-{i} 9")
+  expect data_rows(output_in_proportion(lines)).size == 1000
+}
+
 // Plays the lines, and stops the test if they need more than 30 us each. A test counts steps for
 // this, so the machine's speed doesn't matter.
 fn output_in_time(lines: [Text]) -> Text {
