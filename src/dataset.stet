@@ -174,6 +174,12 @@ fn show_if_latest(edit records: Records, change: Frozen<Edit>) {
   record[change.field] = change
 }
 
+// Returns the edit to this facility that was added last, even if it's distrusted.
+pub fn Dataset.last_heard(self, facility: Str) -> read Frozen<Edit>? {
+  changes = try @by_facility.get(facility)
+  changes.last()
+}
+
 // Returns none if no trusted edit has set the field, or if the latest one cleared it.
 pub fn Dataset.value(self, facility: Str, field: Str) -> Text? {
   claim result == shown(@records, facility, field)?.new_value

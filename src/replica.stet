@@ -106,7 +106,6 @@ pub fn Replica.draft_edit(self, author: Str, proposal: Proposal, now: Int) -> Ed
 
 fn Replica.basis_for(self, facility: Str) -> Basis {
   record = @dataset.records.get(facility) else return Basis {}
-  shown = record.values()
-  newest = shown.max_by(change => change.stamp.time) else return Basis {}
-  Basis.of(shown, earlier: newest.basis)
+  previous = @dataset.last_heard(facility) else panic("a record is made of edits that were heard")
+  Basis.of(record.values(), earlier: previous.basis)
 }
