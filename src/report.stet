@@ -1,6 +1,6 @@
 // Prints what a node knows. Everything is sorted, so nodes that agree print the same text.
 import unicode
-import ./dataset { Dataset }
+import ./dataset { Dataset, shown }
 import ./edits { Edit }
 import ./review { Flag }
 
@@ -28,18 +28,31 @@ fn section(title: Str, heading: Row, rows: List<Row>) -> Text {
   text
 }
 
+// If the field has a value, there's a row for it.
+spec fn is_printed(known: Dataset, facility: Text, field: Text, rows: [Row]) -> Bool {
+  value = shown(known.records, facility, field)?.new_value else return true
+  any row in rows {
+    row.size == 4 and row[0] == facility and row[1] == field and row[3] == value
+  }
+}
+
 fn data_rows(known: Dataset) -> List<Row> {
   // There's a row for each field that has a value, and no other row.
   claim every row in result { row.size == 4 and known.value(row[0], row[1]) == row[3] }
-  claim every facility: Text, field: Text {
-    if known.value(facility, field) is some(value) {
-      any row in result { row[0] == facility and row[1] == field and row[3] == value }
-    }
-  }
+  claim every facility: Text, field: Text { is_printed(known, facility, field, result) }
 
   var rows = List<Row>()
   for facility, record in known.records {
+    // Without these invariants, the search for this proof only sometimes succeeds.
+    invariant every done: Text, field: Text {
+      _rest.has(done) or is_printed(known, done, field, rows)
+    }
+
+    spec before = rows
     for field, change in record {
+      invariant every row in before { rows.has(row) }
+      invariant every done: Text { _rest.has(done) or is_printed(known, facility, done, rows) }
+
       value = known.value(facility, field) else continue
       rows.push([facility, field, change.stamp.id.label(), value])
     }
