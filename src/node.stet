@@ -155,7 +155,8 @@ pub fn Node.crash(edit self) {
 pub fn Node.restart(edit self) {
   claim @is_up() and @journal == old @journal
 
-  // The notices go first, while there are no records for each of them to recompute.
+  // The notices go first, while there are no records for each of them to recompute. Each loop
+  // leaves the other's half alone, as its invariants say.
   var replica = Replica()
   for at, entry in @journal {
     invariant has_the_notices(replica.dataset.trust, @journal[..at])

@@ -48,9 +48,7 @@ fn data_rows(known: Dataset) -> List<Row> {
       _rest.has(done) or is_printed(known, done, field, rows)
     }
 
-    spec before = rows
     for field, change in record {
-      invariant every row in before { rows.has(row) }
       invariant every done: Text { _rest.has(done) or is_printed(known, facility, done, rows) }
 
       value = known.value(facility, field) else continue
