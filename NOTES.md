@@ -5,7 +5,13 @@ SPEC.md leaves these open. Each has the answer that the program gives today.
 
 - **What does an edit rely on?** On every field that its author's node showed for that facility when
   the edit was made, and on whatever those edits relied on in turn. This lists too much rather than
-  too little. A value that somebody copied from another facility isn't noticed.
+  too little. A value that somebody copied from another facility isn't noticed. It also makes a
+  facility with thousands of fields slow, and can make its `relied on` column very long. Recording only
+  the last links of each chain would flag the same edits once settled, but would name the bad edit less
+  often. A limit on a facility's fields would also do.
+- **Must a node's review list be complete before it has caught up?** No. If ann relied on bo's edit,
+  and bo on a bad one, a node that has the notice and ann's edit lists hers only once bo's arrives.
+  Until then, `show` gives no warning. It could instead list such edits as not yet known.
 - **How does an edit leave the review list?** Only when the notice is narrowed or lifted. There is no
   way to mark one as reviewed, so a new edit that's made beside a listed value is listed too.
 - **What does it mean to narrow a notice?** To raise its number. A notice has no upper end, so it
@@ -28,7 +34,8 @@ SPEC.md leaves these open. Each has the answer that the program gives today.
 2. Each field shows its latest trusted value, and is empty if it has none.
 3. No edit is ever erased, by a notice or by a crash.
 4. Lifting every notice gives exactly the data that there would have been without them.
-5. Every trusted edit that relied on a distrusted one is listed for review, and no other edit is.
+5. Every trusted edit that relied on a distrusted one is listed for review, at any node that holds it,
+   the notice and the trusted edits in between. No other edit is.
 6. A notice that was narrowed or lifted doesn't come back when an old copy of it arrives late.
 7. Nodes that have heard the same edits and notices show the same data, and once the network lets
    them talk, they all hear everything.
@@ -41,7 +48,11 @@ SPEC.md leaves these open. Each has the answer that the program gives today.
 - Nodes and people have to be added before they're named. One person may have both roles.
 - Names are compared exactly as they're written.
 - A facility with no values left isn't printed.
-- Control characters, including tabs, are printed as U+FFFD.
+- Control characters, including tabs, are printed as U+FFFD. The tables leave out the invisible
+  direction marks U+200E, U+200F and U+061C, so two different names can look alike.
+- Every row is padded to the longest name in its table.
+- An edit to review that cleared its field shows `(cleared)`, as does one that set it to that word.
+- A `#` later in a line doesn't begin a comment. It's part of a name or a value.
 - Nothing crosses the network between two lines, unless time passes. It passes at `wait` and `settle`,
   and when a line needs a node that crashed at random, which is back within 10 ticks.
 - A line that needs a node that the script crashed is a mistake. After any mistake, only the error is

@@ -31,7 +31,7 @@ Both runs end with this, and print a count of the faults on standard error:
 
 The faults are percentages, which are 20 for `--loss`, 10 for `--repeat` and 2 for `--crash` by
 default. The exit code is 1 for a mistake in the script, 2 for a wrong option or a file that can't be
-read, and 3 if the output can't be written.
+read, 3 if the output can't be written, and 141 if it's a pipe that was closed.
 
 ## Scripts
 A script is UTF-8 text, in a file or on standard input. A line that begins with `#` is a comment. A
@@ -54,8 +54,11 @@ name is one word, and a value is the rest of its line. Every script ends as if w
 | `settle` | Heals, restarts every node, and runs until each has heard everything. |
 | `show NODE` | Prints what that node knows now. |
 
-100,000 edits on five nodes take about 2 s and 200 MB, and a million take 36 s and 1.8 GB. Each
-restart replays a node's journal, so pass `--crash 0` if a script that large also waits for long.
+100,000 edits on five nodes take about 1 s and 250 MB, and a million take 8 s and 2.2 GB, with five
+fields to a facility. Each edit reads its facility's whole record, so giving one facility 20,000 fields
+takes 7 s and 120 MB, and that grows with the square of their number. A notice goes through its
+contributor's edits, and redoes the facilities that it affects. Each restart replays a node's journal,
+so pass `--crash 0` if a large script also waits for long.
 
 ## What's proved
 A proof covers the runs that finish. That a run does finish is only tested.
@@ -72,9 +75,10 @@ A proof covers the runs that finish. That a run does finish is only tested.
   it's refused only as NOTES.md says.
 - The journal only grows, and a restart brings back the same edits and notices. So neither a notice
   nor a crash erases an edit, and no crash undoes a lift.
-- An edit is listed for review, once, just when it's trusted and something that it recorded is
-  distrusted or is listed itself. Just those are what it's said to have relied on, and it's `replaced`
-  just when the node holds a later trusted edit to its field. With no notice in force, none is listed.
+- An edit that it holds is listed for review, once, just when it's trusted and something that it
+  recorded is distrusted or is listed itself. Just those are what it's said to have relied on, and
+  it's `replaced` just when the node holds a later trusted edit to its field. With no notice in force,
+  none is listed.
 - The data's table has a row with the facility, field and value for each field that has a value, and
   for no other.
 
@@ -87,7 +91,9 @@ A proof covers the runs that finish. That a run does finish is only tested.
 
 **For a script,** with any seed, faults, partitions and crashes:
 - Each person writes at only one node, so no two edits share a number. A parsed line that writes or
-  moderates makes just what it says, and no other line makes anything.
+  moderates makes just what it says if it's accepted, and no other line makes anything.
+- A node turns an edit or an allowed notice away only if the script crashed it. Checking the line's
+  names is only tested.
 - After `settle`, every node is running, and holds every edit and the newest revision of every notice.
   So the final report, which is made from one node, holds for all of them.
 - Each field then has the value of the last trusted line that wrote it. So the faults can't change the
@@ -98,6 +104,7 @@ A proof covers the runs that finish. That a run does finish is only tested.
 - That each line is read rightly and played once, in order. That a person's node is the one that the
   script named, and what `wait`, `partition`, `heal`, `crash`, `restart` and `show` do.
 - The rates and delays of the simulated faults, the options, the messages and the exit codes.
+- The memory that wide records need, and the work that notices take.
 - The printed text: the order and layout of rows, the edits' labels, the table of notices, and copying
   each flag into its row.
 
