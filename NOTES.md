@@ -3,31 +3,13 @@
 ## Open questions
 SPEC.md leaves these open. Each has the answer that the program gives today.
 
-- **What does an edit rely on?** On every field that its author's node showed for that facility when
-  the edit was made, and on whatever those edits relied on in turn. This lists too much rather than
-  too little. A value that somebody copied from another facility isn't noticed. It also makes a
-  facility with thousands of fields slow, and can make its `relied on` column very long. Recording only
-  the last links of each chain would flag the same edits once settled, but would name the bad edit less
-  often. A limit on a facility's fields would also do.
 - **Must a node's review list be complete before it has caught up?** No. If ann relied on bo's edit,
   and bo on a bad one, a node that has the notice and ann's edit lists hers only once bo's arrives.
   Until then, `show` gives no warning. It could instead list such edits as not yet known.
 - **How does an edit leave the review list?** Only when the notice is narrowed or lifted. There is no
   way to mark one as reviewed, so a new edit that's made beside a listed value is listed too.
-- **What does it mean to narrow a notice?** To raise its number. A notice has no upper end, so it
-  also covers the edits that the contributor makes after the import script is mended.
-- **What if moderators disagree?** Each has their own notice about a contributor, and only they can
-  change it. An edit is distrusted while any notice covers it.
-- **Which edit is the latest?** The one with the later reading of its node's clock. Within one reading,
-  an edit follows those that its node held, and if that's a tie too, the author whose name sorts last
-  wins. A slow clock is moved up to every edit that its node holds, even a distrusted one, so that a
-  lift restores the data exactly. So a bad edit can sway which of two trusted edits is later, if neither
-  author had seen the other's, and either it came from a fast clock or all three share a reading. Nodes
-  could instead turn an edit away until their own clock has passed it, but one from a very fast clock
-  would then never spread. The command's clocks agree and move on at each edit, so there the later line
-  of the script always wins.
-- **Can a node lie?** No. Nodes crash and the network fails, but nothing is forged, so edits and
-  notices aren't signed.
+- **Can a notice have an upper end?** No, so it also covers the edits that the contributor makes after
+  the import script is mended.
 
 ## Rules that must always hold
 1. A distrusted edit has no effect, whether it arrives before or after the notice.
@@ -41,6 +23,20 @@ SPEC.md leaves these open. Each has the answer that the program gives today.
    them talk, they all hear everything.
 
 ## Other rules
+- An edit relies directly on its facility's whole record, as its author's node showed it when the edit
+  was made, and through those edits on whatever they relied on. A value that somebody copied from
+  another facility isn't noticed.
+- The `relied on` column is never shortened, and a facility may have any number of fields.
+- Each moderator has their own notice about a contributor, and only they can change it. An edit is
+  distrusted while any moderator's notice covers it.
+- The latest edit is the one with the later reading of its node's clock. Within one reading, an edit
+  follows those that its node held, and if that's a tie too, the author whose name sorts last wins. The
+  command's clocks agree and move on at each edit, so there the later line of the script always wins.
+- No edit is turned away for coming from a fast clock. A slow clock is moved up to every edit that its
+  node holds, even a distrusted one, so that a lift restores the data exactly. So a bad edit can sway
+  which of two trusted edits is later, if neither author had seen the other's, and either it came from
+  a fast clock or all three share a reading.
+- Edits and notices aren't signed. Nodes crash and the network fails, but nothing is forged.
 - A distrusted contributor can go on editing. Those edits are kept and passed on, with no effect.
 - A notice may name a number that the contributor hasn't reached yet.
 - `distrust` is refused if it would narrow the moderator's notice, `narrow` if it wouldn't, and

@@ -31,7 +31,7 @@ test "an edit relies on what's shown, and not on what a notice has hidden" {
   expect replica.write("ann", "phone", "02-1234", now: 3).basis.stamps() == [hours.stamp]
 }
 
-// NOTES.md has this as an open question. The command's clocks agree, so it can't happen there.
+// NOTES.md gives this limit. The command's clocks agree, so it can't happen there.
 test "a distrusted edit from a fast clock still moves a slow clock on" {
   var home = Replica(), other = Replica()
   expect home.add_notice(Notice { moderator: "lin", contributor: "bot", revision: 1, after: 0 })
