@@ -95,3 +95,61 @@ test "a reader that goes away ends the tool with 141" with scenarios {
     expect process.wait_for_exit(1m) == 141
   })
 }
+
+// Plays the lines once both nodes hold the bot's edit. The seed decides what reaches taipei next.
+fn expect_printed(lines: Str, seed: Int, expected: Str) {
+  input = """
+    nodes tainan taipei
+    contributor bot at tainan
+    contributor bo at tainan
+    contributor ann at tainan
+    contributor cy at tainan
+    moderator lin at taipei
+    set bot park toilets 400
+    settle
+    {lines}
+
+    """
+  with_tool(() => {
+    result = run_command("--seed {seed} --crash 0", input: input)
+    expect result.exit_code == 0 and result.stdout == expected
+  })
+}
+
+test "a node that lacks the edit in between doesn't vouch for the one that was built on it"
+    with scenarios {
+  lines = """
+    set bo park toilets 401
+    set ann park note paper for all 401
+    distrust lin bot after 0
+    wait 5
+    show taipei
+    """
+  expect_printed(lines, seed: 6, """
+    == taipei ==
+    Data:
+      facility  field  edit   value
+      park      note   ann#1  paper for all 401
+    Notices in force:
+      contributor  distrusted after  moderator
+      bot          0                 lin
+    Edits to review: none
+    Not yet known:
+      edit   waiting for  status   facility  field  value
+      ann#1  bo#1         current  park      note   paper for all 401
+
+    == Every node, once settled ==
+    Data:
+      facility  field    edit   value
+      park      note     ann#1  paper for all 401
+      park      toilets  bo#1   401
+    Notices in force:
+      contributor  distrusted after  moderator
+      bot          0                 lin
+    Edits to review:
+      edit   relied on  status   facility  field    value
+      ann#1  bo#1       current  park      note     paper for all 401
+      bo#1   bot#1      current  park      toilets  401
+
+    """)
+}
