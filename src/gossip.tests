@@ -4,6 +4,7 @@ import ./edits { Edit }
 import ./moderation
 import ./node { Node }
 import ./replica { Proposal }
+import ./report
 import ./review
 
 // Each person has a node of their own, and is both a contributor and a moderator.
@@ -186,4 +187,64 @@ test "with one clock, however coarse, no field shows an edit older than another 
       expect made_at[latest.stamp.id] >= made_at[change.stamp.id]
     }
   }
+}
+
+// Returns the edits that relied on one which the node's notices cover, directly or through others.
+// This follows every edit that was made, whether or not it has reached the node.
+fn World.built_on_distrusted(self, heard: Model) -> List<Text> {
+  made = Model(@nodes.flat_map(node => node.journal)).changes
+  var found = Set<EditId>()
+  for change in made.sorted_by(change => change.stamp.time) {
+    if change.basis.stamps().any(seen => heard.distrusts(seen.id) or found.has(seen.id)) {
+      found.add(change.stamp.id)
+    }
+  }
+
+  heard.changes
+    .filter(change => found.has(change.stamp.id) and not heard.distrusts(change.stamp.id))
+    .map(change => change.stamp.id.label())
+}
+
+// Returns the first word of each row below this title.
+fn printed_under(title: Str, node: Node) -> List<Text> {
+  var labels = List<Text>(), is_below = false
+  for line in report.describe(node.running().dataset).lines() {
+    if not line.starts_with(" ") { is_below = line == "{title}:" }
+    if is_below and line.contains("#") { labels.push(line.trim().cut(' ').0) }
+  }
+
+  labels
+}
+
+// Few drawn runs would get a chain of edits onto the wire by themselves, so they may start from
+// one.
+const chain: List<Step> = [
+  :write(:bot, :library, :hours, clears: false, now: 0),
+  :pull(:bo, from: :bot),
+  :write(:bo, :library, :hours, clears: false, now: 0),
+  :pull(:ann, from: :bo),
+  :write(:ann, :library, :phone, clears: false, now: 0),
+  :ask(:bot, from: :ann),
+  :distrust(:bot, about: :bot, after: 0),
+]
+
+test "whatever a node has heard so far, it vouches for no edit that was built on a bad one" (
+  steps: List<Step>,
+  is_under_way: Bool,
+) {
+  var world = World()
+  for step in if is_under_way { chain + steps } else { steps } {
+    world.run(step)
+    for node in world.nodes {
+      suspect = Set.of(world.built_on_distrusted(Model(node.journal)))
+      to_review = printed_under("Edits to review", node)
+      listed = to_review + printed_under("Not yet known", node)
+      expect Set.of(listed).has_all(suspect)
+      expect suspect.has_all(Set.of(to_review))
+      expect Set.of(listed).size == listed.size
+    }
+  }
+
+  world.pull_everything()
+  for node in world.nodes { expect printed_under("Not yet known", node) == [] }
 }
