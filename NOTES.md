@@ -3,9 +3,6 @@
 ## Open questions
 SPEC.md leaves these open. Each has the answer that the program gives today.
 
-- **Must a node's review list be complete before it has caught up?** No. If ann relied on bo's edit,
-  and bo on a bad one, a node that has the notice and ann's edit lists hers only once bo's arrives.
-  Until then, `show` gives no warning. It could instead list such edits as not yet known.
 - **How does an edit leave the review list?** Only when the notice is narrowed or lifted. There is no
   way to mark one as reviewed, so a new edit that's made beside a listed value is listed too.
 - **Can a notice have an upper end?** No, so it also covers the edits that the contributor makes after
@@ -16,8 +13,10 @@ SPEC.md leaves these open. Each has the answer that the program gives today.
 2. Each field shows its latest trusted value, and is empty if it has none.
 3. No edit is ever erased, by a notice or by a crash.
 4. Lifting every notice gives exactly the data that there would have been without them.
-5. Every trusted edit that relied on a distrusted one is listed for review, at any node that holds it,
-   the notice and the trusted edits in between. No other edit is.
+5. At any moment, if a node holds a notice and a trusted edit that relied on an edit which that notice
+   covers, directly or through others, it lists that edit for review or as not yet known. No edit is in
+   both tables. Only an edit that did rely on a distrusted one is listed for review. Once a node has
+   heard everything, nothing there is not yet known.
 6. A notice that was narrowed or lifted doesn't come back when an old copy of it arrives late.
 7. Nodes that have heard the same edits and notices show the same data, and once the network lets
    them talk, they all hear everything.
@@ -26,7 +25,8 @@ SPEC.md leaves these open. Each has the answer that the program gives today.
 - An edit relies directly on its facility's whole record, as its author's node showed it when the edit
   was made, and through those edits on whatever they relied on. A value that somebody copied from
   another facility isn't noticed.
-- The `relied on` column is never shortened, and a facility may have any number of fields.
+- An edit that relied on a distrusted one is listed for review at once, even if the node lacks that one.
+- The `relied on` and `waiting for` columns are never shortened, and a facility may have any number of fields.
 - Each moderator has their own notice about a contributor, and only they can change it. An edit is
   distrusted while any moderator's notice covers it.
 - The latest edit is the one with the later reading of its node's clock. Within one reading, an edit
@@ -47,7 +47,7 @@ SPEC.md leaves these open. Each has the answer that the program gives today.
 - Control characters, including tabs, are printed as U+FFFD. The tables leave out the invisible
   direction marks U+200E, U+200F and U+061C, so two different names can look alike.
 - Every row is padded to the longest name in its table.
-- An edit to review that cleared its field shows `(cleared)`, as does one that set it to that word.
+- A listed edit that cleared its field shows `(cleared)`, as does one that set it to that word.
 - A `#` later in a line doesn't begin a comment. It's part of a name or a value.
 - Nothing crosses the network between two lines, unless time passes. It passes at `wait` and `settle`,
   and when a line needs a node that crashed at random, which is back within 10 ticks.

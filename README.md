@@ -29,6 +29,18 @@ Both runs end with this, and print a count of the faults on standard error:
 `importer#2` is the importer's second edit. An edit to review stays in the data. Its status is
 `current` if it still decides its field, and `replaced` if a later edit does.
 
+A node that's catching up may hold an edit without those that it relied on. So while any notice is in
+force there, `show` prints the edits that it can't vouch for yet, straight after the edits to review:
+
+    Edits to review: none
+    Not yet known:
+      edit   waiting for  status   facility  field  value
+      ann#1  bo#1         current  park      note   paper for all 401
+
+An edit is not yet known if the node holds and trusts it, doesn't list it for review, and it relied
+directly on an edit that the node lacks or that's not yet known itself. `waiting for` names those. It
+stays in the data too. If there are no such edits, even the title is left out.
+
 The faults are percentages, which are 20 for `--loss`, 10 for `--repeat` and 2 for `--crash` by
 default. The exit code is 1 for a mistake in the script, 2 for a wrong option or a file that can't be
 read, 3 if the output can't be written, and 141 if it's a pipe that was closed.

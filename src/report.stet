@@ -7,6 +7,19 @@ import ./review { Flag }
 type Row = List<Text>
 
 pub fn describe(known: Dataset) -> Text {
+  to_review = review.flags(known)
+  text = main_sections(known, to_review)
+  unknown = review.not_yet_known(known, to_review)
+  if unknown.is_empty() { return text }
+
+  text + section(
+    "Not yet known",
+    ["edit", "waiting for", "status", "facility", "field", "value"],
+    unknown.map(flag => review_row(known, flag)),
+  )
+}
+
+fn main_sections(known: Dataset, to_review: [Flag]) -> Text {
   section("Data", ["facility", "field", "edit", "value"], data_rows(known))
     + section(
       "Notices in force",
@@ -16,7 +29,7 @@ pub fn describe(known: Dataset) -> Text {
     + section(
       "Edits to review",
       ["edit", "relied on", "status", "facility", "field", "value"],
-      review.flags(known).map(flag => review_row(known, flag)),
+      to_review.map(flag => review_row(known, flag)),
     )
 }
 

@@ -1,11 +1,11 @@
 // Finds the trusted edits that relied on distrusted ones. They stay in the data, but a person
-// should look at them.
+// should look at them. A node that's catching up also says which edits it can't vouch for yet.
 import ./dataset { Dataset, has_heard_the_same }
 import ./edits { Edit, EditId, Stamp }
 
 pub data Flag {
   change: Frozen<Edit>,
-  relied_on: List<EditId>,  // The edits in its basis that are distrusted, or flagged themselves.
+  relied_on: List<EditId>,  // The edits in its basis that put it on its list.
 }
 
 // A trusted edit needs review if it relied on a distrusted edit, or on one that needs review. This
@@ -105,6 +105,38 @@ fn flag_for(dataset: Dataset, change: Frozen<Edit>, flagged: Set<Stamp>) -> Flag
 
   doubtful = change.basis.stamps().filter(seen => is_doubtful(dataset, seen, flagged))
   Flag { change, relied_on: doubtful.map(seen => seen.id) }
+}
+
+// Returns the edits that may turn out to need review once more has arrived, sorted by author and
+// number. `to_review` is those that are known to.
+pub fn not_yet_known(dataset: Dataset, to_review: [Flag]) -> List<Flag> {
+  if not dataset.trust.has_any_in_force() { return [] }
+
+  unknown = unknown_stamps(dataset, flagged: Set.of(to_review.map(flag => flag.change.stamp)))
+  in_order = unknown.keys().sorted_by(stamp => (stamp.id.author[..], stamp.id.number))
+  in_order.map(stamp => unknown_flag_for(dataset, dataset.edits[stamp.id], unknown))
+}
+
+fn unknown_stamps(dataset: Dataset, flagged: Set<Stamp>) -> Set<Stamp> {
+  oldest_first = dataset.edits.values().sorted_by(change => change.stamp.time)
+  var unknown = Set<Stamp>()
+  for change in oldest_first {
+    if dataset.trust.distrusts(change.stamp.id) or flagged.has(change.stamp) { continue }
+    if change.basis.parts.any(part => part.any(seen => is_awaited(dataset, seen, unknown))) {
+      unknown.add(change.stamp)
+    }
+  }
+
+  unknown
+}
+
+fn is_awaited(dataset: Dataset, seen: Stamp, unknown: Set<Stamp>) -> Bool {
+  not dataset.edits.has(seen.id) or unknown.has(seen)
+}
+
+fn unknown_flag_for(dataset: Dataset, change: Frozen<Edit>, unknown: Set<Stamp>) -> Flag {
+  awaited = change.basis.stamps().filter(seen => is_awaited(dataset, seen, unknown))
+  Flag { change, relied_on: awaited.map(seen => seen.id) }
 }
 
 // Nodes that have heard the same list the same edits, in whatever order they heard them.

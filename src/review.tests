@@ -51,7 +51,6 @@ test "an edit is flagged before the distrusted edit that it relied on has arrive
   expect listed([history()[2]], after: 1) == ["bo#1 on bot#2"]
 }
 
-// NOTES.md has this as an open question.
 test "an edit that relied on a trusted one is only flagged once that one has arrived" {
   [_, bad, by_bo, _, by_ann, _] = history() else panic("the history has six edits")
   expect listed([bad, by_ann], after: 1) == []

@@ -84,24 +84,49 @@ fn View.notice_rows(self) -> List<Text> {
   rows.sorted()
 }
 
+// An edit in one of the two lists, beside the edits that put it there.
+data Listing { change: Change, reasons: List<Change> }
+
 // A notice can cover an edit that the node has only heard of in another's basis, so this goes
 // through all that was made.
-fn View.review_rows(self, made: [Change]) -> List<Text> {
-  var doubtful = Set<Text>(), rows = List<(Author, Text)>()
+fn View.to_review(self, made: [Change]) -> List<Listing> {
+  var doubtful = Set<Text>(), listings = List<Listing>()
   for change in made {
     relied_on = made.filter(each => change.saw.has(each.label()) and doubtful.has(each.label()))
     if not @trusts(change) {
       doubtful.add(change.label())
     } else if @changes.has(change) and not relied_on.is_empty() {
       doubtful.add(change.label())
-      labels = relied_on.sorted_by(each => each.author.name).map(each => each.label()).join(" ")
-      status = if @latest(change.facility, change.field) == change { "current" } else { "replaced" }
-      what = "{change.facility.name} {change.field.name} {change.value else "(cleared)"}"
-      rows.push((change.author, "{change.label()} {labels} {status} {what}"))
+      listings.push(Listing { change, reasons: relied_on })
     }
   }
 
-  rows.sorted_by(row => row.0.name).map(row => row.1)
+  listings
+}
+
+fn View.not_yet_known(self, made: [Change]) -> List<Listing> {
+  if @notice_rows().is_empty() { return [] }
+
+  to_review = @to_review(made).map(listing => listing.change)
+  var listings = List<Listing>()
+  for change in @changes.filter(each => @trusts(each) and not to_review.has(each)) {
+    waiting_for = made
+      .filter(each => change.saw.has(each.label()))
+      .filter(each => not @changes.has(each) or listings.any(listing => listing.change == each))
+    if not waiting_for.is_empty() { listings.push(Listing { change, reasons: waiting_for }) }
+  }
+
+  listings
+}
+
+fn View.rows_for(self, listings: [Listing]) -> List<Text> {
+  listings.sorted_by(listing => listing.change.author.name).map(listing => {
+    change = listing.change
+    labels = listing.reasons.sorted_by(each => each.author.name).map(each => each.label()).join(" ")
+    status = if @latest(change.facility, change.field) == change { "current" } else { "replaced" }
+    what = "{change.facility.name} {change.field.name} {change.value else "(cleared)"}"
+    "{change.label()} {labels} {status} {what}"
+  })
 }
 
 fn section(title: Str, heading: Str, rows: List<Text>) -> Text {
@@ -236,10 +261,13 @@ fn Model.gossip(edit self) {
 }
 
 fn Model.describe(self, view: View) -> Text {
-  review_rows = view.review_rows(@made.changes)
+  review_rows = view.rows_for(view.to_review(@made.changes))
+  unknown_rows = view.rows_for(view.not_yet_known(@made.changes))
+  unknown = section("Not yet known", "edit waiting for status facility field value", unknown_rows)
   section("Data", "facility field edit value", view.data_rows())
     + section("Notices in force", "contributor distrusted after moderator", view.notice_rows())
     + section("Edits to review", "edit relied on status facility field value", review_rows)
+    + if unknown_rows.is_empty() { "" } else { unknown }
 }
 
 // Returns the script's whole output, with one space between words.

@@ -76,6 +76,8 @@ pub spec fn Trust.has_none_in_force(self) -> Bool {
   every moderator: Text, contributor: Text { @notice(moderator, contributor)?.after is none }
 }
 
+pub fn Trust.has_any_in_force(self) -> Bool { @all().any(notice => notice.after is not none) }
+
 // Returns every notice, including those that were lifted.
 pub fn Trust.all(self) -> List<Notice> {
   claim every notice in result { @notice(notice.moderator, notice.contributor) == notice }
