@@ -27,13 +27,26 @@ fn history() -> List<Frozen<Edit>> {
   }))
 }
 
-fn listed(changes: [Frozen<Edit>], after: Cutoff?) -> List<Text> {
+fn holding(changes: [Frozen<Edit>], after: Cutoff?) -> Dataset {
   var dataset = Dataset()
   dataset.add_notice(Notice { moderator: "lin", contributor: "bot", revision: 1, after })
   for change in changes { dataset.add_edit(change) }
-  flags(dataset).map(flag => {
+  dataset
+}
+
+fn labels(list: [Flag]) -> List<Text> {
+  list.map(flag => {
     "{flag.change.stamp.id.label()} on {flag.relied_on.map(id => id.label()).join(" ")}"
   })
+}
+
+fn listed(changes: [Frozen<Edit>], after: Cutoff?) -> List<Text> {
+  labels(flags(holding(changes, after)))
+}
+
+fn waiting(changes: [Frozen<Edit>], after: Cutoff?) -> List<Text> {
+  dataset = holding(changes, after)
+  labels(not_yet_known(dataset, flags(dataset)))
 }
 
 test "reliance is followed through other people's edits, in any order of arrival" {
@@ -51,8 +64,17 @@ test "an edit is flagged before the distrusted edit that it relied on has arrive
   expect listed([history()[2]], after: 1) == ["bo#1 on bot#2"]
 }
 
-test "an edit that relied on a trusted one is only flagged once that one has arrived" {
+test "an edit that relied on a trusted one is not yet known until that one has arrived" {
   [_, bad, by_bo, _, by_ann, _] = history() else panic("the history has six edits")
   expect listed([bad, by_ann], after: 1) == []
+  expect waiting([bad, by_ann], after: 1) == ["ann#1 on bo#1"]
+  expect waiting([bad, by_ann, by_bo], after: 1) == []
   expect listed([bad, by_ann, by_bo], after: 1) == ["ann#1 on bo#1", "bo#1 on bot#2"]
+}
+
+test "a notice that covers no edit yet is in force, and one that was lifted isn't" {
+  [_, _, by_bo, _, by_ann, _] = history() else panic("the history has six edits")
+  changes = each([by_ann, by_bo], [by_bo, by_ann])
+  expect waiting(changes, after: 99) == ["ann#1 on bo#1", "bo#1 on bot#2"]
+  expect waiting(changes, after: none) == []
 }

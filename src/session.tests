@@ -179,18 +179,11 @@ fn Session.heard_at(edit self, node: Str, made: View) -> View {
   }
 }
 
-test "whatever the faults, the data, the notices and the review list are the model's" (
-  steps: List<Step>,
-  is_under_way: Bool,
-  seed: Int,
-  faults: Faults,
-) {
-  set_time_limit(120s)
-
-  // The faults decide what has reached a node so far, so a rehearsal tells the model that much.
+// The faults decide what has reached a node so far, so a rehearsal tells the model that much.
+fn rehearsed(steps: [Step], seed: Int, faults: Faults) -> Model {
   var rehearsal = Session { cluster: Cluster(seed, faults), nodes: Map(), homes: Map() }
   var model = Model(ticks_per_wait: 4), played = 0
-  for step in opened(steps, is_under_way) {
+  for step in steps {
     if model.node_for(step) is some(node) {
       model.wake(node)
       played = rehearsal.catch_up(model, played)
@@ -200,7 +193,44 @@ test "whatever the faults, the data, the notices and the review list are the mod
     model.take_step(step)
   }
 
+  model
+}
+
+test "whatever the faults, the data, the notices and both lists of edits are the model's" (
+  steps: List<Step>,
+  is_under_way: Bool,
+  seed: Int,
+  faults: Faults,
+) {
+  set_time_limit(120s)
+  model = rehearsed(opened(steps, is_under_way), seed, faults)
   expect printed(model, seed, faults) == model.output()
+}
+
+// Few drawn scripts show a node just while it lacks part of a chain.
+test "a node that's shown as it catches up on a chain of edits prints what the model does" {
+  var steps: List<Step> = [
+    :partition(:west, none),
+    :notice(:wu, about: :bot, after: 1),
+    :set(:bot, :park, :hours),
+    :set(:bot, :library, :hours),
+  ]
+  for author in [Author.bo, Author.ann, Author.bo, Author.ann] {
+    steps.append([:wait(3), :set(author, :library, :hours), :set(author, :park, :phone)])
+  }
+
+  steps.push(:heal)
+  for _ in 0..4 { steps.append([:wait(1), :show(:west)]) }
+
+  faults = Faults { loss: 30, repeat: 10, crash: 2 }
+  var runs_with_unknowns = 0
+  for seed in 0..60 {
+    model = rehearsed(steps, seed, faults)
+    expect printed(model, seed, faults) == model.output()
+    if model.output().contains("Not yet known") { runs_with_unknowns += 1 }
+  }
+
+  expect runs_with_unknowns >= 10
 }
 
 test "lifting every notice prints what the script would have without them" (
