@@ -19,6 +19,9 @@ pub fn describe(known: Dataset) -> Text {
   )
 }
 
+// Prints the same for a node that has heard everything, without the search for what it lacks.
+pub fn describe_settled(known: Dataset) -> Text { main_sections(known, review.flags(known)) }
+
 fn main_sections(known: Dataset, to_review: [Flag]) -> Text {
   section("Data", ["facility", "field", "edit", "value"], data_rows(known))
     + section(

@@ -46,7 +46,7 @@ pub fn play(text: Str, seed: Int, faults: Faults) -> Outcome {
   session.cluster.settle()
   agreed = session.cluster.agreed()
   Outcome {
-    output: "{session.output}== Every node, once settled ==\n{report.describe(agreed)}",
+    output: "{session.output}== Every node, once settled ==\n{report.describe_settled(agreed)}",
     statistics: session.cluster.statistics(),
   }
 }
