@@ -91,6 +91,9 @@ A proof covers the runs that finish. That a run does finish is only tested.
   recorded is distrusted or is listed itself. Just those are what it's said to have relied on, and
   it's `replaced` just when the node holds a later trusted edit to its field. With no notice in force,
   none is listed.
+- An edit that it holds is listed as not yet known, once, just when a notice is in force, it's trusted
+  and not up for review, and something that it recorded is lacking or is not yet known itself. Just
+  those are what it's said to be waiting for, and its status follows the same rule.
 - The data's table has a row with the facility, field and value for each field that has a value, and
   for no other.
 
@@ -98,7 +101,8 @@ A proof covers the runs that finish. That a run does finish is only tested.
 - Once every notice is lifted, a node shows the data that it would have if there had been none, even
   if people went on working in between. This compares two histories in which the same edits reach the
   same nodes at the same points.
-- Nodes that have heard the same edits and notices show the same data, and list the same edits.
+- Nodes that have heard the same edits and notices show the same data, and list the same edits for
+  review.
 - An answer to a peer has all that the peer lacks, and nothing that the sender doesn't hold.
 
 **For a script,** with any seed, faults, partitions and crashes:

@@ -23,6 +23,8 @@ pub fn describe(known: Dataset) -> Text {
 pub fn describe_settled(known: Dataset) -> Text { main_sections(known, review.flags(known)) }
 
 fn main_sections(known: Dataset, to_review: [Flag]) -> Text {
+  proved require to_review == review.flags(known)
+
   section("Data", ["facility", "field", "edit", "value"], data_rows(known))
     + section(
       "Notices in force",

@@ -110,17 +110,77 @@ fn flag_for(dataset: Dataset, change: Frozen<Edit>, flagged: Set<Stamp>) -> Flag
 // Returns the edits that may turn out to need review once more has arrived, sorted by author and
 // number. `to_review` is those that are known to.
 pub fn not_yet_known(dataset: Dataset, to_review: [Flag]) -> List<Flag> {
+  proved require to_review == flags(dataset)
+  claim every flag in result { dataset.edits.get(flag.change.stamp.id) == flag.change }
+  claim every id, change in dataset.edits {
+    is_listed(result, change.stamp)
+      == (not dataset.trust.has_none_in_force()
+        and not dataset.trust.distrusts(id)
+        and not is_listed(to_review, change.stamp)
+        and any seen: Stamp {
+          change.basis.has(seen) and (not dataset.edits.has(seen.id) or is_listed(result, seen))
+        })
+  }
+
+  // Each is listed once, beside just those parts of its basis that it's waiting for.
+  claim every i in 0..result.size {
+    every j in 0..i { result[i].change.stamp.id != result[j].change.stamp.id }
+  }
+
+  claim every flag in result {
+    every id: EditId {
+      flag.relied_on.has(id) == any seen: Stamp {
+        flag.change.basis.has(seen)
+          and seen.id == id
+          and (not dataset.edits.has(id) or is_listed(result, seen))
+      }
+    }
+  }
+
   if not dataset.trust.has_any_in_force() { return [] }
 
-  unknown = unknown_stamps(dataset, flagged: Set.of(to_review.map(flag => flag.change.stamp)))
+  flagged = Set.of(to_review.map(flag => flag.change.stamp))
+  prove every stamp: Stamp { is_listed(to_review, stamp) == flagged.has(stamp) }
+  unknown = unknown_stamps(dataset, flagged)
   in_order = unknown.keys().sorted_by(stamp => (stamp.id.author[..], stamp.id.number))
-  in_order.map(stamp => unknown_flag_for(dataset, dataset.edits[stamp.id], unknown))
+  list = in_order.map(stamp => unknown_flag_for(dataset, dataset.edits[stamp.id], unknown))
+  prove every stamp: Stamp { is_listed(list, stamp) == unknown.has(stamp) }
+  list
+}
+
+spec fn is_waiting(
+  dataset: Dataset,
+  change: Edit,
+  flagged: Set<Stamp>,
+  unknown: Set<Stamp>,
+) -> Bool {
+  not dataset.trust.distrusts(change.stamp.id)
+    and not flagged.has(change.stamp)
+    and any seen: Stamp {
+      change.basis.has(seen) and (not dataset.edits.has(seen.id) or unknown.has(seen))
+    }
 }
 
 fn unknown_stamps(dataset: Dataset, flagged: Set<Stamp>) -> Set<Stamp> {
+  claim every stamp in result {
+    dataset.edits.get(stamp.id) is some(held) and held.stamp == stamp
+  }
+
+  claim every _, change in dataset.edits {
+    result.has(change.stamp) == is_waiting(dataset, change, flagged, result)
+  }
+
   oldest_first = dataset.edits.values().sorted_by(change => change.stamp.time)
   var unknown = Set<Stamp>()
-  for change in oldest_first {
+  for at, change in oldest_first {
+    invariant every stamp in unknown {
+      any i in 0..at { oldest_first[i].stamp == stamp }
+    }
+
+    invariant every i in 0..at {
+      unknown.has(oldest_first[i].stamp) == is_waiting(dataset, oldest_first[i], flagged, unknown)
+    }
+
     if dataset.trust.distrusts(change.stamp.id) or flagged.has(change.stamp) { continue }
     if change.basis.parts.any(part => part.any(seen => is_awaited(dataset, seen, unknown))) {
       unknown.add(change.stamp)
@@ -135,6 +195,13 @@ fn is_awaited(dataset: Dataset, seen: Stamp, unknown: Set<Stamp>) -> Bool {
 }
 
 fn unknown_flag_for(dataset: Dataset, change: Frozen<Edit>, unknown: Set<Stamp>) -> Flag {
+  claim result.change == change
+  claim every id: EditId {
+    result.relied_on.has(id) == any seen: Stamp {
+      change.basis.has(seen) and seen.id == id and (not dataset.edits.has(id) or unknown.has(seen))
+    }
+  }
+
   awaited = change.basis.stamps().filter(seen => is_awaited(dataset, seen, unknown))
   Flag { change, relied_on: awaited.map(seen => seen.id) }
 }

@@ -76,7 +76,11 @@ pub spec fn Trust.has_none_in_force(self) -> Bool {
   every moderator: Text, contributor: Text { @notice(moderator, contributor)?.after is none }
 }
 
-pub fn Trust.has_any_in_force(self) -> Bool { @all().any(notice => notice.after is not none) }
+pub fn Trust.has_any_in_force(self) -> Bool {
+  claim result == not @has_none_in_force()
+
+  @all().any(notice => notice.after is not none)
+}
 
 // Returns every notice, including those that were lifted.
 pub fn Trust.all(self) -> List<Notice> {
