@@ -110,6 +110,10 @@ A proof covers the runs that finish. That a run does finish is only tested.
   moderates makes just what it says if it's accepted, and no other line makes anything.
 - A node turns an edit or an allowed notice away only if the script crashed it. Checking the line's
   names is only tested.
+- At any `show`, if the node holds a notice and a trusted edit that relied on an edit which that notice
+  covers, directly or through others, it lists that edit for review or as not yet known. That's so
+  whichever of the edits in between it lacks. No edit is in both lists, and only one that did rely on
+  a distrusted edit is listed for review.
 - After `settle`, every node is running, and holds every edit and the newest revision of every notice.
   So the final report, which is made from one node, holds for all of them.
 - Each field then has the value of the last trusted line that wrote it. So the faults can't change the
@@ -135,5 +139,5 @@ anything, indexes are in range, and numbers don't overflow. If one of these fail
 ## The code
 The rules that a node follows are in src/: edits, trust, moderation, dataset, review, replica, node
 and gossip. None of them does any input or output. network and cluster are the simulation, and script,
-session, report and main are the command. history and lifting are only for proofs. NOTES.md has the
-choices that the spec left open.
+session, report and main are the command. history, lifting and reliance are only for proofs. NOTES.md
+has the choices that the spec left open.

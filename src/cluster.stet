@@ -169,6 +169,9 @@ spec fn newest_entry(node: Node) -> Entry {
 }
 
 pub fn Cluster.look_at(edit self, at: Int) -> Dataset {
+  // So what reliance.stet proves holds at every `show`.
+  claim if succeeds { @history.includes(result) }
+
   @wait_until_up(at)
   @hosts[at].node.running().dataset
 }

@@ -107,6 +107,11 @@ pub spec fn History.is_all_in(self, journal: [Entry]) -> Bool {
     }
 }
 
+// Each edit that the dataset holds is one that somebody made.
+pub spec fn History.includes(self, known: Dataset) -> Bool {
+  every id, change in known.edits { @edits.get(id) == change }
+}
+
 // The dataset has heard all that was made, and nothing else.
 pub spec fn History.is_known_to(self, known: Dataset) -> Bool {
   (every id: EditId { known.edits.get(id) == @edits.get(id) })

@@ -54,7 +54,7 @@ fn is_doubtful(dataset: Dataset, seen: Stamp, flagged: Set<Stamp>) -> Bool {
   dataset.trust.distrusts(seen.id) or flagged.has(seen)
 }
 
-spec fn is_listed(list: [Flag], stamp: Stamp) -> Bool {
+pub spec fn is_listed(list: [Flag], stamp: Stamp) -> Bool {
   any flag in list { flag.change.stamp == stamp }
 }
 
