@@ -114,6 +114,8 @@ A proof covers the runs that finish. That a run does finish is only tested.
   covers, directly or through others, it lists that edit for review or as not yet known. That's so
   whichever of the edits in between it lacks. No edit is in both lists, and only one that did rely on
   a distrusted edit is listed for review.
+- Once a node has heard everything, nothing there is not yet known. So the final report, which doesn't
+  look for such edits, leaves none out.
 - After `settle`, every node is running, and holds every edit and the newest revision of every notice.
   So the final report, which is made from one node, holds for all of them.
 - Each field then has the value of the last trusted line that wrote it. So the faults can't change the

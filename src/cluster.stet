@@ -37,6 +37,9 @@ pub type Cluster {
   claim @history.is_stamped_in_order() and @clock == @history.writes.size
   claim every method except [write, moderate] { identical(@history, old @history) }
 
+  // No edit waits for one that can never arrive.
+  claim @history.has_every_basis()
+
   // No node ever forgets.
   claim every method { have_only_grown(old @hosts, @hosts) }
 
@@ -134,8 +137,16 @@ pub fn Cluster.write(edit self, home: Int, author: Str, proposal: Proposal) {
 
   @wait_until_up(home)
   proof a_home_knows_its_author(self, home, @hosts[home].node.running().next_id(author))
+  spec known = @hosts[home].node.running().dataset
+  prove @history.includes(known)
   @clock += 1
   @hosts[home].node.write(author, proposal, now: @clock)
+  prove @history.with_entry(newest_entry(@hosts[home].node), home).has_every_basis() by {
+    if newest_entry(@hosts[home].node) is :change(made) {
+      history.a_new_edit_relies_on_made_ones(@history, known, made, home)
+    }
+  }
+
   @issued.edit_counts.get_or_insert(author, 0) += 1
   @history = proof_only(@history.with_entry(newest_entry(@hosts[home].node), home))
 }
@@ -171,13 +182,15 @@ spec fn newest_entry(node: Node) -> Entry {
 pub fn Cluster.look_at(edit self, at: Int) -> Dataset {
   // So what reliance.stet proves holds at every `show`.
   claim if succeeds { @history.includes(result) }
+  claim if succeeds and @history.is_known_to(result) { result.holds_every_basis() }
 
   @wait_until_up(at)
   @hosts[at].node.running().dataset
 }
 
 fn Cluster.wait_until_up(edit self, at: Int) {
-  claim if succeeds { 0 <= at < @hosts.size and @hosts[at].node.is_up() }
+  claim 0 <= at < @hosts.size and @hosts.size == (old @hosts).size
+  claim if succeeds { @hosts[at].node.is_up() }
   claim fails == (old @hosts)[at].is_stopped()
 
   while not @hosts[at].node.is_up() {
@@ -251,7 +264,7 @@ pub spec fn Cluster.is_settled(self) -> Bool {
 // Returns what every node knows.
 pub fn Cluster.agreed(self) -> read Dataset {
   proved require @is_settled()
-  claim @history.is_known_to(result)
+  claim @history.is_known_to(result) and result.holds_every_basis()
   claim every host in @hosts { has_heard_the_same(host.node.running().dataset, result) }
 
   // Each field has the value of the last trusted line that wrote it.

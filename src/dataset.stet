@@ -1,6 +1,6 @@
 // What one node knows, and the records that follow from it. Edits are only ever added, and a notice
 // only changes which of them show, so a rollback can always be undone.
-import ./edits { Edit, EditId }
+import ./edits { Edit, EditId, Stamp }
 import ./trust { Cutoff, Notice, Trust }
 
 pub type Edits = Map<EditId, Frozen<Edit>>
@@ -187,6 +187,15 @@ pub fn Dataset.value(self, facility: Str, field: Str) -> Text? {
   record = try @records.get(facility)
   change = try record.get(field)
   change.new_value
+}
+
+// It lacks nothing that one of its edits relied on.
+pub spec fn Dataset.holds_every_basis(self) -> Bool {
+  every _, change in @edits {
+    every seen: Stamp {
+      if change.basis.has(seen) { @edits.has(seen.id) }
+    }
+  }
 }
 
 spec fn trusted_edit(dataset: Dataset, id: EditId) -> Frozen<Edit>? {

@@ -1,10 +1,10 @@
 // All that people have made, at any node. No node sees this and it's never built: the claims on the
 // cluster hold its nodes and packets up against it.
 import ./dataset { Dataset, shown }
-import ./edits { Edit, EditId }
+import ./edits { Edit, EditId, Stamp }
 import ./moderation { Action, carries_out }
 import ./node { Entry, Node }
-import ./replica { Proposal }
+import ./replica { Proposal, is_based_on }
 import ./trust { Notice }
 
 // What a `set` or `clear` line did. Nothing in it depends on a notice, or on the network.
@@ -135,6 +135,26 @@ pub spec fn History.is_filed_by_name(self) -> Bool {
         notice.moderator == moderator and notice.contributor == contributor
       }
     }
+}
+
+// Whatever an edit relied on is an edit that somebody made.
+pub spec fn History.has_every_basis(self) -> Bool {
+  every id: EditId, seen: Stamp {
+    if @edits.get(id) is some(change) and change.basis.has(seen) {
+      @edits.get(seen.id) is some(earlier) and earlier.stamp == seen
+    }
+  }
+}
+
+pub proof fn a_new_edit_relies_on_made_ones(
+  made: History,
+  known: Dataset,
+  change: Frozen<Edit>,
+  home: Int,
+) {
+  require made.has_every_basis() and made.includes(known)
+  require is_based_on(change, known) and not made.edits.has(change.stamp.id)
+  claim made.with_entry(:change(change), home).has_every_basis()
 }
 
 // Each edit's time is its position in the script.

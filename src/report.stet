@@ -20,7 +20,12 @@ pub fn describe(known: Dataset) -> Text {
 }
 
 // Prints the same for a node that has heard everything, without the search for what it lacks.
-pub fn describe_settled(known: Dataset) -> Text { main_sections(known, review.flags(known)) }
+pub fn describe_settled(known: Dataset) -> Text {
+  proved require known.holds_every_basis()
+  claim result == describe(known)
+
+  main_sections(known, review.flags(known))
+}
 
 fn main_sections(known: Dataset, to_review: [Flag]) -> Text {
   proved require to_review == review.flags(known)

@@ -137,6 +137,8 @@ pub fn not_yet_known(dataset: Dataset, to_review: [Flag]) -> List<Flag> {
     }
   }
 
+  claim if dataset.holds_every_basis() { result.is_empty() }
+
   if not dataset.trust.has_any_in_force() { return [] }
 
   flagged = Set.of(to_review.map(flag => flag.change.stamp))
@@ -170,6 +172,8 @@ fn unknown_stamps(dataset: Dataset, flagged: Set<Stamp>) -> Set<Stamp> {
     result.has(change.stamp) == is_waiting(dataset, change, flagged, result)
   }
 
+  claim if dataset.holds_every_basis() { result.is_empty() }
+
   oldest_first = dataset.edits.values().sorted_by(change => change.stamp.time)
   var unknown = Set<Stamp>()
   for at, change in oldest_first {
@@ -180,6 +184,8 @@ fn unknown_stamps(dataset: Dataset, flagged: Set<Stamp>) -> Set<Stamp> {
     invariant every i in 0..at {
       unknown.has(oldest_first[i].stamp) == is_waiting(dataset, oldest_first[i], flagged, unknown)
     }
+
+    invariant if dataset.holds_every_basis() { unknown.is_empty() }
 
     if dataset.trust.distrusts(change.stamp.id) or flagged.has(change.stamp) { continue }
     if change.basis.parts.any(part => part.any(seen => is_awaited(dataset, seen, unknown))) {
