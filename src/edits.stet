@@ -53,8 +53,9 @@ pub fn Basis.of(shown: [Frozen<Edit>], earlier: Basis) -> Basis {
 
   var basis = Basis {}, done = 0
   while done < shown.size {
-    // Shared or not, the parts hold the stamps of just the edits that are done.
     invariant 0 <= done <= shown.size
+
+    // Shared or not, the parts hold the stamps of just the edits that are done.
     invariant every seen: Stamp {
       basis.has(seen) == any i in 0..done { shown[i].stamp == seen }
     }

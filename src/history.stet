@@ -146,6 +146,7 @@ pub spec fn History.has_every_basis(self) -> Bool {
   }
 }
 
+// An author can only have seen edits that were made already.
 pub proof fn a_new_edit_relies_on_made_ones(
   made: History,
   known: Dataset,

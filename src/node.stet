@@ -155,18 +155,17 @@ pub fn Node.crash(edit self) {
 pub fn Node.restart(edit self) {
   claim @is_up() and @journal == old @journal
 
-  // The notices go first, while there are no records for each of them to recompute. Each loop
-  // leaves the other's half alone, as its invariants say.
+  // The notices go first, while there are no records for each of them to recompute.
   var replica = Replica()
   for at, entry in @journal {
     invariant has_the_notices(replica.dataset.trust, @journal[..at])
-    invariant has_the_edits(replica, [])
+    invariant has_the_edits(replica, [])  // This loop leaves the edits alone.
 
     if entry is :notice(notice) { _ = replica.add_notice(notice) }
   }
 
   for at, entry in @journal {
-    invariant has_the_notices(replica.dataset.trust, @journal)
+    invariant has_the_notices(replica.dataset.trust, @journal)  // This one leaves the notices.
     invariant has_the_edits(replica, @journal[..at])
 
     if entry is :change(change) { _ = replica.add_edit(change) }
