@@ -25,8 +25,10 @@ SPEC.md leaves these open. Each has the answer that the program gives today.
 - An edit relies directly on its facility's whole record, as its author's node showed it when the edit
   was made, and through those edits on whatever they relied on. A value that somebody copied from
   another facility isn't noticed.
-- An edit that relied on a distrusted one is listed for review at once, even if the node lacks that one.
-- The `relied on` and `waiting for` columns are never shortened, and a facility may have any number of fields.
+- An edit that relied directly on a distrusted one is listed for review at once, even if the node lacks
+  that one.
+- The `relied on` and `waiting for` columns are never shortened, and a facility may have any number of
+  fields.
 - Each moderator has their own notice about a contributor, and only they can change it. An edit is
   distrusted while any moderator's notice covers it.
 - The latest edit is the one with the later reading of its node's clock. Within one reading, an edit

@@ -68,9 +68,10 @@ name is one word, and a value is the rest of its line. Every script ends as if w
 
 100,000 edits on five nodes take about 1 s and 250 MB, and a million take 8 s and 2.2 GB, with five
 fields to a facility. Each edit reads its facility's whole record, so giving one facility 20,000 fields
-takes 7 s and 120 MB, and that grows with the square of their number. A notice goes through its
-contributor's edits, and redoes the facilities that it affects. Each restart replays a node's journal,
-so pass `--crash 0` if a large script also waits for long.
+takes 7 s and 120 MB, and that grows with the square of their number. A `show` under a notice adds
+about 4 s to that. A notice goes through its contributor's edits, and redoes the facilities that it
+affects. Each restart replays a node's journal, so pass `--crash 0` if a large script also waits for
+long.
 
 ## What's proved
 A proof covers the runs that finish. That a run does finish is only tested.
@@ -113,7 +114,7 @@ A proof covers the runs that finish. That a run does finish is only tested.
 - At any `show`, if the node holds a notice and a trusted edit that relied on an edit which that notice
   covers, directly or through others, it lists that edit for review or as not yet known. That's so
   whichever of the edits in between it lacks. No edit is in both lists, and only one that did rely on
-  a distrusted edit is listed for review.
+  a distrusted edit is listed for review. Printing the two lists is only tested.
 - Once a node has heard everything, nothing there is not yet known. So the final report, which doesn't
   look for such edits, leaves none out.
 - After `settle`, every node is running, and holds every edit and the newest revision of every notice.
@@ -128,11 +129,12 @@ A proof covers the runs that finish. That a run does finish is only tested.
 - The rates and delays of the simulated faults, the options, the messages and the exit codes.
 - The memory that wide records need, and the work that notices take.
 - The printed text: the order and layout of rows, the edits' labels, the table of notices, and copying
-  each flag into its row.
+  each listed edit into its table.
 
 Drawn scripts with two moderators compare the whole output, apart from its spacing, with a model's
 (src/script_model.tests). Without faults, the model also predicts what each node has heard. With
-faults it's told that, and works out the rest.
+faults it's told that, and works out the rest. Drawn runs with partial deliveries also check the two
+lists that each node prints against every edit that was made (src/gossip.tests).
 
 ## What's checked at run time
 An edit is later than all that it records having seen. A node is running when it's asked to do
