@@ -1,32 +1,28 @@
 # Notes
 
 ## Open questions
-SPEC.md leaves these open. Each has the answer that the program gives today.
-
-- **How does an edit leave the review list?** Only when the notice is narrowed or lifted. There is no
-  way to mark one as reviewed, so a new edit that's made beside a listed value is listed too.
-- **Can a notice have an upper end?** No, so it also covers the edits that the contributor makes after
-  the import script is mended.
+None.
 
 ## Rules that must always hold
 1. A distrusted edit has no effect, whether it arrives before or after the notice.
 2. Each field shows its latest trusted value, and is empty if it has none.
 3. No edit is ever erased, by a notice or by a crash.
 4. Lifting every notice gives exactly the data that there would have been without them.
-5. At any moment, if a node holds a notice and a trusted edit that relied on an edit which that notice
-   covers, directly or through others, it lists that edit for review or as not yet known. No edit is in
-   both tables. Only an edit that did rely on a distrusted one is listed for review. Once a node has
-   heard everything, nothing there is not yet known.
-6. A notice that was narrowed or lifted doesn't come back when an old copy of it arrives late.
-7. Nodes that have heard the same edits and notices show the same data, and once the network lets
-   them talk, they all hear everything.
+5. At any moment, a node that holds a trusted edit with an unanswered chain (README.md) lists it for
+   review or as not yet known, whichever edits it lacks. Only such an edit is listed for review. No
+   edit is in both tables. Once a node has heard everything, nothing there is not yet known.
+6. No crash or late copy brings back a notice that was narrowed or lifted, or an approval that was
+   withdrawn.
+7. Nodes that have heard the same edits, notices and approvals print the same, and once the network
+   lets them talk, they all hear everything.
+8. Approvals only change the lists. An edit is distrusted just when some notice's range covers it.
 
 ## Other rules
 - An edit relies directly on its facility's whole record, as its author's node showed it when the edit
   was made, and through those edits on whatever they relied on. A value that somebody copied from
   another facility isn't noticed.
 - An edit that relied directly on a distrusted one is listed for review at once, even if the node lacks
-  that one.
+  that one, unless an approval of it answers for that one.
 - The `relied on` and `waiting for` columns are never shortened, and a facility may have any number of
   fields.
 - Each moderator has their own notice about a contributor, and only they can change it. An edit is
@@ -41,8 +37,15 @@ SPEC.md leaves these open. Each has the answer that the program gives today.
 - Edits and notices aren't signed. Nodes crash and the network fails, but nothing is forged.
 - A distrusted contributor can go on editing. Those edits are kept and passed on, with no effect.
 - A notice may name a number that the contributor hasn't reached yet.
-- `distrust` is refused if it would narrow the moderator's notice, `narrow` if it wouldn't, and
-  `narrow` and `lift` if that moderator has no notice in force.
+- `distrust` is refused if it would leave out a number that the moderator's notice covers, and `narrow`
+  if it would add one or leave none out. `narrow` and `lift` are refused if that moderator has no notice
+  in force.
+- A line without `through` gives the notice no end, even if it had one.
+- `approve` is refused unless the moderator's node holds and trusts the edit, and has a notice in force.
+  That may be anybody's, about anybody.
+- `reopen` is refused unless that moderator's approval stands. It needs no notice, and the edit may have
+  been distrusted since.
+- An approval of an edit that was distrusted afterwards still stands, and still answers chains.
 - Nodes and people have to be added before they're named. One person may have both roles.
 - Names are compared exactly as they're written.
 - A facility with no values left isn't printed.
