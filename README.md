@@ -56,8 +56,8 @@ name is one word, and a value is the rest of its line. Every script ends as if w
 | `moderator NAME at NODE` | Adds a moderator, whose notices are all made at that node. |
 | `set CONTRIBUTOR FACILITY FIELD VALUE` | Makes the contributor's next edit. They count from 1. |
 | `clear CONTRIBUTOR FACILITY FIELD` | Makes an edit that empties the field. |
-| `distrust MODERATOR CONTRIBUTOR after NUMBER` | Issues a notice, or widens one. `after 0` covers every edit. |
-| `narrow MODERATOR CONTRIBUTOR after NUMBER` | Raises the notice's number. |
+| `distrust MODERATOR CONTRIBUTOR after NUMBER [through NUMBER]` | Issues a notice, or widens one. `after 0` covers every edit, and `after 2 through 4` just the third and fourth. |
+| `narrow MODERATOR CONTRIBUTOR after NUMBER [through NUMBER]` | Replaces the notice with one that leaves some numbers out, and adds none. |
 | `lift MODERATOR CONTRIBUTOR` | Lifts the notice. |
 | `partition NODE...` | Cuts these nodes off from the rest, in place of any earlier partition. |
 | `heal` | Ends the partition. |

@@ -156,7 +156,7 @@ pub fn Cluster.moderate(edit self, home: Int, moderator: Str, contributor: Str, 
   proved require (@history.moderator_homes.get(moderator) else home) == home
 
   // If its node is running, an action is refused just when the newest notice anywhere rules it out.
-  spec is_due = is_allowed(action, (old @history).notices.get((moderator, contributor))?.after)
+  spec is_due = is_allowed(action, (old @history).notices.get((moderator, contributor))?.span)
   claim succeeds == (is_due and not (old @hosts)[home].is_stopped())
   claim if fails Refusal(_) { not is_due }
   claim if fails { identical(@history, old @history) }

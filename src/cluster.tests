@@ -1,3 +1,5 @@
+import ./spans { Span }
+
 const stormy = Faults { loss: 40, repeat: 30, crash: 10 }
 
 fn three_nodes(seed: Int, faults: Faults) -> Cluster {
@@ -22,7 +24,7 @@ test "a notice and a bad edit cross a partition in opposite directions" {
   cluster.settle()
 
   cluster.partition([2])
-  cluster.moderate(2, "lin", "bot", :distrust(0))
+  cluster.moderate(2, "lin", "bot", :distrust(Span(0)))
   cluster.write(1, "bot", hours("never"))
   cluster.wait(300)
   expect cluster.hours_at_each_node() == ["never", "never", "9-21"]
@@ -102,7 +104,7 @@ test "settling leaves every node running, with all that was made" {
   var cluster = three_nodes(each(0..20), Faults { ..stormy, crash: 30 })
   for _ in 0..4 { _ = cluster.add_node() }
   cluster.write(6, "bot", hours("never"))
-  cluster.moderate(3, "lin", "bot", :distrust(0))
+  cluster.moderate(3, "lin", "bot", :distrust(Span(0)))
   cluster.settle()
   for host in cluster.hosts { expect host.node.is_up() and host.node.journal.size == 2 }
 }

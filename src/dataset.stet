@@ -1,7 +1,8 @@
 // What one node knows, and the records that follow from it. Edits are only ever added, and a notice
 // only changes which of them show, so a rollback can always be undone.
 import ./edits { Edit, EditId, Stamp }
-import ./trust { Cutoff, Notice, Trust }
+import ./spans { Span }
+import ./trust { Notice, Trust }
 
 pub type Edits = Map<EditId, Frozen<Edit>>
 
@@ -102,19 +103,19 @@ pub fn Dataset.add_notice(edit self, notice: Notice) {
   show_trusted(edit @records, changes, @trust)
 }
 
-// Returns the facilities with an edit that lies between the notice's old number and its new one.
+// Returns the facilities with an edit that's in just one of the notice's old and new spans.
 fn Dataset.facilities_affected_by(self, notice: Notice) -> Set<Text> {
   claim every id, change in @edits {
     if id.author == notice.contributor and not result.has(change.facility) {
-      covers(notice.after, id)
-        == covers(@trust.notice(notice.moderator, notice.contributor)?.after, id)
+      covers(notice.span, id)
+        == covers(@trust.notice(notice.moderator, notice.contributor)?.span, id)
     }
   }
 
   changes = @by_author.get(notice.contributor) else return Set()
-  before = @trust.notice(notice.moderator, notice.contributor)?.after
+  before = @trust.notice(notice.moderator, notice.contributor)?.span
   between = changes.filter(
-    change => covers(before, change.stamp.id) != covers(notice.after, change.stamp.id)
+    change => covers(before, change.stamp.id) != covers(notice.span, change.stamp.id)
   )
   prove every id, change in @edits {
     if id.author == notice.contributor { changes.has(change) }
@@ -123,7 +124,7 @@ fn Dataset.facilities_affected_by(self, notice: Notice) -> Set<Text> {
   Set.of(between.map(change => change.facility))
 }
 
-fn covers(after: Cutoff?, id: EditId) -> Bool { after is some(cutoff) and id.number > cutoff }
+fn covers(span: Span?, id: EditId) -> Bool { span is some(numbers) and numbers.has(id.number) }
 
 fn remove_records(edit records: Records, facilities: Set<Text>) {
   claim every facility, record in records {

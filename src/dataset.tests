@@ -1,5 +1,5 @@
 import ./edits { Stamp, Time }
-import ./trust { Cutoff }
+import ./spans { Cutoff }
 
 fn hours(author: Str, number: Int, time: Int, new_value: Text?) -> Frozen<Edit> {
   stamp = Stamp { time: Time { clock: time }, id: EditId { author, number } }
@@ -7,7 +7,7 @@ fn hours(author: Str, number: Int, time: Int, new_value: Text?) -> Frozen<Edit> 
 }
 
 fn about_bot(revision: Int, after: Cutoff?) -> Notice {
-  Notice { moderator: "lin", contributor: "bot", revision, after }
+  Notice { moderator: "lin", contributor: "bot", revision, span: after.map(number => Span(number)) }
 }
 
 test "a field falls back to its latest trusted value, and returns as the notice is undone" {

@@ -6,17 +6,19 @@ import ./node { Node }
 import ./replica { Proposal }
 import ./report
 import ./review
+import ./spans { Span }
 
 // Each person has a node of their own, and is both a contributor and a moderator.
 type Person = ann | bo | bot
 type Place = library | park
 type Field = hours | phone
 type Few = Int where 0 <= it <= 3
+type Length = Int where 1 <= it <= 3
 
 type Step =
   | write(Person, Place, Field, clears: Bool, now: Few)
-  | distrust(Person, about: Person, after: Few)
-  | narrow(Person, about: Person, after: Few)
+  | distrust(Person, about: Person, after: Few, length: Length?)
+  | narrow(Person, about: Person, after: Few, length: Length?)
   | lift(Person, about: Person)
   | pull(Person, from: Person)
   | ask(Person, from: Person)  // The answer stays on the wire.
@@ -41,12 +43,14 @@ fn World.write(edit self, who: Person, place: Place, field: Field, clears: Bool,
   @nodes[Int(who)].write(who.name, proposal, now)
 }
 
+fn span_of(after: Few, length: Length?) -> Span { Span(after, length.map(count => after + count)) }
+
 fn World.run(edit self, step: Step) {
   @step_count += 1
   match step {
     :write(who, place, field, clears, now) => @write(who, place, field, clears, now)
-    :distrust(who, about, after) => @moderate(who, about, :distrust(after))
-    :narrow(who, about, after) => @moderate(who, about, :narrow(after))
+    :distrust(who, about, after, length) => @moderate(who, about, :distrust(span_of(after, length)))
+    :narrow(who, about, after, length) => @moderate(who, about, :narrow(span_of(after, length)))
     :lift(who, about) => @moderate(who, about, :lift)
     :pull(who, from) => for batch in @answer_for(who, from) {
       for entry in batch { @nodes[Int(who)].store(entry) }
@@ -89,7 +93,8 @@ fn Model.distrusts(self, id: EditId) -> Bool {
     own = @notices.filter(
       each => each.moderator == moderator.name and each.contributor == id.author
     )
-    own.max_by(notice => notice.revision)?.after is some(after) and id.number > after
+    own.max_by(notice => notice.revision)?.span is some(span)
+      and span.after < id.number <= (span.through else id.number)
   })
 }
 
@@ -225,7 +230,7 @@ const chain: List<Step> = [
   :pull(:ann, from: :bo),
   :write(:ann, :library, :phone, clears: false, now: 0),
   :ask(:bot, from: :ann),
-  :distrust(:bot, about: :bot, after: 0),
+  :distrust(:bot, about: :bot, after: 0, length: none),
 ]
 
 test "whatever a node has heard so far, it vouches for no edit that was built on a bad one" (

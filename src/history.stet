@@ -173,12 +173,12 @@ pub spec fn History.is_stamped_in_order(self) -> Bool {
 
 pub spec fn History.distrusts(self, id: EditId) -> Bool {
   any moderator: Text {
-    @notices.get((moderator, id.author))?.after is some(cutoff) and id.number > cutoff
+    @notices.get((moderator, id.author))?.span is some(span) and span.has(id.number)
   }
 }
 
 pub spec fn History.has_no_notice_in_force(self) -> Bool {
-  every moderator: Text, contributor: Text { @notices.get((moderator, contributor))?.after is none }
+  every moderator: Text, contributor: Text { @notices.get((moderator, contributor))?.span is none }
 }
 
 // What the field should show: the value of the last trusted line that wrote it.

@@ -1,3 +1,5 @@
+import ./spans { Span }
+
 fn library(field: Str, text: Str) -> Proposal {
   Proposal { facility: "library", field, new_value: text }
 }
@@ -5,7 +7,7 @@ fn library(field: Str, text: Str) -> Proposal {
 test "work that's done under a notice has another basis, and lifting still restores the data" {
   var twins = Twins()
   twins.write("bot", library("hours", "never"), now: 9)
-  twins.moderate("lin", "bot", :distrust(0))
+  twins.moderate("lin", "bot", :distrust(Span(0)))
   twins.write("ann", library("phone", "02-1234"), now: 1)
   twins.reboot(is_moderated: true)
   twins.moderate("lin", "bot", :lift)

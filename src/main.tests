@@ -397,3 +397,74 @@ test "a notice about anybody is enough, and a distrusted edit is never not yet k
 
     """)
 }
+
+const two_moderators = """
+  nodes taipei tainan
+  contributor bot at tainan
+  contributor ann at tainan
+  contributor bo at taipei
+  moderator lin at taipei
+  moderator wu at tainan
+
+  """
+
+fn expect_moderated(lines: Str, options: Str, expected: Str) {
+  with_tool(() => {
+    result = run_command(options, input: "{two_moderators}{lines}\n")
+    expect result.exit_code == 0 and result.stdout == expected
+  })
+}
+
+fn expect_mistake(lines: Str, message: Str) {
+  with_tool(() => {
+    expect run_command("", input: "{two_moderators}{lines}\n")
+      == CommandResult { exit_code: 1, stderr: "rollback: {message}\n" }
+  })
+}
+
+test "an edit past a notice's end shows, and may need review" with scenarios {
+  lines = """
+    set bot park toilets 4
+    set bot park toilets 400
+    set bot pool lanes 600
+    set bot park hours 06:00-22:00
+    set bot zoo hours 09:00-17:00
+    settle
+    distrust lin bot after 2 through 3
+    distrust lin bot after 1 through 4
+    show taipei
+    narrow lin bot after 1 through 3
+    """
+  expect_moderated(lines, options: "", """
+    == taipei ==
+    Data:
+      facility  field    edit   value
+      park      toilets  bot#1  4
+      zoo       hours    bot#5  09:00-17:00
+    Notices in force:
+      contributor  distrusted after  moderator
+      bot          1 through 4       lin
+    Edits to review: none
+
+    == Every node, once settled ==
+    Data:
+      facility  field    edit   value
+      park      hours    bot#4  06:00-22:00
+      park      toilets  bot#1  4
+      zoo       hours    bot#5  09:00-17:00
+    Notices in force:
+      contributor  distrusted after  moderator
+      bot          1 through 3       lin
+    Edits to review:
+      edit   relied on  status   facility  field  value
+      bot#4  bot#2      current  park      hours  06:00-22:00
+
+    """)
+}
+
+test "narrow can't take away a notice's end" with scenarios {
+  expect_mistake(
+    "distrust lin bot after 1 through 4\nnarrow lin bot after 2",
+    "line 8: narrow has to leave out some of the notice's numbers, and add none",
+  )
+}

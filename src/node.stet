@@ -130,7 +130,7 @@ pub fn Node.write(edit self, author: Str, proposal: Proposal, now: Int) {
 pub fn Node.moderate(edit self, moderator: Str, contributor: Str, action: Action) {
   require @is_up()
   spec before = (old @running()).dataset.trust.notice(moderator, contributor)
-  claim @is_up() and succeeds == is_allowed(action, before?.after)
+  claim @is_up() and succeeds == is_allowed(action, before?.span)
   claim if fails { identical(self, old self) } else { @journal.size == (old @journal).size + 1 }
 
   // The new entry is the notice that was asked for, as its next revision, and it's in force at

@@ -1,3 +1,5 @@
+import ./spans { Span }
+
 fn hours(text: Str) -> Proposal {
   Proposal { facility: "library", field: "hours", new_value: text }
 }
@@ -6,7 +8,7 @@ test "after a crash, a node still has its notices and carries on with the next n
   var node = Node()
   node.write("bot", hours("9-17"), now: 1)
   node.write("bot", hours("never"), now: 2)
-  node.moderate("lin", "bot", :distrust(1))
+  node.moderate("lin", "bot", :distrust(Span(1)))
   node.crash()
   expect not node.is_up()
 
@@ -20,7 +22,7 @@ test "after a crash, a node still has its notices and carries on with the next n
 test "what's heard twice is written once" {
   var home = Node(), other = Node()
   home.write("bot", hours("9-17"), now: 1)
-  home.moderate("lin", "bot", :distrust(0))
+  home.moderate("lin", "bot", :distrust(Span(0)))
   for entry in home.journal + home.journal { other.store(entry) }
   expect other.journal == home.journal
 }

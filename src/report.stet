@@ -86,8 +86,8 @@ fn data_rows(known: Dataset) -> List<Row> {
 fn notice_rows(known: Dataset) -> List<Row> {
   var rows = List<Row>()
   for notice in known.trust.all() {
-    after = notice.after else continue
-    rows.push([notice.contributor, "{after}", notice.moderator])
+    span = notice.span else continue
+    rows.push([notice.contributor, span.label(), notice.moderator])
   }
 
   rows.sort()

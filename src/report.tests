@@ -1,5 +1,6 @@
 import ./node { Node }
 import ./replica { Proposal }
+import ./spans { Span }
 
 fn Node.set(edit self, author: Str, facility: Str, field: Str, new_value: Text?) {
   @write(author, Proposal { facility, field, new_value }, now: 0)
@@ -16,8 +17,8 @@ test "the cleaned data, the notices and the flagged edits line up" {
   node.set("ann", "library", "phone", "02-1234")
   node.set("ann", "library", "phone", none)
   node.set("bo", "library", "address", "大安路 1 號")
-  node.moderate("lin", "bot", :distrust(1))
-  node.moderate("wu", "ann", :distrust(0))
+  node.moderate("lin", "bot", :distrust(Span(1)))
+  node.moderate("wu", "ann", :distrust(Span(0)))
   node.moderate("wu", "ann", :lift)
   expect describe(node.running().dataset) == """
     Data:

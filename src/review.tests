@@ -1,5 +1,6 @@
 import ./edits { Basis, Time }
-import ./trust { Cutoff, Notice }
+import ./spans { Cutoff, Span }
+import ./trust { Notice }
 
 fn stamp(author: Str, number: Int, time: Int) -> Stamp {
   Stamp { time: Time { clock: time }, id: EditId { author, number } }
@@ -29,7 +30,8 @@ fn history() -> List<Frozen<Edit>> {
 
 fn holding(changes: [Frozen<Edit>], after: Cutoff?) -> Dataset {
   var dataset = Dataset()
-  dataset.add_notice(Notice { moderator: "lin", contributor: "bot", revision: 1, after })
+  span = after.map(number => Span(number))
+  dataset.add_notice(Notice { moderator: "lin", contributor: "bot", revision: 1, span })
   for change in changes { dataset.add_edit(change) }
   dataset
 }

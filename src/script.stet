@@ -2,7 +2,7 @@
 import unicode
 import ./moderation { Action }
 import ./replica { Proposal }
-import ./trust { Cutoff }
+import ./spans { Cutoff, Span }
 
 pub type Role = contributor | moderator
 
@@ -29,7 +29,9 @@ const usages: List<Text> = [
   "set CONTRIBUTOR FACILITY FIELD VALUE",
   "clear CONTRIBUTOR FACILITY FIELD",
   "distrust MODERATOR CONTRIBUTOR after NUMBER",
+  "distrust MODERATOR CONTRIBUTOR after NUMBER through NUMBER",
   "narrow MODERATOR CONTRIBUTOR after NUMBER",
+  "narrow MODERATOR CONTRIBUTOR after NUMBER through NUMBER",
   "lift MODERATOR CONTRIBUTOR",
   "partition NODE...",
   "heal",
@@ -55,9 +57,13 @@ pub fn parse(line: Str) -> Command? {
     ["clear", author, facility, field] =>
       :write(author, Proposal { facility, field, new_value: none })
     ["distrust", moderator, contributor, "after", number] =>
-      :moderate(moderator, contributor, :distrust(whole_number(number)))
+      :moderate(moderator, contributor, :distrust(Span(whole_number(number))))
+    ["distrust", moderator, contributor, "after", after, "through", through] =>
+      :moderate(moderator, contributor, :distrust(span_with_end(after, through)))
     ["narrow", moderator, contributor, "after", number] =>
-      :moderate(moderator, contributor, :narrow(whole_number(number)))
+      :moderate(moderator, contributor, :narrow(Span(whole_number(number))))
+    ["narrow", moderator, contributor, "after", after, "through", through] =>
+      :moderate(moderator, contributor, :narrow(span_with_end(after, through)))
     ["lift", moderator, contributor] => :moderate(moderator, contributor, :lift)
     ["partition", _, ..] => :partition(words[1..].map(name => "{name}"))
     ["heal"] => :heal
@@ -66,7 +72,7 @@ pub fn parse(line: Str) -> Command? {
     ["wait", ticks] => :wait(whole_number(ticks))
     ["settle"] => :settle
     ["show", node] => :show(node)
-    else => fail misuse(keyword)
+    else => fail misuse(words)
   }
 }
 
@@ -82,8 +88,21 @@ fn whole_number(word: Str) -> Cutoff {
   fail Mistake { message: "expected a number from 0 to {Int.max_value()}, but found {word}" }
 }
 
-fn misuse(keyword: Str) -> Mistake {
-  usage = usages.first_where(usage => usage.cut(' ').0 == keyword)
-    else return Mistake { message: "there's no command called {keyword}" }
+fn span_with_end(after_word: Str, through_word: Str) -> Span {
+  after = whole_number(after_word)
+  through = whole_number(through_word)
+  if through <= after {
+    fail Mistake { message: "through needs a number higher than {after}, but found {through}" }
+  }
+
+  Span(after, through)
+}
+
+// A command with two usages has the one with `through` last.
+fn misuse(words: [Str]) -> Mistake {
+  forms = usages.filter(usage => usage.cut(' ').0 == words[0])
+  has_end = words.find_last_where(word => word == "through") is some(at) and at > 2
+  usage = (if has_end { forms.last() } else { forms.first() })
+    else return Mistake { message: "there's no command called {words[0]}" }
   Mistake { message: "expected: {usage}" }
 }

@@ -10,14 +10,28 @@ test "a value is the rest of its line, and a full-width space separates words to
 }
 
 test "notices" {
-  expect parse("distrust lin bot after 0") == :moderate("lin", "bot", :distrust(0))
-  expect parse("narrow lin bot after 12") == :moderate("lin", "bot", :narrow(12))
+  expect parse("distrust lin bot after 0") == :moderate("lin", "bot", :distrust(Span(0)))
+  expect parse("narrow lin bot after 12") == :moderate("lin", "bot", :narrow(Span(12)))
   expect parse("lift lin bot") == :moderate("lin", "bot", :lift)
+}
+
+test "a notice may end, at a higher number" {
+  expect parse("distrust lin bot after 2 through 4")
+    == :moderate("lin", "bot", :distrust(Span(2, through: 4)))
+  expect parse("narrow lin bot after 0 through 1")
+    == :moderate("lin", "bot", :narrow(Span(0, through: 1)))
+
+  keyword = each("distrust", "narrow")
+  expect parse("{keyword} lin bot after 2 through {each("2", "1", "-1", "x")}") fails Mistake { .. }
+  usage = "expected: {keyword} MODERATOR CONTRIBUTOR after NUMBER"
+  expect misuse([keyword, "lin", "through", "2"]).message == usage
+  expect misuse([keyword, "lin", "bot", "through", "2"]).message == "{usage} through NUMBER"
 }
 
 test "each usage is a line that parses" {
   usage = usages[each(0..usages.size)]
-  expect parse(usage.replace("NUMBER", "1").replace("TICKS", "1")) is not none
+  line = usage.replace("through NUMBER", "through 2").replace("NUMBER", "1").replace("TICKS", "1")
+  expect parse(line) is not none
 }
 
 test "a mistake says what was expected" {

@@ -27,11 +27,12 @@ pub const cast = """
 pub type Facility = library | park
 pub type Field = hours | phone
 pub type Few = Int where 0 <= it <= 3
+pub type Length = Int where 1 <= it <= 3
 
 pub type Step =
   | set(Author, Facility, Field)
   | clear(Author, Facility, Field)
-  | notice(Moderator, about: Author, after: Few)
+  | notice(Moderator, about: Author, after: Few, length: Length?)
   | lift(Moderator, about: Author)
   | partition(NodeName, NodeName?)
   | heal
@@ -52,17 +53,30 @@ pub data Change {
 
 fn Change.label(self) -> Text { "{@author.name}#{@number}" }
 
-pub data Ruling { moderator: Moderator, about: Author, revision: Int, after: Int? }
+pub data Numbers { after: Int, length: Int? }
+
+fn Numbers.has(self, number: Int) -> Bool { 1 <= number - @after <= (@length else number) }
+
+fn Numbers.words(self) -> Text {
+  if @length is some(length) { "{@after} through {@after + length}" } else { "{@after}" }
+}
+
+// No drawn notice ends as late as 7, so that stands for all the higher numbers too.
+fn Numbers.sample(self) -> Set<Int> { Set.of([1, 2, 3, 4, 5, 6, 7].filter(number => @has(number))) }
+
+pub data Ruling { moderator: Moderator, about: Author, revision: Int, numbers: Numbers? }
 
 // What a node has heard, in the script's order.
 pub data View { changes: List<Change> = [], rulings: List<Ruling> = [] }
 
-pub fn View.cutoff(self, moderator: Moderator, about: Author) -> Int? {
-  @rulings.last_where(ruling => ruling.moderator == moderator and ruling.about == about)?.after
+pub fn View.covered(self, moderator: Moderator, about: Author) -> Numbers? {
+  @rulings.last_where(ruling => ruling.moderator == moderator and ruling.about == about)?.numbers
 }
 
 fn View.trusts(self, change: Change) -> Bool {
-  not Moderator.all.any(each => @cutoff(each, change.author) is some(last) and change.number > last)
+  not Moderator.all.any(moderator => {
+    @covered(moderator, change.author) is some(numbers) and numbers.has(change.number)
+  })
 }
 
 fn View.latest(self, facility: Facility, field: Field) -> Change? {
@@ -78,10 +92,10 @@ fn View.data_rows(self) -> List<Text> {
 
 fn View.notice_rows(self) -> List<Text> {
   rows = Author.all.flat_map(about => Moderator.all.filter_map(moderator => {
-    "{about.name} {try @cutoff(moderator, about)} {moderator.name}"
+    (about.name, (try @covered(moderator, about)).words(), moderator.name)
   }))
 
-  rows.sorted()
+  rows.sorted().map(((about, numbers, moderator)) => "{about} {numbers} {moderator}")
 }
 
 // An edit in one of the two lists, beside the edits that put it there.
@@ -161,7 +175,7 @@ pub fn Model.node_for(self, step: Step) -> NodeName? {
   match step {
     :set(author, ..) | :clear(author, ..) => author.home
     :notice(moderator, ..) => moderator.home
-    :lift(moderator, about) if @made.cutoff(moderator, about) is not none => moderator.home
+    :lift(moderator, about) if @made.covered(moderator, about) is not none => moderator.home
     :show(node) => node
     else => none
   }
@@ -187,13 +201,10 @@ fn Model.line_for(edit self, step: Step) -> Text {
       @write(author, facility, field, none)
       "clear {author.name} {facility.name} {field.name}"
     }
-    :notice(moderator, about, after) => {
-      narrows = @made.cutoff(moderator, about) is some(before) and after > before
-      @rule(moderator, about, after)
-      "{if narrows { "narrow" } else { "distrust" }} {moderator.name} {about.name} after {after}"
-    }
+    :notice(moderator, about, after, length) =>
+      @replace_notice(moderator, about, Numbers { after, length })
     :lift(moderator, about) => {
-      if @made.cutoff(moderator, about) is none { return "# There's nothing to lift." }
+      if @made.covered(moderator, about) is none { return "# There's nothing to lift." }
       @rule(moderator, about, none)
       "lift {moderator.name} {about.name}"
     }
@@ -239,9 +250,26 @@ fn Model.write(edit self, author: Author, facility: Facility, field: Field, valu
   @made.changes.push(change)
 }
 
-fn Model.rule(edit self, moderator: Moderator, about: Author, after: Int?) {
+// A notice that would both gain and lose numbers has to be lifted first, which takes another line.
+fn Model.replace_notice(edit self, moderator: Moderator, about: Author, numbers: Numbers) -> Text {
+  before = @made.covered(moderator, about).map(earlier => earlier.sample()) else Set<Int>()
+  names = "{moderator.name} {about.name}"
+  command: Text = if numbers.sample().has_all(before) {
+    "distrust"
+  } else if before.has_all(numbers.sample()) {
+    "narrow"
+  } else {
+    @rule(moderator, about, none)
+    "lift {names}\ndistrust"
+  }
+
+  @rule(moderator, about, numbers)
+  "{command} {names} after {numbers.words()}"
+}
+
+fn Model.rule(edit self, moderator: Moderator, about: Author, numbers: Numbers?) {
   revision = @made.rulings.count(each => each.moderator == moderator and each.about == about) + 1
-  ruling = Ruling { moderator, about, revision, after }
+  ruling = Ruling { moderator, about, revision, numbers }
   @heard[Int(moderator.home)].rulings.push(ruling)
   @made.rulings.push(ruling)
 }

@@ -144,7 +144,7 @@ fn opened(steps: List<Step>, is_under_way: Bool) -> List<Step> {
     :settle,
     :set(:bo, :library, :phone),
     :set(:ann, :park, :hours),
-    :notice(:wu, about: :bot, after: 0),
+    :notice(:wu, about: :bot, after: 0, length: none),
   ]
   if is_under_way { opening + steps } else { steps }
 }
@@ -211,7 +211,7 @@ test "whatever the faults, the data, the notices and both lists of edits are the
 test "a node that's shown as it catches up on a chain of edits prints what the model does" {
   var steps: List<Step> = [
     :partition(:west, none),
-    :notice(:wu, about: :bot, after: 1),
+    :notice(:wu, about: :bot, after: 1, length: none),
     :set(:bot, :park, :hours),
     :set(:bot, :library, :hours),
   ]

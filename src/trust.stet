@@ -1,8 +1,6 @@
 // The moderators' notices, and which edits they distrust.
 import ./edits { EditId }
-
-// How many of a contributor's edits are still trusted. With 0, none of them is.
-pub type Cutoff = Int where it >= 0
+import ./spans { Span }
 
 // What one moderator says about one contributor. To narrow or lift a notice, its moderator issues
 // it again with the next revision.
@@ -10,7 +8,7 @@ pub data Notice {
   moderator: Text,
   contributor: Text,
   revision: Int,
-  after: Cutoff?,  // Edits with higher numbers are distrusted. This is none once it's lifted.
+  span: Span?,  // The numbers that are distrusted. This is none once it's lifted.
 }
 
 // The newest revision that a node has heard of each notice. A lifted notice stays here, so that a
@@ -60,26 +58,26 @@ pub fn Trust.hear(edit self, notice: Notice) {
 }
 
 pub fn Trust.distrusts(self, id: EditId) -> Bool {
-  // An edit is distrusted just when some moderator's notice names its author and a lower number.
+  // An edit is distrusted just when some moderator's notice names its author and covers its number.
   claim result == any moderator: Text {
     @notice(moderator, id.author) is some(notice)
-      and notice.after is some(cutoff)
-      and id.number > cutoff
+      and notice.span is some(span)
+      and span.has(id.number)
   }
 
   about = @notices.get(id.author) else return false
-  about.any((_, notice) => notice.after is some(cutoff) and id.number > cutoff)
+  about.any((_, notice) => notice.span is some(span) and span.has(id.number))
 }
 
 // Every notice that has been heard of was lifted.
 pub spec fn Trust.has_none_in_force(self) -> Bool {
-  every moderator: Text, contributor: Text { @notice(moderator, contributor)?.after is none }
+  every moderator: Text, contributor: Text { @notice(moderator, contributor)?.span is none }
 }
 
 pub fn Trust.has_any_in_force(self) -> Bool {
   claim result == not @has_none_in_force()
 
-  @all().any(notice => notice.after is not none)
+  @all().any(notice => notice.span is not none)
 }
 
 // Returns every notice, including those that were lifted.

@@ -1,5 +1,7 @@
+import ./spans { Cutoff }
+
 fn by(moderator: Str, revision: Int, after: Cutoff?) -> Notice {
-  Notice { moderator, contributor: "bot", revision, after }
+  Notice { moderator, contributor: "bot", revision, span: after.map(number => Span(number)) }
 }
 
 // Returns which of an author's first four edits are distrusted after these notices.
@@ -28,4 +30,10 @@ test "the newest revision counts, in whichever order they arrive" {
 test "one moderator's lift leaves another's notice in force" {
   expect distrusted([by("lin", 1, 1), by("wu", 1, 3)]) == [2, 3, 4]
   expect distrusted([by("lin", 1, 1), by("wu", 1, 3), by("lin", 2, none)]) == [4]
+}
+
+test "a notice that ends covers its last number, and none past it" {
+  ended = Notice { moderator: "lin", contributor: "bot", revision: 1, span: Span(1, through: 2) }
+  expect distrusted([ended]) == [2]
+  expect distrusted([ended, by("wu", 1, 3)]) == [2, 4]
 }
