@@ -1,4 +1,5 @@
 // The moderators' notices, and which edits they distrust.
+import ./coverage { Coverage }
 import ./edits { EditId }
 import ./spans { Span }
 
@@ -13,17 +14,26 @@ pub data Notice {
 
 // The newest revision that a node has heard of each notice. A lifted notice stays here, so that a
 // late copy of an older revision is known to be stale.
-pub type Trust { notices: Map<Text, Map<Text, Notice>> }  // By contributor, and then by moderator.
+pub type Trust {
+  notices: Map<Text, Map<Text, Notice>>,    // By contributor, and then by moderator.
+  pub readonly coverage: Frozen<Coverage>,  // What they distrust, in a form that's cheap to keep.
+}
+  claim every id: EditId { @coverage.has(id) == is_covered(@notices, id) }
   claim every contributor, about in @notices {
     every moderator, notice in about {
       notice.contributor == contributor and notice.moderator == moderator
     }
   }
 
+fn is_covered(notices: Map<Text, Map<Text, Notice>>, id: EditId) -> Bool {
+  about = notices.get(id.author) else return false
+  about.any((_, notice) => notice.span is some(span) and span.has(id.number))
+}
+
 pub fn Trust.new() -> Trust {
   claim every moderator: Text, contributor: Text { result.notice(moderator, contributor) is none }
 
-  Trust { notices: Map() }
+  Trust { notices: Map(), coverage: Frozen.of(Coverage()) }
 }
 
 pub fn Trust.notice(self, moderator: Str, contributor: Str) -> read Notice? {
@@ -55,6 +65,8 @@ pub fn Trust.hear(edit self, notice: Notice) {
   if not @is_news(notice) { return }
   edit about = @notices.get_or_insert(notice.contributor, Map())
   about[notice.moderator] = notice
+  in_force = about.filter_map((_, each) => each.span)
+  @coverage.edit_value(covered => covered.set(notice.contributor, in_force))
 }
 
 pub fn Trust.distrusts(self, id: EditId) -> Bool {
@@ -65,8 +77,7 @@ pub fn Trust.distrusts(self, id: EditId) -> Bool {
       and span.has(id.number)
   }
 
-  about = @notices.get(id.author) else return false
-  about.any((_, notice) => notice.span is some(span) and span.has(id.number))
+  is_covered(@notices, id)
 }
 
 // Every notice that has been heard of was lifted.

@@ -37,3 +37,18 @@ test "a notice that ends covers its last number, and none past it" {
   expect distrusted([ended]) == [2]
   expect distrusted([ended, by("wu", 1, 3)]) == [2, 4]
 }
+
+test "a coverage that was kept says what was distrusted then, whatever is heard later" {
+  ids = List.filled_by(900, i => EditId { author: "c{i % 300}", number: i / 300 + 1 })
+  var trust = Trust(), kept = List<(Frozen<Coverage>, List<EditId>)>()
+  for revision in 0..1500 {
+    span: Span? = if revision % 7 == 0 { none } else { Span(revision % 7 % 3, through: 3) }
+    moderator = "m{revision / 300 % 2}"
+    trust.hear(Notice { moderator, contributor: "c{revision % 300}", revision, span })
+    if revision % 100 == 0 {
+      kept.push((trust.coverage, ids.filter(id => trust.distrusts(id))))
+    }
+  }
+
+  for (covered, expected) in kept { expect ids.filter(id => covered.has(id)) == expected }
+}
