@@ -1,5 +1,6 @@
 // What one node knows, and the records that follow from it. Edits are only ever added, and a notice
 // only changes which of them show, so a rollback can always be undone.
+import ./approvals { Approvals, Decision, DecisionId }
 import ./edits { Edit, EditId, Stamp }
 import ./spans { Span }
 import ./trust { Notice, Trust }
@@ -15,6 +16,7 @@ type Index = Map<Text, List<Frozen<Edit>>>
 pub type Dataset {
   pub readonly edits: Edits,
   pub readonly trust: Trust,
+  pub readonly approvals: Approvals,
   pub readonly records: Records,
   // With these, a notice only has to redo the facilities that it affects.
   by_author: Index = Map(),
@@ -60,7 +62,7 @@ spec fn is_as_new_as(records: Records, change: Edit) -> Bool {
 pub fn Dataset.new() -> Dataset {
   claim result.edits.is_empty()
 
-  Dataset { edits: Map(), trust: Trust(), records: Map() }
+  Dataset { edits: Map(), trust: Trust(), approvals: Approvals(), records: Map() }
 }
 
 pub fn Dataset.add_edit(edit self, change: Frozen<Edit>) {
@@ -101,6 +103,15 @@ pub fn Dataset.add_notice(edit self, notice: Notice) {
   prove shows_only_trusted_edits(@records, @edits, @trust)
   prove every change in changes { @edits.get(change.stamp.id) == change }
   show_trusted(edit @records, changes, @trust)
+}
+
+// Returns false for a decision that's already held.
+pub fn Dataset.add_decision(edit self, decision: Frozen<Decision>) -> Bool {
+  // Approvals only change the lists.
+  claim identical(@edits, old @edits) and identical(@trust, old @trust)
+  claim identical(@records, old @records)
+
+  @approvals.hear(decision)
 }
 
 // Returns the facilities with an edit that's in just one of the notice's old and new spans.

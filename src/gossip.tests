@@ -82,6 +82,7 @@ fn Model.new(journal: [Entry]) -> Model {
     match entry {
       :change(change) => model.changes.push(change)
       :notice(notice) => model.notices.push(notice)
+      :decision(_) => {}
     }
   }
 

@@ -1,5 +1,6 @@
 // All that people have made, at any node. No node sees this and it's never built: the claims on the
 // cluster hold its nodes and packets up against it.
+import ./approvals { Decision, DecisionId }
 import ./dataset { Dataset, shown }
 import ./edits { Edit, EditId, Stamp }
 import ./moderation { Action, carries_out }
@@ -23,7 +24,8 @@ pub spec data History {
   writes: List<Written>,  // In the script's order.
   edits: SpecMap<EditId, Frozen<Edit>>,
   notices: SpecMap<(Text, Text), Notice>,  // The newest revisions, by moderator and contributor.
-  author_homes: SpecMap<Text, Int>,        // Where each has made their edits so far.
+  decisions: SpecMap<DecisionId, Frozen<Decision>>,
+  author_homes: SpecMap<Text, Int>,  // Where each has made their edits so far.
   moderator_homes: SpecMap<Text, Int>,
 }
 
@@ -32,6 +34,7 @@ pub spec fn History.new() -> History {
     writes: [],
     edits: SpecMap<EditId, Frozen<Edit>>(),
     notices: SpecMap<(Text, Text), Notice>(),
+    decisions: SpecMap<DecisionId, Frozen<Decision>>(),
     author_homes: SpecMap<Text, Int>(),
     moderator_homes: SpecMap<Text, Int>(),
   }
@@ -49,6 +52,11 @@ pub spec fn History.with_entry(self, entry: Entry, home: Int) -> History {
       ..self,
       notices: @notices.with_entry((notice.moderator, notice.contributor), notice),
       moderator_homes: @moderator_homes.with_entry(notice.moderator, home),
+    }
+    :decision(decision) => History {
+      ..self,
+      decisions: @decisions.with_entry(decision.id, decision),
+      moderator_homes: @moderator_homes.with_entry(decision.id.moderator, home),
     }
   }
 }
@@ -94,6 +102,7 @@ pub spec fn History.accounts_for(self, entry: Entry) -> Bool {
     :change(change) => @edits.get(change.stamp.id) == change
     :notice(notice) => @notices.get((notice.moderator, notice.contributor)) is some(newest)
       and (notice.revision < newest.revision or notice == newest)
+    :decision(decision) => identical(@decisions.get(decision.id), decision)
   }
 }
 

@@ -1,12 +1,13 @@
 // A replica with a disk. Whatever it takes in is written to its journal before anybody can see it,
 // so a crash can't make it forget a notice, or give out an edit's number twice.
+import ./approvals { Approvals, Decision, DecisionId }
 import ./dataset { has_heard_the_same }
 import ./edits { Edit, EditId, Stamp }
-import ./moderation { Action, carries_out, is_allowed }
+import ./moderation { Action, Verdict, carries_out, gives, is_allowed, is_made_under, may_decide }
 import ./replica { Proposal, Replica, is_based_on, says }
 import ./trust { Notice, Trust }
 
-pub type Entry = change(Frozen<Edit>) | notice(Notice)
+pub type Entry = change(Frozen<Edit>) | notice(Notice) | decision(Frozen<Decision>)
 
 pub type Node {
   pub readonly journal: List<Entry>,  // This stands for the disk.
@@ -21,11 +22,13 @@ pub type Node {
 
   // The proof in lifting.stet follows just these. A method that's added here needs one on Twins
   // too.
-  claim every method except [store, write, moderate] { @journal == old @journal }
+  claim every method except [store, write, moderate, decide] { @journal == old @journal }
 
   // A running node holds all that it ever wrote down, and nothing that a crash could take away.
   claim if @memory is some(replica) {
-    has_the_edits(replica, @journal) and has_the_notices(replica.dataset.trust, @journal)
+    has_the_edits(replica, @journal)
+      and has_the_notices(replica.dataset.trust, @journal)
+      and has_the_decisions(replica.dataset.approvals, @journal)
   }
 
 spec fn edits_by(author: Text, journal: [Entry]) -> Int {
@@ -76,6 +79,19 @@ spec fn has_the_notices(notices: Trust, journal: [Entry]) -> Bool {
     }
 }
 
+spec fn has_the_decisions(heard: Approvals, journal: [Entry]) -> Bool {
+  (every entry in journal {
+    if entry is :decision(decision) { identical(heard.decisions.get(decision.id), decision) }
+  })
+    and every id: DecisionId {
+      if heard.decisions.has(id) { has_decision(journal, id) }
+    }
+}
+
+pub spec fn has_decision(journal: [Entry], id: DecisionId) -> Bool {
+  any entry in journal { entry is :decision(decision) and decision.id == id }
+}
+
 pub fn Node.new() -> Node { Node { journal: [], memory: Replica() } }
 
 pub fn Node.is_up(self) -> Bool { @memory is not none }
@@ -86,13 +102,14 @@ pub fn Node.running(self) -> read Replica {
   @memory else panic("the node is up")
 }
 
-// Takes in an edit or a notice, unless it's a repeat, stale or out of turn.
+// Takes in an edit, a notice or a decision, unless it's a repeat, stale or out of turn.
 pub fn Node.store(edit self, entry: Entry) {
   require @is_up()
   spec before = old @running()
   spec is_due = match entry {
     :change(change) => change.stamp.id == before.next_id(change.stamp.id.author)
     :notice(notice) => before.dataset.trust.is_news(notice)
+    :decision(decision) => not before.dataset.approvals.decisions.has(decision.id)
   }
 
   claim @is_up()
@@ -106,6 +123,7 @@ fn apply(edit replica: Replica, entry: Entry) -> Bool {
   match entry {
     :change(change) => replica.add_edit(change)
     :notice(notice) => replica.add_notice(notice)
+    :decision(decision) => replica.add_decision(decision)
   }
 }
 
@@ -146,6 +164,25 @@ pub fn Node.moderate(edit self, moderator: Str, contributor: Str, action: Action
   @store(:notice(notice))
 }
 
+// Approves or reopens an edit, for a moderator whose home this is.
+pub fn Node.decide(edit self, moderator: Str, about: EditId, verdict: Verdict) {
+  require @is_up()
+  spec before = (old @running()).dataset
+  claim @is_up() and succeeds == may_decide(before, moderator, about, verdict)
+  claim if fails { identical(self, old self) } else { @journal.size == (old @journal).size + 1 }
+
+  // The new entry is the decision that was asked for, under the moderator's next number.
+  claim if succeeds {
+    @journal.last() is some(:decision(made))
+      and gives(made, moderator, about, verdict)
+      and is_made_under(made, before.trust)
+      and made.id == before.approvals.next_id(moderator)
+  }
+
+  decision = moderation.draft_decision(@running().dataset, moderator, about, verdict)
+  @store(:decision(Frozen.of(decision)))
+}
+
 pub fn Node.crash(edit self) {
   claim not @is_up() and @journal == old @journal
 
@@ -169,6 +206,10 @@ pub fn Node.restart(edit self) {
     invariant has_the_edits(replica, @journal[..at])
 
     if entry is :change(change) { _ = replica.add_edit(change) }
+  }
+
+  for entry in @journal {
+    if entry is :decision(decision) { _ = replica.add_decision(decision) }
   }
 
   @memory = replica

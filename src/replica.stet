@@ -1,4 +1,5 @@
 // The rules that a running node follows to take in edits, and to make its own.
+import ./approvals { Decision }
 import ./dataset { Dataset }
 import ./edits { Basis, Edit, EditId, Stamp, Time }
 import ./trust { Notice }
@@ -79,6 +80,11 @@ pub fn Replica.add_notice(edit self, notice: Notice) -> Bool {
   is_news = @dataset.trust.is_news(notice)
   @dataset.add_notice(notice)
   is_news
+}
+
+// Returns false for a decision that's already held.
+pub fn Replica.add_decision(edit self, decision: Frozen<Decision>) -> Bool {
+  @dataset.add_decision(decision)
 }
 
 // Makes an author's next edit, where `now` is the node's clock. Only the author's home node may do

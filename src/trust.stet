@@ -88,7 +88,7 @@ pub spec fn Trust.has_none_in_force(self) -> Bool {
 pub fn Trust.has_any_in_force(self) -> Bool {
   claim result == not @has_none_in_force()
 
-  @all().any(notice => notice.span is not none)
+  @notices.any((_, about) => about.any((_, notice) => notice.span is not none))
 }
 
 // Returns every notice, including those that were lifted.

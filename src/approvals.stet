@@ -1,0 +1,95 @@
+// The moderators' approvals of edits, and which other edits each of them answers for.
+import ./coverage { Coverage }
+import ./edits { EditId }
+
+// Each moderator's decisions are numbered 1, 2, 3 and so on, whichever edits they're about.
+pub data DecisionId { moderator: Text, number: Int }
+
+// Approves an edit, or withdraws the approval. It replaces its moderator's earlier decisions about
+// that edit.
+pub data Decision {
+  id: DecisionId,
+  about: EditId,
+  answers_for: Frozen<Coverage>?,  // This is none if it withdraws the approval.
+} where not (answers_for is some(covered) and covered.has(about))
+
+pub type Decisions = Map<DecisionId, Frozen<Decision>>
+
+// The decisions that a node has heard. They may arrive in any order.
+pub type Approvals {
+  pub readonly decisions: Decisions,
+  // How many of each moderator's are held from the first on with no gap. Gossip sends just these,
+  // so a tick costs no more after thousands of approvals.
+  pub readonly counts: Map<Text, Size>,
+  newest: Map<EditId, Map<Text, Frozen<Decision>>>,  // By edit, and then by moderator.
+}
+  claim every id, decision in @decisions { decision.id == id }
+  claim every id: DecisionId {
+    if 1 <= id.number <= (@counts.get(id.moderator) else 0) + 1 {
+      @decisions.has(id) == (id.number <= (@counts.get(id.moderator) else 0))
+    }
+  }
+
+  // Of the decisions that a moderator made about an edit, the last one that's held counts.
+  claim every about, by_moderator in @newest {
+    every moderator, decision in by_moderator {
+      decision.about == about
+        and decision.id.moderator == moderator
+        and identical(@decisions.get(decision.id), decision)
+    }
+  }
+  claim every id, decision in @decisions {
+    @newest.get(decision.about) is some(by_moderator)
+      and by_moderator.get(id.moderator) is some(last)
+      and last.id.number >= id.number
+  }
+
+pub fn Approvals.new() -> Approvals {
+  claim result.decisions.is_empty()
+
+  Approvals { decisions: Map(), counts: Map(), newest: Map() }
+}
+
+pub fn Approvals.next_id(self, moderator: Str) -> DecisionId {
+  DecisionId { moderator, number: (@counts.get(moderator) else 0) + 1 }
+}
+
+// Returns false for a decision that's already held.
+pub fn Approvals.hear(edit self, decision: Frozen<Decision>) -> Bool {
+  claim result == not (old @decisions).has(decision.id)
+  claim every id: DecisionId {
+    identical(
+      @decisions.get(id),
+      if result and id == decision.id { decision } else { (old @decisions).get(id) },
+    )
+  }
+
+  if @decisions.has(decision.id) { return false }
+  @decisions[decision.id] = decision
+  moderator = decision.id.moderator
+  edit count = @counts.get_or_insert(moderator, 0)
+  while @decisions.has(DecisionId { moderator, number: count + 1 }) { count += 1 }
+
+  edit last = @newest.get_or_insert(decision.about, Map()).get_or_insert(moderator, decision)
+  if last.id.number < decision.id.number { last = decision }
+  true
+}
+
+// Returns the moderator's approval of the edit, unless there's none or it was withdrawn.
+pub fn Approvals.standing(self, moderator: Str, about: EditId) -> read Frozen<Decision>? {
+  by_moderator = try @newest.get(about)
+  last = try by_moderator.get(moderator)
+  if last.answers_for is none { none } else { last }
+}
+
+pub fn Approvals.all_standing(self) -> List<Frozen<Decision>> {
+  @newest.values()
+    .flat_map(by_moderator => by_moderator.values())
+    .filter(last => last.answers_for is not none)
+}
+
+// Returns true if anybody's standing approval of the first edit answers for the second.
+pub fn Approvals.answers_for(self, about: EditId, bad: EditId) -> Bool {
+  by_moderator = @newest.get(about) else return false
+  by_moderator.any((_, last) => last.answers_for is some(covered) and covered.has(bad))
+}
