@@ -109,7 +109,7 @@ spec fn has_the_same_stopped(before: [Host], now: [Host]) -> Bool {
 }
 
 pub fn Cluster.new(seed: Int, faults: Faults) -> Cluster {
-  issued = Summary { edit_counts: Map(), revisions: Map() }
+  issued = Summary { edit_counts: Map(), revisions: Map(), decision_counts: Map() }
   Cluster { hosts: [], network: Network.new<Message>(), faults, rng: random.new(seed), issued }
 }
 

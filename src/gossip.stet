@@ -1,5 +1,6 @@
 // How nodes catch up. A node sends a summary of what it holds, and its peer sends back the rest.
 // Nothing is acknowledged, since what's lost is simply missing from the next summary too.
+import ./approvals { DecisionId }
 import ./edits { EditId }
 import ./node { Entry }
 import ./replica { Replica }
@@ -8,12 +9,14 @@ import ./trust { Notice }
 pub data Summary {
   edit_counts: Map<Text, Size>,       // By author.
   revisions: Map<(Text, Text), Int>,  // By moderator and contributor.
+  decision_counts: Map<Text, Size>,   // By moderator.
 }
 
 pub type Batch = List<Entry>
 
 pub fn summarize(own: Replica) -> Summary {
   claim identical(result.edit_counts, own.edit_counts)
+  claim identical(result.decision_counts, own.dataset.approvals.counts)
   claim every moderator: Text, contributor: Text {
     result.revisions.get((moderator, contributor))
       == own.dataset.trust.notice(moderator, contributor)?.revision
@@ -23,6 +26,7 @@ pub fn summarize(own: Replica) -> Summary {
   Summary {
     edit_counts: own.edit_counts,
     revisions: Map.of(notices, notice => ((notice.moderator, notice.contributor), notice.revision)),
+    decision_counts: own.dataset.approvals.counts,
   }
 }
 
@@ -48,9 +52,19 @@ spec fn is_run(batch: [Entry], author: Text, held: Int, last: Int) -> Bool {
   }
 }
 
-// Returns what the summary lacks, as a batch for each notice and one for each author. They can be
-// lost, repeated or reordered: a node never forgets, so a batch always begins at or before the
-// edit that its asker needs next. Distrusted edits are sent too, since a notice may be lifted.
+// The batch is the moderator's decisions, from `last` back to the one after `held`.
+spec fn is_countdown(batch: [Entry], moderator: Text, held: Int, last: Int) -> Bool {
+  batch.size == last - held and every at, entry in batch {
+    entry is :decision(decision)
+      and decision.id.moderator == moderator
+      and decision.id.number == last - at
+  }
+}
+
+// Returns what the summary lacks, as a batch for each notice, one for each author's edits and one
+// for each moderator's decisions. They can be lost, repeated or reordered: a node never forgets, so
+// a batch always begins at or before the edit that its asker needs next. Distrusted edits are sent
+// too, since a notice may be lifted.
 pub fn answer(own: Replica, theirs: Summary) -> List<Batch> {
   // Nothing is made up or altered.
   claim every batch in result {
@@ -71,6 +85,13 @@ pub fn answer(own: Replica, theirs: Summary) -> List<Batch> {
     }
   }
 
+  claim every moderator, count in own.dataset.approvals.counts {
+    spec held = theirs.decision_counts.get(moderator) else 0
+    if held < count {
+      any batch in result { is_countdown(batch, moderator, held, count) }
+    }
+  }
+
   var batches = List<Batch>()
   for notice in own.dataset.trust.all() {
     known = theirs.revisions.get((notice.moderator, notice.contributor))
@@ -83,6 +104,11 @@ pub fn answer(own: Replica, theirs: Summary) -> List<Batch> {
     if held < count { batches.push(edits_after(own, author, held, count)) }
   }
 
+  for moderator, count in own.dataset.approvals.counts {
+    held = theirs.decision_counts.get(moderator) else 0
+    if held < count { batches.push(decisions_after(own, moderator, held, count)) }
+  }
+
   batches
 }
 
@@ -93,6 +119,21 @@ fn edits_after(own: Replica, author: Text, held: Size, last: Size) -> Batch {
   var batch = Batch()
   for number in held..last {
     batch.push(:change(own.dataset.edits[EditId { author, number: number + 1 }]))
+  }
+
+  batch
+}
+
+// The newest goes first, so a crash that cuts the batch short can't leave an approval without the
+// decision that withdrew it.
+fn decisions_after(own: Replica, moderator: Text, held: Size, last: Size) -> Batch {
+  proved require held <= last
+  claim is_countdown(result, moderator, held, last) and every entry in result { holds(own, entry) }
+
+  var batch = Batch()
+  for age in 0..last - held {
+    id = DecisionId { moderator, number: last - age }
+    batch.push(:decision(own.dataset.approvals.decisions[id]))
   }
 
   batch

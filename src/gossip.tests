@@ -1,5 +1,6 @@
 // These tests play the network by hand: any batch that was ever sent may arrive anywhere, at any
 // time, whole or cut short. The nodes' clocks disagree.
+import ./approvals { Decision }
 import ./edits { Edit }
 import ./moderation
 import ./node { Node }
@@ -20,6 +21,8 @@ type Step =
   | distrust(Person, about: Person, after: Few, length: Length?)
   | narrow(Person, about: Person, after: Few, length: Length?)
   | lift(Person, about: Person)
+  | approve(Person, author: Person, number: Length)
+  | reopen(Person, author: Person, number: Length)
   | pull(Person, from: Person)
   | ask(Person, from: Person)  // The answer stays on the wire.
   | deliver(Person, batch: u8, cut: Few?)
@@ -37,6 +40,11 @@ fn World.moderate(edit self, who: Person, about: Person, action: moderation.Acti
   @nodes[Int(who)].moderate(who.name, about.name, action) catch moderation.Refusal(_) {}
 }
 
+fn World.decide(edit self, who: Person, author: Person, number: Int, verdict: moderation.Verdict) {
+  about = EditId { author: author.name, number }
+  @nodes[Int(who)].decide(who.name, about, verdict) catch moderation.Refusal(_) {}
+}
+
 fn World.write(edit self, who: Person, place: Place, field: Field, clears: Bool, now: Int) {
   new_value: Text? = if clears { none } else { "{@step_count}" }
   proposal = Proposal { facility: place.name, field: field.name, new_value }
@@ -52,6 +60,8 @@ fn World.run(edit self, step: Step) {
     :distrust(who, about, after, length) => @moderate(who, about, :distrust(span_of(after, length)))
     :narrow(who, about, after, length) => @moderate(who, about, :narrow(span_of(after, length)))
     :lift(who, about) => @moderate(who, about, :lift)
+    :approve(who, author, number) => @decide(who, author, number, :approve)
+    :reopen(who, author, number) => @decide(who, author, number, :reopen)
     :pull(who, from) => for batch in @answer_for(who, from) {
       for entry in batch { @nodes[Int(who)].store(entry) }
     }
@@ -74,15 +84,15 @@ fn World.pull_everything(edit self) {
 }
 
 // A slow model of the rules, which works from a journal alone.
-type Model { changes: List<Edit>, notices: List<Notice> }
+type Model { changes: List<Edit>, notices: List<Notice>, decisions: List<Decision> }
 
 fn Model.new(journal: [Entry]) -> Model {
-  var model = Model { changes: [], notices: [] }
+  var model = Model { changes: [], notices: [], decisions: [] }
   for entry in journal {
     match entry {
       :change(change) => model.changes.push(change)
       :notice(notice) => model.notices.push(notice)
-      :decision(_) => {}
+      :decision(decision) => model.decisions.push(decision)
     }
   }
 
@@ -97,6 +107,16 @@ fn Model.distrusts(self, id: EditId) -> Bool {
     own.max_by(notice => notice.revision)?.span is some(span)
       and span.after < id.number <= (span.through else id.number)
   })
+}
+
+fn Model.standing(self) -> List<Decision> {
+  @decisions.filter(
+    made => made.answers_for is not none and not @decisions.any(other => {
+      other.about == made.about
+        and other.id.moderator == made.id.moderator
+        and other.id.number > made.id.number
+    })
+  )
 }
 
 fn Model.value(self, place: Place, field: Field) -> Text? {
@@ -130,11 +150,34 @@ fn expect_matches(replica: Replica, model: Model) {
     == model.to_review()
 }
 
-test "each node follows the model at every step, and they end up agreeing" (steps: List<Step>) {
+fn expect_approvals(replica: Replica, model: Model) {
+  expect Set.of(replica.dataset.approvals.all_standing().map(approval => approval.id))
+    == Set.of(model.standing().map(approval => approval.id))
+}
+
+// Few drawn runs would get as far as an approval by themselves, so they may start with some on the
+// wire.
+const approved_chain: List<Step> = chain + [
+  :distrust(:ann, about: :bot, after: 0, length: 1),
+  :approve(:ann, author: :bo, number: 1),
+  :ask(:bo, from: :ann),
+  :approve(:ann, author: :ann, number: 1),
+  :reopen(:ann, author: :bo, number: 1),
+  :ask(:bo, from: :ann),
+]
+
+test "each node follows the model at every step, and they end up agreeing" (
+  drawn: List<Step>,
+  has_approvals: Bool,
+) {
+  steps = if has_approvals { approved_chain + drawn } else { drawn }
   var world = World()
   for step in steps {
     world.run(step)
-    for node in world.nodes { expect_matches(node.running(), Model(node.journal)) }
+    for node in world.nodes {
+      expect_matches(node.running(), Model(node.journal))
+      expect_approvals(node.running(), Model(node.journal))
+    }
   }
 
   everything = Model(world.nodes.flat_map(node => node.journal))
@@ -142,6 +185,9 @@ test "each node follows the model at every step, and they end up agreeing" (step
   for node in world.nodes {
     expect node.running().dataset.edits.size == steps.count(step => step is :write(..))
     expect_matches(node.running(), everything)
+    expect_approvals(node.running(), everything)
+    expect report.describe(node.running().dataset)
+      == report.describe(world.nodes[0].running().dataset)
   }
 
   expect world.answer_for(:ann, :bo).is_empty()
@@ -253,4 +299,23 @@ test "whatever a node has heard so far, it vouches for no edit that was built on
 
   world.pull_everything()
   for node in world.nodes { expect printed_under("Not yet known", node) == [] }
+}
+
+test "neither a batch that's cut short nor a late copy brings back a withdrawn approval" {
+  var world = World()
+  for step in approved_chain { world.run(step) }
+  [early, late] =
+    world.wire.filter(batch => batch[0] is :decision(_)) else panic("the decisions were sent twice")
+
+  var node = Node()
+  for entry in late.first_items(each(1, 2, 3)) + early + late {
+    node.store(entry)
+    node.crash()
+    node.restart()
+    expect node.running().dataset.approvals.standing("ann", EditId { author: "bo", number: 1 })
+      is none
+  }
+
+  expect node.running().dataset.approvals.all_standing().map(made => made.about.label())
+    == ["ann#1"]
 }
