@@ -35,7 +35,7 @@ pub type Approvals {
     every moderator, decision in by_moderator {
       decision.about == about
         and decision.id.moderator == moderator
-        and identical(@decisions.get(decision.id), decision)
+        and @decisions.get(decision.id) == decision
     }
   }
   claim every id, decision in @decisions {
@@ -58,10 +58,8 @@ pub fn Approvals.next_id(self, moderator: Str) -> DecisionId {
 pub fn Approvals.hear(edit self, decision: Frozen<Decision>) -> Bool {
   claim result == not (old @decisions).has(decision.id)
   claim every id: DecisionId {
-    identical(
-      @decisions.get(id),
-      if result and id == decision.id { decision } else { (old @decisions).get(id) },
-    )
+    @decisions.get(id)
+      == if result and id == decision.id { decision } else { (old @decisions).get(id) }
   }
 
   if @decisions.has(decision.id) { return false }

@@ -3,24 +3,26 @@ import fnv
 import ./edits { EditId }
 import ./spans { Span }
 
-type Shard = Map<Text, List<Span>>  // By contributor.
+data Covered { contributor: Text, span: Span }
+type Shard = List<Covered>
 
 // Each approval keeps a copy, and a moderator may issue a notice between any two of thousands. So
-// the contributors are split into shards, and copies share those that haven't changed.
-pub type Coverage { shards: Map<u8, Frozen<Shard>> }
+// the contributors are split into shards, and copies share those that haven't changed. It holds
+// no Map, so that a proof can use one journal in place of an equal one.
+pub type Coverage { shards: [Frozen<Shard>; 256] }
 
 fn shard_for(contributor: Str) -> u8 { u8.wrap(fnv.hash_32(contributor)) }
 
 pub fn Coverage.new() -> Coverage {
   claim every id: EditId { not result.has(id) }
 
-  Coverage { shards: Map() }
+  Coverage { shards: [Frozen.of(Shard()); 256] }
 }
 
 pub fn Coverage.has(self, id: EditId) -> Bool {
-  shard = @shards.get(shard_for(id.author)) else return false
-  spans = shard.get(id.author) else return false
-  spans.any(span => span.has(id.number))
+  @shards[shard_for(id.author)].any(
+    each => each.contributor == id.author and each.span.has(id.number)
+  )
 }
 
 pub fn Coverage.set(edit self, contributor: Text, spans: List<Span>) {
@@ -33,6 +35,7 @@ pub fn Coverage.set(edit self, contributor: Text, spans: List<Span>) {
       }
   }
 
-  edit shard = @shards.get_or_insert(shard_for(contributor), Frozen.of(Shard()))
-  shard.edit_value(by_contributor => { by_contributor[contributor] = spans })
+  edit shard = @shards[shard_for(contributor)]
+  others = shard.filter(each => each.contributor != contributor)
+  shard = Frozen.of(others + spans.map(span => Covered { contributor, span }))
 }

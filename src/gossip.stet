@@ -34,7 +34,7 @@ pub spec fn holds(own: Replica, entry: Entry) -> Bool {
   match entry {
     :change(change) => own.dataset.edits.get(change.stamp.id) == change
     :notice(notice) => own.dataset.trust.notice(notice.moderator, notice.contributor) == notice
-    :decision(decision) => identical(own.dataset.approvals.decisions.get(decision.id), decision)
+    :decision(decision) => own.dataset.approvals.decisions.get(decision.id) == decision
   }
 }
 

@@ -102,7 +102,7 @@ pub spec fn History.accounts_for(self, entry: Entry) -> Bool {
     :change(change) => @edits.get(change.stamp.id) == change
     :notice(notice) => @notices.get((notice.moderator, notice.contributor)) is some(newest)
       and (notice.revision < newest.revision or notice == newest)
-    :decision(decision) => identical(@decisions.get(decision.id), decision)
+    :decision(decision) => @decisions.get(decision.id) == decision
   }
 }
 

@@ -81,7 +81,7 @@ spec fn has_the_notices(notices: Trust, journal: [Entry]) -> Bool {
 
 spec fn has_the_decisions(heard: Approvals, journal: [Entry]) -> Bool {
   (every entry in journal {
-    if entry is :decision(decision) { identical(heard.decisions.get(decision.id), decision) }
+    if entry is :decision(decision) { heard.decisions.get(decision.id) == decision }
   })
     and every id: DecisionId {
       if heard.decisions.has(id) { has_decision(journal, id) }
