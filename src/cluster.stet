@@ -4,7 +4,7 @@ import ./dataset { Dataset, has_heard_the_same }
 import ./edits { EditId }
 import ./gossip { Batch, Summary }
 import ./history { History }
-import ./moderation { Action, Refusal, carries_out, is_allowed }
+import ./moderation { Action, Refusal, Verdict, carries_out, gives, is_allowed }
 import ./network { Faults, Network, Packet, happens, no_faults }
 import ./node { Entry, Node }
 import ./replica { Proposal, says }
@@ -35,7 +35,7 @@ pub type Cluster {
   // The tally and the clock keep step with what's made, and no fault or outage changes that.
   claim @history.is_filed_by_name() and is_tallied(@history, @issued)
   claim @history.is_stamped_in_order() and @clock == @history.writes.size
-  claim every method except [write, moderate] { identical(@history, old @history) }
+  claim every method except [write, moderate, decide] { identical(@history, old @history) }
 
   // No edit waits for one that can never arrive.
   claim @history.has_every_basis()
@@ -170,6 +170,25 @@ pub fn Cluster.moderate(edit self, home: Int, moderator: Str, contributor: Str, 
   proof a_home_knows_its_notice(self, home, moderator, contributor)
   @hosts[home].node.moderate(moderator, contributor, action)
   @issued.revisions.increment((moderator, contributor))
+  @history = proof_only(@history.with_entry(newest_entry(@hosts[home].node), home))
+}
+
+pub fn Cluster.decide(edit self, home: Int, moderator: Str, about: EditId, verdict: Verdict) {
+  // All of a moderator's decisions have to be made at the same node.
+  proved require (@history.moderator_homes.get(moderator) else home) == home
+
+  claim (fails NodeIsDown(_)) == (old @hosts)[home].is_stopped()
+  claim if fails { identical(@history, old @history) }
+  claim if succeeds {
+    @hosts[home].node.journal.last() is some(:decision(made))
+      and identical(@history, (old @history).with_entry(:decision(made), home))
+      and not (old @history).decisions.has(made.id)
+      and gives(made, moderator, about, verdict)
+  }
+
+  @wait_until_up(home)
+  @hosts[home].node.decide(moderator, about, verdict)
+  @issued.decision_counts.get_or_insert(moderator, 0) += 1
   @history = proof_only(@history.with_entry(newest_entry(@hosts[home].node), home))
 }
 

@@ -3,7 +3,7 @@
 import ./approvals { Decision, DecisionId }
 import ./dataset { Dataset, shown }
 import ./edits { Edit, EditId, Stamp }
-import ./moderation { Action, carries_out }
+import ./moderation { Action, Verdict, carries_out, gives }
 import ./node { Entry, Node }
 import ./replica { Proposal, is_based_on }
 import ./trust { Notice }
@@ -80,6 +80,7 @@ pub spec fn History.is_after_write(
     and write.field == proposal.field
     and write.new_value == proposal.new_value
     and identical(@notices, before.notices)
+    and identical(@decisions, before.decisions)
 }
 
 // All that's new is the moderator's notice, which does what was asked.
@@ -94,6 +95,23 @@ pub spec fn History.is_after_notice(
   carries_out(notice, moderator, contributor, action)
     and identical(@notices, before.notices.with_entry((moderator, contributor), notice))
     and @writes == before.writes
+    and identical(@decisions, before.decisions)
+}
+
+// All that's new is a decision of the moderator's, which gives the verdict that was asked for.
+pub spec fn History.is_after_decision(
+  self,
+  before: History,
+  moderator: Text,
+  about: EditId,
+  verdict: Verdict,
+) -> Bool {
+  @writes == before.writes and identical(@notices, before.notices) and any id: DecisionId {
+    @decisions.get(id) is some(decision)
+      and not before.decisions.has(id)
+      and gives(decision, moderator, about, verdict)
+      and identical(@decisions, before.decisions.with_entry(id, decision))
+  }
 }
 
 // The entry is one that somebody made, or else a notice that has been revised since.

@@ -468,3 +468,14 @@ test "narrow can't take away a notice's end" with scenarios {
     "line 8: narrow has to leave out some of the notice's numbers, and add none",
   )
 }
+
+test "an edit can't be approved before it reaches the moderator's node" with scenarios {
+  lines = """
+    set bot park toilets 400
+    settle
+    set ann park note bring paper
+    distrust lin bot after 0
+    approve lin ann#1
+    """
+  expect_mistake(lines, "line 11: the moderator's node doesn't hold that edit")
+}

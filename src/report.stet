@@ -1,5 +1,6 @@
 // Prints what a node knows. Everything is sorted, so nodes that agree print the same text.
 import unicode
+import ./approvals { Decision }
 import ./dataset { Dataset, shown }
 import ./edits { Edit }
 import ./review { Flag }
@@ -8,15 +9,17 @@ type Row = List<Text>
 
 pub fn describe(known: Dataset) -> Text {
   to_review = review.flags(known)
-  text = main_sections(known, to_review)
   unknown = review.not_yet_known(known, to_review)
-  if unknown.is_empty() { return text }
+  var text = main_sections(known, to_review)
+  if not unknown.is_empty() {
+    text += section(
+      "Not yet known",
+      ["edit", "waiting for", "status", "facility", "field", "value"],
+      unknown.map(flag => review_row(known, flag)),
+    )
+  }
 
-  text + section(
-    "Not yet known",
-    ["edit", "waiting for", "status", "facility", "field", "value"],
-    unknown.map(flag => review_row(known, flag)),
-  )
+  text + approvals_section(known)
 }
 
 // Prints the same for a node that has heard everything, without the search for what it lacks.
@@ -24,7 +27,7 @@ pub fn describe_settled(known: Dataset) -> Text {
   proved require known.holds_every_basis()
   claim result == describe(known)
 
-  main_sections(known, review.flags(known))
+  main_sections(known, review.flags(known)) + approvals_section(known)
 }
 
 fn main_sections(known: Dataset, to_review: [Flag]) -> Text {
@@ -42,6 +45,17 @@ fn main_sections(known: Dataset, to_review: [Flag]) -> Text {
       to_review.map(flag => review_row(known, flag)),
     )
 }
+
+fn approvals_section(known: Dataset) -> Text {
+  standing = known.approvals.all_standing()
+  if standing.is_empty() or not known.trust.has_any_in_force() { return "" }
+
+  in_order =
+    standing.sorted_by(each => (each.about.author[..], each.about.number, each.id.moderator[..]))
+  section("Approvals", ["edit", "moderator"], in_order.map(approval => approval_row(approval)))
+}
+
+fn approval_row(approval: Decision) -> Row { [approval.about.label(), approval.id.moderator] }
 
 fn section(title: Str, heading: Row, rows: List<Row>) -> Text {
   if rows.is_empty() { return "{title}: none\n" }

@@ -1,3 +1,4 @@
+import ./edits { EditId }
 import ./node { Node }
 import ./replica { Proposal }
 import ./spans { Span }
@@ -41,4 +42,28 @@ test "a value can't send commands to the terminal" {
   var node = Node()
   node.set("bot", "library", "hours", "{Char(u8(27))}[2J")
   expect not describe(node.running().dataset).has(27)
+}
+
+test "approvals are sorted by author, number and moderator, and only shown under a notice" {
+  var node = Node()
+  for i in 0..10 { node.set("ann", "park {i}", "hours", "9") }
+  node.set("美玲", "library", "hours", "9")
+  node.moderate("lin", "bot", :distrust(Span(0)))
+  node.decide("lin", EditId { author: "美玲", number: 1 }, :approve)
+  node.decide("lin", EditId { author: "ann", number: 10 }, :approve)
+  node.decide("wu", EditId { author: "ann", number: 2 }, :approve)
+  node.decide("lin", EditId { author: "ann", number: 2 }, :approve)
+  expect describe(node.running().dataset).ends_with("""
+    Edits to review: none
+    Approvals:
+      edit    moderator
+      ann#2   lin
+      ann#2   wu
+      ann#10  lin
+      美玲#1  lin
+
+    """)
+
+  node.moderate("lin", "bot", :lift)
+  expect describe(node.running().dataset).ends_with("Edits to review: none\n")
 }

@@ -1,6 +1,7 @@
 // Reads the lines of a script, which says what people and the network do.
 import unicode
-import ./moderation { Action }
+import ./edits { EditId }
+import ./moderation { Action, Verdict }
 import ./replica { Proposal }
 import ./spans { Cutoff, Span }
 
@@ -11,6 +12,7 @@ pub type Command =
   | add_person(Role, name: Text, home: Text)
   | write(author: Text, Proposal)
   | moderate(moderator: Text, contributor: Text, Action)
+  | decide(moderator: Text, about: EditId, Verdict)
   | partition(List<Text>)
   | heal
   | crash(Text)
@@ -33,6 +35,8 @@ const usages: List<Text> = [
   "narrow MODERATOR CONTRIBUTOR after NUMBER",
   "narrow MODERATOR CONTRIBUTOR after NUMBER through NUMBER",
   "lift MODERATOR CONTRIBUTOR",
+  "approve MODERATOR EDIT",
+  "reopen MODERATOR EDIT",
   "partition NODE...",
   "heal",
   "crash NODE",
@@ -65,6 +69,8 @@ pub fn parse(line: Str) -> Command? {
     ["narrow", moderator, contributor, "after", after, "through", through] =>
       :moderate(moderator, contributor, :narrow(span_with_end(after, through)))
     ["lift", moderator, contributor] => :moderate(moderator, contributor, :lift)
+    ["approve", moderator, label] => :decide(moderator, edit_id(label), :approve)
+    ["reopen", moderator, label] => :decide(moderator, edit_id(label), :reopen)
     ["partition", _, ..] => :partition(words[1..].map(name => "{name}"))
     ["heal"] => :heal
     ["crash", node] => :crash(node)
@@ -86,6 +92,13 @@ fn text_after(line: Str, leading_words: [Str]) -> Str {
 fn whole_number(word: Str) -> Cutoff {
   if word.to_int() is some(number) and number >= 0 { return number }
   fail Mistake { message: "expected a number from 0 to {Int.max_value()}, but found {word}" }
+}
+
+// An author's name may have a # in it too.
+fn edit_id(label: Str) -> EditId {
+  (author, some(number)) = label.cut_last('#')
+    else fail Mistake { message: "expected an edit such as ann#1, but found {label}" }
+  EditId { author, number: whole_number(number) }
 }
 
 fn span_with_end(after_word: Str, through_word: Str) -> Span {

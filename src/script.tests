@@ -28,10 +28,17 @@ test "a notice may end, at a higher number" {
   expect misuse([keyword, "lin", "bot", "through", "2"]).message == "{usage} through NUMBER"
 }
 
+test "an edit's number follows the last #" {
+  expect parse("approve lin ann#1") == :decide("lin", EditId { author: "ann", number: 1 }, :approve)
+  expect parse("reopen lin team#2#10")
+    == :decide("lin", EditId { author: "team#2", number: 10 }, :reopen)
+  expect parse("approve lin {each("ann", "ann#", "ann#x", "ann#-1", "ann 1")}") fails Mistake { .. }
+}
+
 test "each usage is a line that parses" {
   usage = usages[each(0..usages.size)]
   line = usage.replace("through NUMBER", "through 2").replace("NUMBER", "1").replace("TICKS", "1")
-  expect parse(line) is not none
+  expect parse(line.replace("EDIT", "ann#1")) is not none
 }
 
 test "a mistake says what was expected" {

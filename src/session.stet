@@ -15,7 +15,7 @@ type Session {
   homes: Map<(Role, Text), Int>,  // A home never changes, since it gives out its person's numbers.
   output: Text = "",
 }
-  // Everybody's edits and notices have been made at their own home.
+  // Everybody's edits, notices and decisions have been made at their own home.
   claim every name: Text {
     if @cluster.history.author_homes.get(name) is some(at) {
       @homes.get((:contributor, name)) == at
@@ -56,13 +56,15 @@ fn Session.run_line(edit self, line: Str) {
 }
 
 fn Session.run(edit self, command: Command) {
-  // Only a line that writes or moderates makes anything, and it makes just what it says.
+  // Only a line that writes, moderates or decides makes anything, and it makes just what it says.
   spec before = old @cluster.history
   claim if succeeds {
     match command {
       :write(author, proposal) => @cluster.history.is_after_write(before, author, proposal)
       :moderate(moderator, contributor, action) =>
         @cluster.history.is_after_notice(before, moderator, contributor, action)
+      :decide(moderator, about, verdict) =>
+        @cluster.history.is_after_decision(before, moderator, about, verdict)
       else => identical(@cluster.history, before)
     }
   }
@@ -75,6 +77,11 @@ fn Session.run(edit self, command: Command) {
       home = @home(:moderator, moderator)
       _ = @home(:contributor, contributor)  // A misspelled name would leave the bad edits in.
       @cluster.moderate(home, moderator, contributor, action)
+    }
+    :decide(moderator, about, verdict) => {
+      home = @home(:moderator, moderator)
+      _ = @home(:contributor, about.author)
+      @cluster.decide(home, moderator, about, verdict)
     }
     :partition(names) => @cluster.partition(names.map(name => @node(name)))
     :heal => @cluster.heal()

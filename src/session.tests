@@ -41,6 +41,11 @@ test "a line that can't be followed is reported with its number" {
   expect mistake_in("crash east\nshow east")
     == "7: that needs a node which has crashed, so restart it first"
   expect mistake_in("crash north\nrestart north\nset ann park hours 9") == "none"
+  expect mistake_in("approve ann bo#1") == "6: there's no moderator called ann"
+  expect mistake_in("approve lin boo#1") == "6: there's no contributor called boo"
+  expect mistake_in("reopen lin bo#1") == "6: this moderator has no standing approval of that edit"
+  expect mistake_in("crash south\nreopen lin bo#1")
+    == "7: that needs a node which has crashed, so restart it first"
   expect play("", 1, no_faults) fails :no_nodes
 }
 
@@ -106,6 +111,7 @@ test "a name can't send commands to the terminal" {
     settle
     set ann {name} phone 3
     distrust {name} {name} after 1
+    approve {name} {name}#1
     show {name}
     """
   expect not output_of(lines).has(27)
