@@ -91,3 +91,24 @@ pub fn Approvals.answers_for(self, about: EditId, bad: EditId) -> Bool {
   by_moderator = @newest.get(about) else return false
   by_moderator.any((_, last) => last.answers_for is some(covered) and covered.has(bad))
 }
+
+pub fn Approvals.is_approved(self, about: EditId) -> Bool {
+  by_moderator = @newest.get(about) else return false
+  by_moderator.any((_, last) => last.answers_for is not none)
+}
+
+pub fn Approvals.approved(self) -> List<EditId> {
+  @newest.keys().filter(about => @is_approved(about))
+}
+
+// Returns what the standing approvals of these edits answer for. A moderator's run of approvals
+// under the same notices only counts once.
+pub fn Approvals.coverages(self, ids: [EditId]) -> List<Frozen<Coverage>> {
+  var found = ids
+    .filter(id => @newest.has(id))
+    .flat_map(id => @newest[id].values())
+    .sorted_by(last => (last.id.moderator[..], last.id.number))
+    .filter_map(last => last.answers_for)
+  found.dedup()
+  found
+}

@@ -1,7 +1,7 @@
 // What one node knows, and the records that follow from it. Edits are only ever added, and a notice
 // only changes which of them show, so a rollback can always be undone.
 import ./approvals { Approvals, Decision, DecisionId }
-import ./edits { Edit, EditId, Stamp }
+import ./edits { Basis, Edit, EditId, Stamp }
 import ./spans { Span }
 import ./trust { Notice, Trust }
 
@@ -199,6 +199,29 @@ pub fn Dataset.value(self, facility: Str, field: Str) -> Text? {
   record = try @records.get(facility)
   change = try record.get(field)
   change.new_value
+}
+
+// It holds the first edit, which relied directly on the second.
+pub spec fn Dataset.relies_on(self, stamp: Stamp, seen: Stamp) -> Bool {
+  claim if result { seen.time < stamp.time }
+
+  @edits.get(stamp.id) is some(change) and change.stamp == stamp and change.basis.has(seen)
+}
+
+// Returns an empty basis for an edit that the node lacks.
+pub fn Dataset.basis_of(self, stamp: Stamp) -> Basis {
+  claim every seen: Stamp { result.has(seen) == @relies_on(stamp, seen) }
+
+  if @edits.get(stamp.id) is some(change) and change.stamp == stamp {
+    change.basis
+  } else {
+    Basis {}
+  }
+}
+
+// Returns the edits that it holds which have a standing approval.
+pub fn Dataset.approved_edits(self) -> List<Frozen<Edit>> {
+  @approvals.approved().filter(id => @edits.has(id)).map(id => @edits[id])
 }
 
 // It lacks nothing that one of its edits relied on.

@@ -126,18 +126,25 @@ fn Model.value(self, place: Place, field: Field) -> Text? {
     .max_by(change => (change.stamp.time, change.stamp.id.author[..]))?.new_value
 }
 
-// Spreads doubt from the distrusted edits until it can go no further.
-fn Model.to_review(self) -> Set<EditId> {
+// Spreads doubt from each distrusted edit through these ones, as far as the approvals let it go.
+fn Model.with_unanswered_chains(self, changes: [Edit]) -> Set<EditId> {
+  seen_ids = Set.of(changes.flat_map(change => change.basis.stamps().map(seen => seen.id)))
   var found = Set<EditId>()
-  for _ in @changes {
-    for change in @changes {
-      relied = change.basis.stamps().any(seen => @distrusts(seen.id) or found.has(seen.id))
-      if relied and not @distrusts(change.stamp.id) { found.add(change.stamp.id) }
+  for bad in seen_ids.filter(id => @distrusts(id)) {
+    answering = @standing().filter(made => made.answers_for is some(covered) and covered.has(bad))
+    var leading = Set.of([bad])
+    for change in changes.sorted_by(change => change.stamp.time) {
+      if answering.any(made => made.about == change.stamp.id) { continue }
+      if change.basis.stamps().any(seen => leading.has(seen.id)) { leading.add(change.stamp.id) }
     }
+
+    found.add_all(leading)
   }
 
-  found
+  found.filter(id => not @distrusts(id))
 }
+
+fn Model.to_review(self) -> Set<EditId> { @with_unanswered_chains(@changes) }
 
 fn expect_matches(replica: Replica, model: Model) {
   for place in Place.all {
@@ -241,17 +248,11 @@ test "with one clock, however coarse, no field shows an edit older than another 
   }
 }
 
-// Returns the edits that relied on one which the node's notices cover, directly or through others.
+// Returns the edits that have an unanswered chain, by the node's notices and approvals.
 // This follows every edit that was made, whether or not it has reached the node.
 fn World.built_on_distrusted(self, heard: Model) -> List<Text> {
   made = Model(@nodes.flat_map(node => node.journal)).changes
-  var found = Set<EditId>()
-  for change in made.sorted_by(change => change.stamp.time) {
-    if change.basis.stamps().any(seen => heard.distrusts(seen.id) or found.has(seen.id)) {
-      found.add(change.stamp.id)
-    }
-  }
-
+  found = heard.with_unanswered_chains(made)
   heard.changes
     .filter(change => found.has(change.stamp.id) and not heard.distrusts(change.stamp.id))
     .map(change => change.stamp.id.label())

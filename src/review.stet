@@ -1,5 +1,7 @@
-// Finds the trusted edits that relied on distrusted ones. They stay in the data, but a person
-// should look at them. A node that's catching up also says which edits it can't vouch for yet.
+// Finds the trusted edits that relied on distrusted ones, where no approval answers for that. They
+// stay in the data, but a person should look at them. A node that's catching up also says which
+// edits it can't vouch for yet.
+import ./chains { Links, begins_chain }
 import ./dataset { Dataset, has_heard_the_same }
 import ./edits { Edit, EditId, Stamp }
 
@@ -8,48 +10,41 @@ pub data Flag {
   relied_on: List<EditId>,  // The edits in its basis that put it on its list.
 }
 
-// A trusted edit needs review if it relied on a distrusted edit, or on one that needs review. This
-// can't go in a circle, since an edit's basis is older than it is.
-spec fn needs_review(dataset: Dataset, change: Edit, flagged: Set<Stamp>) -> Bool {
-  not dataset.trust.distrusts(change.stamp.id) and any seen: Stamp {
-    change.basis.has(seen) and (dataset.trust.distrusts(seen.id) or flagged.has(seen))
-  }
+// The node holds and trusts the edit, and knows of an unanswered chain from it.
+pub spec fn needs_review(dataset: Dataset, stamp: Stamp) -> Bool {
+  not dataset.trust.distrusts(stamp.id) and any seen: Stamp { begins_chain(dataset, stamp, seen) }
 }
 
-fn flagged_stamps(dataset: Dataset) -> Set<Stamp> {
-  claim every stamp in result {
-    dataset.edits.get(stamp.id) is some(held) and held.stamp == stamp
-  }
-
-  claim every _, change in dataset.edits {
-    result.has(change.stamp) == needs_review(dataset, change, result)
-  }
-
-  claim if dataset.trust.has_none_in_force() { result.is_empty() }
+fn flagged_stamps(dataset: Dataset, approved: Links) -> Set<Stamp> {
+  claim every stamp: Stamp { result.has(stamp) == needs_review(dataset, stamp) }
 
   // In this order, an edit's whole basis has been judged before the edit itself is.
   oldest_first = dataset.edits.values().sorted_by(change => change.stamp.time)
   var flagged = Set<Stamp>()
   for at, change in oldest_first {
-    invariant every stamp in flagged {
-      any i in 0..at { oldest_first[i].stamp == stamp }
-    }
-
+    invariant every stamp in flagged { needs_review(dataset, stamp) }
     invariant every i in 0..at {
-      flagged.has(oldest_first[i].stamp) == needs_review(dataset, oldest_first[i], flagged)
+      if needs_review(dataset, oldest_first[i].stamp) { flagged.has(oldest_first[i].stamp) }
     }
-
-    invariant if dataset.trust.has_none_in_force() { flagged.is_empty() }
 
     if dataset.trust.distrusts(change.stamp.id) { continue }
-    if change.basis.parts.any(part => part.any(seen => is_doubtful(dataset, seen, flagged))) {
-      flagged.add(change.stamp)
-    }
+    if has_unanswered_chain(dataset, change, approved, flagged) { flagged.add(change.stamp) }
   }
 
   flagged
 }
 
+fn has_unanswered_chain(
+  dataset: Dataset,
+  change: Frozen<Edit>,
+  approved: Links,
+  flagged: Set<Stamp>,
+) -> Bool {
+  if approved.get(change.stamp) is some(links) { return not links.is_empty() }
+  change.basis.parts.any(part => part.any(seen => is_doubtful(dataset, seen, flagged)))
+}
+
+// An edit that nobody approved has an unanswered chain through each such edit that it relied on.
 fn is_doubtful(dataset: Dataset, seen: Stamp, flagged: Set<Stamp>) -> Bool {
   dataset.trust.distrusts(seen.id) or flagged.has(seen)
 }
@@ -61,12 +56,7 @@ pub spec fn is_listed(list: [Flag], stamp: Stamp) -> Bool {
 // Returns the edits that need review, sorted by author and number.
 pub fn flags(dataset: Dataset) -> List<Flag> {
   claim every flag in result { dataset.edits.get(flag.change.stamp.id) == flag.change }
-  claim every id, change in dataset.edits {
-    is_listed(result, change.stamp)
-      == (not dataset.trust.distrusts(id) and any seen: Stamp {
-        change.basis.has(seen) and (dataset.trust.distrusts(seen.id) or is_listed(result, seen))
-      })
-  }
+  claim every stamp: Stamp { is_listed(result, stamp) == needs_review(dataset, stamp) }
 
   // Each is listed once, beside just those parts of its basis that put it on the list.
   claim every i in 0..result.size {
@@ -76,9 +66,7 @@ pub fn flags(dataset: Dataset) -> List<Flag> {
   claim every flag in result {
     every id: EditId {
       flag.relied_on.has(id) == any seen: Stamp {
-        flag.change.basis.has(seen)
-          and seen.id == id
-          and (dataset.trust.distrusts(id) or is_listed(result, seen))
+        seen.id == id and begins_chain(dataset, flag.change.stamp, seen)
       }
     }
   }
@@ -86,24 +74,23 @@ pub fn flags(dataset: Dataset) -> List<Flag> {
   // Nobody is asked to review anything once every notice is lifted.
   claim if dataset.trust.has_none_in_force() { result.is_empty() }
 
-  flagged = flagged_stamps(dataset)
+  approved = chains.unanswered_links(dataset)
+  flagged = flagged_stamps(dataset, approved)
   in_order = flagged.keys().sorted_by(stamp => (stamp.id.author[..], stamp.id.number))
-  list = in_order.map(stamp => flag_for(dataset, dataset.edits[stamp.id], flagged))
+  list = in_order.map(stamp => flag_for(dataset, dataset.edits[stamp.id], approved, flagged))
   prove every stamp: Stamp { is_listed(list, stamp) == flagged.has(stamp) }
   list
 }
 
-fn flag_for(dataset: Dataset, change: Frozen<Edit>, flagged: Set<Stamp>) -> Flag {
+fn flag_for(dataset: Dataset, change: Frozen<Edit>, approved: Links, flagged: Set<Stamp>) -> Flag {
   claim result.change == change
   claim every id: EditId {
-    result.relied_on.has(id) == any seen: Stamp {
-      change.basis.has(seen)
-        and seen.id == id
-        and (dataset.trust.distrusts(id) or flagged.has(seen))
-    }
+    result.relied_on.has(id)
+      == any seen: Stamp { seen.id == id and begins_chain(dataset, change.stamp, seen) }
   }
 
-  doubtful = change.basis.stamps().filter(seen => is_doubtful(dataset, seen, flagged))
+  doubtful = approved.get(change.stamp)
+    else change.basis.stamps().filter(seen => is_doubtful(dataset, seen, flagged))
   Flag { change, relied_on: doubtful.map(seen => seen.id) }
 }
 

@@ -34,6 +34,8 @@ pub type Step =
   | clear(Author, Facility, Field)
   | notice(Moderator, about: Author, after: Few, length: Length?)
   | lift(Moderator, about: Author)
+  | approve(Moderator, age: Few)  // Counts back through the edits that they could approve.
+  | reopen(Moderator, age: Few)
   | partition(NodeName, NodeName?)
   | heal
   | crash(NodeName)
@@ -66,8 +68,15 @@ fn Numbers.sample(self) -> Set<Int> { Set.of([1, 2, 3, 4, 5, 6, 7].filter(number
 
 pub data Ruling { moderator: Moderator, about: Author, revision: Int, numbers: Numbers? }
 
+pub data Check {
+  moderator: Moderator,
+  number: Int,  // Counts the moderator's `approve` and `reopen` lines.
+  about: Change,
+  under: List<Ruling>?,  // What the moderator's node had heard. This is none for `reopen`.
+}
+
 // What a node has heard, in the script's order.
-pub data View { changes: List<Change> = [], rulings: List<Ruling> = [] }
+pub data View { changes: List<Change> = [], rulings: List<Ruling> = [], checks: List<Check> = [] }
 
 pub fn View.covered(self, moderator: Moderator, about: Author) -> Numbers? {
   @rulings.last_where(ruling => ruling.moderator == moderator and ruling.about == about)?.numbers
@@ -98,21 +107,50 @@ fn View.notice_rows(self) -> List<Text> {
   rows.sorted().map(((about, numbers, moderator)) => "{about} {numbers} {moderator}")
 }
 
+fn View.standing(self) -> List<Check> {
+  @checks.filter(check => {
+    last =
+      @checks.last_where(each => each.moderator == check.moderator and each.about == check.about)
+    check.under is not none and last?.number == check.number
+  })
+}
+
+fn View.approval_rows(self) -> List<Text> {
+  if @notice_rows().is_empty() { return [] }
+
+  @standing()
+    .sorted_by(check => (check.about.author.name, check.about.number, check.moderator.name))
+    .map(check => "{check.about.label()} {check.moderator.name}")
+}
+
 // An edit in one of the two lists, beside the edits that put it there.
 data Listing { change: Change, reasons: List<Change> }
+
+// Returns the labels of the first two edits of each unanswered chain that ends at this edit.
+fn View.chains_to(self, last: Change) -> List<(Text, Text)> {
+  answering = @standing()
+    .filter(check => check.under is some(rulings) and not View { rulings }.trusts(last))
+    .map(check => check.about)
+  var leading = Set.of([last.label()]), links = List<(Text, Text)>()
+  for change in @changes {
+    if answering.has(change) { continue }
+    for second in change.saw.filter(label => leading.has(label)) {
+      leading.add(change.label())
+      links.push((change.label(), second))
+    }
+  }
+
+  links
+}
 
 // A notice can cover an edit that the node has only heard of in another's basis, so this goes
 // through all that was made.
 fn View.to_review(self, made: [Change]) -> List<Listing> {
-  var doubtful = Set<Text>(), listings = List<Listing>()
-  for change in made {
-    relied_on = made.filter(each => change.saw.has(each.label()) and doubtful.has(each.label()))
-    if not @trusts(change) {
-      doubtful.add(change.label())
-    } else if @changes.has(change) and not relied_on.is_empty() {
-      doubtful.add(change.label())
-      listings.push(Listing { change, reasons: relied_on })
-    }
+  links = Set.of(made.filter(last => not @trusts(last)).flat_map(last => @chains_to(last)))
+  var listings = List<Listing>()
+  for change in @changes.filter(each => @trusts(each)) {
+    relied_on = made.filter(each => links.has((change.label(), each.label())))
+    if not relied_on.is_empty() { listings.push(Listing { change, reasons: relied_on }) }
   }
 
   listings
@@ -174,7 +212,7 @@ pub fn Model.of(steps: [Step], ticks_per_wait: Int) -> Model {
 pub fn Model.node_for(self, step: Step) -> NodeName? {
   match step {
     :set(author, ..) | :clear(author, ..) => author.home
-    :notice(moderator, ..) => moderator.home
+    :notice(moderator, ..) | :approve(moderator, _) | :reopen(moderator, _) => moderator.home
     :lift(moderator, about) if @made.covered(moderator, about) is not none => moderator.home
     :show(node) => node
     else => none
@@ -207,6 +245,20 @@ fn Model.line_for(edit self, step: Step) -> Text {
       if @made.covered(moderator, about) is none { return "# There's nothing to lift." }
       @rule(moderator, about, none)
       "lift {moderator.name} {about.name}"
+    }
+    :approve(moderator, age) => {
+      home = @heard[Int(moderator.home)]
+      allowed =
+        home.changes.filter(change => home.trusts(change) and not home.notice_rows().is_empty())
+      about = allowed.last_items(age + 1).first() else return @line_for(:show(moderator.home))
+      @check(moderator, about, home.rulings)
+      "approve {moderator.name} {about.label()}"
+    }
+    :reopen(moderator, age) => {
+      allowed = @made.standing().filter(check => check.moderator == moderator)
+      check = allowed.last_items(age + 1).first() else return @line_for(:show(moderator.home))
+      @check(moderator, check.about, none)
+      "reopen {moderator.name} {check.about.label()}"
     }
     :partition(first, second) => {
       @cut_off = if second is some(other) { [first, other] } else { [first] }
@@ -274,6 +326,13 @@ fn Model.rule(edit self, moderator: Moderator, about: Author, numbers: Numbers?)
   @made.rulings.push(ruling)
 }
 
+fn Model.check(edit self, moderator: Moderator, about: Change, under: List<Ruling>?) {
+  number = @made.checks.count(each => each.moderator == moderator) + 1
+  check = Check { moderator, number, about, under }
+  @heard[Int(moderator.home)].checks.push(check)
+  @made.checks.push(check)
+}
+
 // The running nodes on each side of the partition pool what they've heard.
 fn Model.gossip(edit self) {
   for is_cut_off in [false, true] {
@@ -282,6 +341,7 @@ fn Model.gossip(edit self) {
     pooled = View {
       changes: @made.changes.filter(change => views.any(view => view.changes.has(change))),
       rulings: @made.rulings.filter(ruling => views.any(view => view.rulings.has(ruling))),
+      checks: @made.checks.filter(check => views.any(view => view.checks.has(check))),
     }
 
     for node in side { @heard[Int(node)] = pooled }
@@ -292,10 +352,12 @@ fn Model.describe(self, view: View) -> Text {
   review_rows = view.rows_for(view.to_review(@made.changes))
   unknown_rows = view.rows_for(view.not_yet_known(@made.changes))
   unknown = section("Not yet known", "edit waiting for status facility field value", unknown_rows)
+  approvals = section("Approvals", "edit moderator", view.approval_rows())
   section("Data", "facility field edit value", view.data_rows())
     + section("Notices in force", "contributor distrusted after moderator", view.notice_rows())
     + section("Edits to review", "edit relied on status facility field value", review_rows)
-    + if unknown_rows.is_empty() { "" } else { unknown }
+    + (if unknown_rows.is_empty() { "" } else { unknown })
+    + (if view.approval_rows().is_empty() { "" } else { approvals })
 }
 
 // Returns the script's whole output, with one space between words.

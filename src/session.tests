@@ -1,4 +1,6 @@
+import random
 import tasks
+import ./approvals { DecisionId }
 import ./edits { EditId }
 import ./network { no_faults }
 import ./script_model { Author, Model, Moderator, Step, View }
@@ -182,6 +184,10 @@ fn Session.heard_at(edit self, node: Str, made: View) -> View {
       ruling.revision
         <= (known.trust.notice(ruling.moderator.name, ruling.about.name)?.revision else 0)
     }),
+    checks: made.checks.filter(check => {
+      id = DecisionId { moderator: check.moderator.name, number: check.number }
+      known.approvals.decisions.has(id)
+    }),
   }
 }
 
@@ -246,11 +252,58 @@ test "lifting every notice prints what the script would have without them" (
   faults: Faults,
 ) {
   set_time_limit(120s)
-  work = opened(steps, is_under_way).filter(step => step is not :show(_))
+  work =
+    opened(steps, is_under_way).filter(step => step is not :show(_) | :approve(..) | :reopen(..))
   lifts = Moderator.all.flat_map(who => Author.all.map(about => Step.lift(who, about)))
   moderated = Model.of(work + lifts, ticks_per_wait: 4)
   untouched = Model.of(work.filter(step => step is not :notice(..)), ticks_per_wait: 4)
   expect play(moderated.script, seed, faults).output == play(untouched.script, seed, faults).output
+}
+
+fn settled_part(output: Str) -> Str {
+  output.cut_text("once settled ==\n").1 else panic("a script ends with its settled data")
+}
+
+// Which approvals are allowed depends on the faults, so the test above can't have them.
+test "approvals never change the data, and leave no trace once every notice is lifted" (
+  steps: List<Step>,
+  seed: Int,
+  faults: Faults,
+) {
+  set_time_limit(120s)
+  work = opened(steps, is_under_way: true)
+  lifts = Moderator.all.flat_map(who => Author.all.map(about => Step.lift(who, about)))
+  unapproved = work.filter(step => step is not :approve(..) | :reopen(..))
+  for ending in [List<Step>(), lifts] {
+    approved = play(rehearsed(work + ending, seed, faults).script, seed, faults).output
+    plain = play(Model.of(unapproved + ending, ticks_per_wait: 4).script, seed, no_faults).output
+    expect data_rows(settled_part(approved)) == data_rows(settled_part(plain))
+    if ending == lifts { expect settled_part(approved) == settled_part(plain) }
+  }
+}
+
+// Drawn scripts seldom have a long chain with several approvals on it, made under different
+// notices.
+test "a tangle of edits, notices and approvals in one record prints what the model does" {
+  set_time_limit(120s)
+  seed = each(0..100)
+  var rng = random.new(seed), steps = List<Step>()
+  for _ in 0..80 {
+    author = Author.all[rng.below(3)]
+    who = Moderator.all[rng.below(2)]
+    steps.push(match rng.below(16) {
+      0..=4 => :set(author, :park, script_model.Field.all[rng.below(2)])
+      5..=6 => :notice(who, author, after: rng.below(4), length: 1 + rng.below(2))
+      7..=9 => :approve(who, age: rng.below(4))
+      10 => :reopen(who, age: rng.below(4))
+      11 => :show(who.home)
+      else => :wait(1)
+    })
+  }
+
+  faults = Faults { loss: 30, repeat: 10, crash: 2 }
+  model = rehearsed(steps, seed, faults)
+  expect printed(model, seed, faults) == model.output()
 }
 
 // Plays the lines, and stops the test if they need more than 12 KB each.
