@@ -284,9 +284,11 @@ const chain: List<Step> = [
 test "whatever a node has heard so far, it vouches for no edit that was built on a bad one" (
   steps: List<Step>,
   is_under_way: Bool,
+  has_approvals: Bool,
 ) {
   var world = World()
-  for step in if is_under_way { chain + steps } else { steps } {
+  opening = if has_approvals { approved_chain } else { chain }
+  for step in if is_under_way { opening + steps } else { steps } {
     world.run(step)
     for node in world.nodes {
       suspect = Set.of(world.built_on_distrusted(Model(node.journal)))

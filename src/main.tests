@@ -679,3 +679,52 @@ test "an approval doesn't answer for its own edit, once that's distrusted" with 
 
     """)
 }
+
+test "an approved edit is not yet known while the node lacks what it relied on" with scenarios {
+  lines = """
+    set bot park toilets 400
+    settle
+    set bo park toilets 401
+    set ann park note paper for all 401
+    distrust lin bot after 0
+    wait 5
+    lift lin bot
+    distrust lin bo after 0
+    approve lin ann#1
+    distrust lin bot after 0
+    show taipei
+    """
+  expect_printed(lines, seed: 6, """
+    == taipei ==
+    Data:
+      facility  field  edit   value
+      park      note   ann#1  paper for all 401
+    Notices in force:
+      contributor  distrusted after  moderator
+      bo           0                 lin
+      bot          0                 lin
+    Edits to review: none
+    Not yet known:
+      edit   waiting for  status   facility  field  value
+      ann#1  bo#1         current  park      note   paper for all 401
+    Approvals:
+      edit   moderator
+      ann#1  lin
+
+    == Every node, once settled ==
+    Data:
+      facility  field  edit   value
+      park      note   ann#1  paper for all 401
+    Notices in force:
+      contributor  distrusted after  moderator
+      bo           0                 lin
+      bot          0                 lin
+    Edits to review:
+      edit   relied on  status   facility  field  value
+      ann#1  bo#1       current  park      note   paper for all 401
+    Approvals:
+      edit   moderator
+      ann#1  lin
+
+    """)
+}

@@ -94,6 +94,15 @@ fn flag_for(dataset: Dataset, change: Frozen<Edit>, approved: Links, flagged: Se
   Flag { change, relied_on: doubtful.map(seen => seen.id) }
 }
 
+// The node lacks the edit, or one that it relied on, directly or through any others.
+pub spec fn leads_to_lacking(dataset: Dataset, stamp: Stamp) -> Bool {
+  decreases (stamp.time.clock - Int.min_value(), stamp.time.turn)
+
+  not dataset.edits.has(stamp.id) or any seen: Stamp {
+    dataset.relies_on(stamp, seen) and leads_to_lacking(dataset, seen)
+  }
+}
+
 // Returns the edits that may turn out to need review once more has arrived, sorted by author and
 // number. `to_review` is those that are known to.
 pub fn not_yet_known(dataset: Dataset, to_review: [Flag]) -> List<Flag> {
@@ -104,9 +113,7 @@ pub fn not_yet_known(dataset: Dataset, to_review: [Flag]) -> List<Flag> {
       == (not dataset.trust.has_none_in_force()
         and not dataset.trust.distrusts(id)
         and not is_listed(to_review, change.stamp)
-        and any seen: Stamp {
-          change.basis.has(seen) and (not dataset.edits.has(seen.id) or is_listed(result, seen))
-        })
+        and leads_to_lacking(dataset, change.stamp))
   }
 
   // Each is listed once, beside just those parts of its basis that it's waiting for.
@@ -117,9 +124,7 @@ pub fn not_yet_known(dataset: Dataset, to_review: [Flag]) -> List<Flag> {
   claim every flag in result {
     every id: EditId {
       flag.relied_on.has(id) == any seen: Stamp {
-        flag.change.basis.has(seen)
-          and seen.id == id
-          and (not dataset.edits.has(id) or is_listed(result, seen))
+        flag.change.basis.has(seen) and seen.id == id and leads_to_lacking(dataset, seen)
       }
     }
   }
@@ -130,72 +135,54 @@ pub fn not_yet_known(dataset: Dataset, to_review: [Flag]) -> List<Flag> {
 
   flagged = Set.of(to_review.map(flag => flag.change.stamp))
   prove every stamp: Stamp { is_listed(to_review, stamp) == flagged.has(stamp) }
-  unknown = unknown_stamps(dataset, flagged)
-  in_order = unknown.keys().sorted_by(stamp => (stamp.id.author[..], stamp.id.number))
-  list = in_order.map(stamp => unknown_flag_for(dataset, dataset.edits[stamp.id], unknown))
-  prove every stamp: Stamp { is_listed(list, stamp) == unknown.has(stamp) }
-  list
+  incomplete = incomplete_stamps(dataset, flagged)
+  unknown = incomplete.keys().filter(stamp => is_unsuspected(dataset, stamp, flagged))
+  in_order = unknown.sorted_by(stamp => (stamp.id.author[..], stamp.id.number))
+  in_order.map(stamp => unknown_flag_for(dataset, dataset.edits[stamp.id], incomplete))
 }
 
-spec fn is_waiting(
-  dataset: Dataset,
-  change: Edit,
-  flagged: Set<Stamp>,
-  unknown: Set<Stamp>,
-) -> Bool {
-  not dataset.trust.distrusts(change.stamp.id)
-    and not flagged.has(change.stamp)
-    and any seen: Stamp {
-      change.basis.has(seen) and (not dataset.edits.has(seen.id) or unknown.has(seen))
-    }
+fn is_unsuspected(dataset: Dataset, stamp: Stamp, flagged: Set<Stamp>) -> Bool {
+  not dataset.trust.distrusts(stamp.id) and not flagged.has(stamp)
 }
 
-fn unknown_stamps(dataset: Dataset, flagged: Set<Stamp>) -> Set<Stamp> {
-  claim every stamp in result {
-    dataset.edits.get(stamp.id) is some(held) and held.stamp == stamp
-  }
-
-  claim every _, change in dataset.edits {
-    result.has(change.stamp) == is_waiting(dataset, change, flagged, result)
-  }
-
+// Returns held edits that lead to a lacking one. Only an approval lets an edit rely on a distrusted
+// or flagged one without being flagged too, so those are left out unless it was built on them.
+fn incomplete_stamps(dataset: Dataset, flagged: Set<Stamp>) -> Set<Stamp> {
   claim if dataset.holds_every_basis() { result.is_empty() }
 
+  under_approved = chains.foundations(dataset, dataset.approved_edits().map(change => change.stamp))
   oldest_first = dataset.edits.values().sorted_by(change => change.stamp.time)
-  var unknown = Set<Stamp>()
-  for at, change in oldest_first {
-    invariant every stamp in unknown {
-      any i in 0..at { oldest_first[i].stamp == stamp }
+  var incomplete = Set<Stamp>()
+  for change in oldest_first {
+    invariant if dataset.holds_every_basis() { incomplete.is_empty() }
+
+    if not is_unsuspected(dataset, change.stamp, flagged) and not under_approved.has(change.stamp) {
+      continue
     }
 
-    invariant every i in 0..at {
-      unknown.has(oldest_first[i].stamp) == is_waiting(dataset, oldest_first[i], flagged, unknown)
-    }
-
-    invariant if dataset.holds_every_basis() { unknown.is_empty() }
-
-    if dataset.trust.distrusts(change.stamp.id) or flagged.has(change.stamp) { continue }
-    if change.basis.parts.any(part => part.any(seen => is_awaited(dataset, seen, unknown))) {
-      unknown.add(change.stamp)
+    if change.basis.parts.any(part => part.any(seen => is_awaited(dataset, seen, incomplete))) {
+      incomplete.add(change.stamp)
     }
   }
 
-  unknown
+  incomplete
 }
 
-fn is_awaited(dataset: Dataset, seen: Stamp, unknown: Set<Stamp>) -> Bool {
-  not dataset.edits.has(seen.id) or unknown.has(seen)
+fn is_awaited(dataset: Dataset, seen: Stamp, incomplete: Set<Stamp>) -> Bool {
+  not dataset.edits.has(seen.id) or incomplete.has(seen)
 }
 
-fn unknown_flag_for(dataset: Dataset, change: Frozen<Edit>, unknown: Set<Stamp>) -> Flag {
+fn unknown_flag_for(dataset: Dataset, change: Frozen<Edit>, incomplete: Set<Stamp>) -> Flag {
   claim result.change == change
   claim every id: EditId {
     result.relied_on.has(id) == any seen: Stamp {
-      change.basis.has(seen) and seen.id == id and (not dataset.edits.has(id) or unknown.has(seen))
+      change.basis.has(seen)
+        and seen.id == id
+        and (not dataset.edits.has(id) or incomplete.has(seen))
     }
   }
 
-  awaited = change.basis.stamps().filter(seen => is_awaited(dataset, seen, unknown))
+  awaited = change.basis.stamps().filter(seen => is_awaited(dataset, seen, incomplete))
   Flag { change, relied_on: awaited.map(seen => seen.id) }
 }
 

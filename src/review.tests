@@ -1,4 +1,5 @@
 import ./edits { Basis, Time }
+import ./moderation
 import ./spans { Cutoff, Span }
 import ./trust { Notice }
 
@@ -79,4 +80,16 @@ test "a notice that covers no edit yet is in force, and one that was lifted isn'
   changes = each([by_ann, by_bo], [by_bo, by_ann])
   expect waiting(changes, after: 99) == ["ann#1 on bo#1", "bo#1 on bot#2"]
   expect waiting(changes, after: none) == []
+}
+
+test "an approved edit waits for a lacking one, even through one that's listed or distrusted" {
+  [first, bad, by_bo, _, by_ann, _] = history() else panic("the history has six edits")
+  var dataset = holding([bad, by_bo, by_ann], after: 1)
+  approval = moderation.draft_decision(dataset, "lin", by_ann.stamp.id, :approve)
+  expect dataset.add_decision(Frozen.of(approval))
+  expect labels(flags(dataset)) == ["bo#1 on bot#2"]
+  expect labels(not_yet_known(dataset, flags(dataset))) == ["ann#1 on bo#1"]
+
+  dataset.add_edit(first)
+  expect not_yet_known(dataset, flags(dataset)) == []
 }

@@ -160,12 +160,15 @@ fn View.not_yet_known(self, made: [Change]) -> List<Listing> {
   if @notice_rows().is_empty() { return [] }
 
   to_review = @to_review(made).map(listing => listing.change)
+  var awaited = made.filter(each => not @changes.has(each)).map(each => each.label())
   var listings = List<Listing>()
-  for change in @changes.filter(each => @trusts(each) and not to_review.has(each)) {
-    waiting_for = made
-      .filter(each => change.saw.has(each.label()))
-      .filter(each => not @changes.has(each) or listings.any(listing => listing.change == each))
-    if not waiting_for.is_empty() { listings.push(Listing { change, reasons: waiting_for }) }
+  for change in @changes {
+    waiting_for = made.filter(each => change.saw.has(each.label()) and awaited.has(each.label()))
+    if waiting_for.is_empty() { continue }
+    awaited.push(change.label())
+    if @trusts(change) and not to_review.has(change) {
+      listings.push(Listing { change, reasons: waiting_for })
+    }
   }
 
   listings
