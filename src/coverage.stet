@@ -35,7 +35,8 @@ pub fn Coverage.set(edit self, contributor: Text, spans: List<Span>) {
       }
   }
 
-  edit shard = @shards[shard_for(contributor)]
-  others = shard.filter(each => each.contributor != contributor)
-  shard = Frozen.of(others + spans.map(span => Covered { contributor, span }))
+  @shards[shard_for(contributor)].edit_value(shard => {
+    shard.retain(each => each.contributor != contributor)
+    for span in spans { shard.push(Covered { contributor, span }) }
+  })
 }
