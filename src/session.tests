@@ -372,3 +372,28 @@ test "no kind of notice is slowed by the facilities that it leaves as they were"
   for _ in 0..400 { lines.append([there, back]) }
   expect data_rows(output_in_time(lines)).size == 3001
 }
+
+test "thousands of rows can be worked off quickly, even if they're all in one long chain" {
+  facilities = each(1, 3000)
+  var lines: List<Text> = ["contributor importer at south"]
+  for i in 0..3000 {
+    lines.append(["set importer p{i % facilities} hours 0", "set bo p{i % facilities} phone {i}"])
+  }
+
+  lines.append(["distrust lin importer after 0", "settle"])
+  for number in 1..3000 { lines.append(["approve lin bo#{number}", "wait 1"]) }
+  listed = output_in_time(lines).lines().filter(line => line.contains(" importer#"))
+  expect listed.size == 1 and listed[0].starts_with("  bo#3000  importer#3000  current")
+}
+
+test "a wave of spammers can be distrusted and worked off one at a time, in little memory" {
+  var lines = List<Text>()
+  for i in 1..=3000 {
+    lines.append([
+      "contributor c{i} at south\nset c{i} p{i} hours spam\nset bo p{i} phone 1",
+      "distrust lin c{i} after 0\napprove lin bo#{i}",
+    ])
+  }
+
+  expect output_in_proportion(lines).contains("Edits to review: none\nApprovals:")
+}

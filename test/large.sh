@@ -17,6 +17,20 @@ test "$(grep -c ' right$' out)" = 20000
 test "$(grep -c ' wrong$' out)" = 0
 test "$(grep -c ' current ' out)" = 5000
 
+# The notice ends, the import is mended, and all but the last of the rows are worked off.
+{
+  cat distrusted
+  awk 'BEGIN {
+    print "narrow lin bot after 20000 through 40000"; print "settle"
+    for (i = 1; i <= 20000; i++) print "set bot facility-" i " hours mended"
+    for (i = 1; i < 5000; i++) print "approve lin ann#" i
+  }'
+} | "$PROGRAM" > out
+test "$(grep -c ' hours  *bot#[0-9]*  *mended$' out)" = 20000
+test "$(awk '/ current / { printf "%s on %s, ", $1, $2 }' out)" = \
+  'ann#5000 on bot#39997, bot#59997 on ann#5000, '
+test "$(grep -c '^  ann#[0-9]*  *lin$' out)" = 4999
+
 "$PROGRAM" edits > expected
 test "$(grep -c ' wrong$' expected)" = 20000
 { cat distrusted; echo settle; echo 'lift lin bot'; } | "$PROGRAM" --seed 2 > out
