@@ -62,53 +62,150 @@ pub fn Approvals.hear(edit self, decision: Frozen<Decision>) -> Bool {
       == if result and id == decision.id { decision } else { (old @decisions).get(id) }
   }
 
+  // An approval that was withdrawn or replaced never stands again, whatever arrives.
+  claim every _, approval in old @decisions {
+    if @stands(approval) { (old self).stands(approval) }
+  }
+
   if @decisions.has(decision.id) { return false }
   @decisions[decision.id] = decision
   moderator = decision.id.moderator
-  edit count = @counts.get_or_insert(moderator, 0)
-  while @decisions.has(DecisionId { moderator, number: count + 1 }) { count += 1 }
+  @counts[moderator] = unbroken_count(@decisions, moderator, from: @counts.get(moderator) else 0)
 
   edit last = @newest.get_or_insert(decision.about, Map()).get_or_insert(moderator, decision)
   if last.id.number < decision.id.number { last = decision }
   true
 }
 
+// Counts on until the moderator's next decision is missing.
+fn unbroken_count(held: Decisions, moderator: Text, from: Size) -> Size {
+  claim result >= from and every id: DecisionId {
+    if id.moderator == moderator and from < id.number <= result + 1 {
+      held.has(id) == (id.number <= result)
+    }
+  }
+
+  var count = from
+  while held.has(DecisionId { moderator, number: count + 1 }) {
+    invariant count >= from and every id: DecisionId {
+      if id.moderator == moderator and from < id.number <= count { held.has(id) }
+    }
+
+    count += 1
+  }
+
+  count
+}
+
+// It's an approval that's held, and no later decision of its moderator's about that edit is.
+pub spec fn Approvals.stands(self, approval: Frozen<Decision>) -> Bool {
+  @decisions.get(approval.id) == approval
+    and approval.answers_for is not none
+    and every id, other in @decisions {
+      if id.moderator == approval.id.moderator and other.about == approval.about {
+        id.number <= approval.id.number
+      }
+    }
+}
+
 // Returns the moderator's approval of the edit, unless there's none or it was withdrawn.
 pub fn Approvals.standing(self, moderator: Str, about: EditId) -> read Frozen<Decision>? {
+  claim if result is some(approval) {
+    @stands(approval) and approval.id.moderator == moderator and approval.about == about
+  }
+
+  claim every id, approval in @decisions {
+    if @stands(approval) and id.moderator == moderator and approval.about == about {
+      result == approval
+    }
+  }
+
   by_moderator = try @newest.get(about)
   last = try by_moderator.get(moderator)
   if last.answers_for is none { none } else { last }
 }
 
 pub fn Approvals.all_standing(self) -> List<Frozen<Decision>> {
-  @newest.values()
-    .flat_map(by_moderator => by_moderator.values())
-    .filter(last => last.answers_for is not none)
+  claim every approval in result { @stands(approval) }
+  claim every _, approval in @decisions {
+    if @stands(approval) { result.has(approval) }
+  }
+
+  latest = @newest.values().flat_map(by_moderator => by_moderator.values())
+  prove every _, by_moderator in @newest {
+    every _, last in by_moderator { latest.has(last) }
+  }
+
+  latest.filter(last => last.answers_for is not none)
 }
 
 // Returns true if anybody's standing approval of the first edit answers for the second.
 pub fn Approvals.answers_for(self, about: EditId, bad: EditId) -> Bool {
+  claim result == any _, approval in @decisions {
+    @stands(approval)
+      and approval.about == about
+      and approval.answers_for is some(covered)
+      and covered.has(bad)
+  }
+
   by_moderator = @newest.get(about) else return false
   by_moderator.any((_, last) => last.answers_for is some(covered) and covered.has(bad))
 }
 
 pub fn Approvals.is_approved(self, about: EditId) -> Bool {
+  claim result == any _, approval in @decisions { @stands(approval) and approval.about == about }
+  claim result or every bad: EditId { not @answers_for(about, bad) }
+
   by_moderator = @newest.get(about) else return false
   by_moderator.any((_, last) => last.answers_for is not none)
 }
 
 pub fn Approvals.approved(self) -> List<EditId> {
+  claim every about: EditId { result.has(about) == @is_approved(about) }
+
   @newest.keys().filter(about => @is_approved(about))
 }
 
 // Returns what the standing approvals of these edits answer for. A moderator's run of approvals
 // under the same notices only counts once.
 pub fn Approvals.coverages(self, ids: [EditId]) -> List<Frozen<Coverage>> {
-  var found = ids
-    .filter(id => @newest.has(id))
-    .flat_map(id => @newest[id].values())
-    .sorted_by(last => (last.id.moderator[..], last.id.number))
-    .filter_map(last => last.answers_for)
+  // If none of these tells two edits apart, nor do the approvals.
+  claim every about: EditId, one: EditId, other: EditId {
+    if ids.has(about) and @answers_for(about, one) and not @answers_for(about, other) {
+      any covered in result { covered.has(one) and not covered.has(other) }
+    }
+  }
+
+  latest = ids.filter(id => @newest.has(id)).flat_map(id => @newest[id].values())
+  found = distinct_coverages(latest)
+  prove every about, by_moderator in @newest {
+    every _, last in by_moderator {
+      if ids.has(about) { latest.has(last) }
+    }
+  }
+
+  prove every about, by_moderator in @newest {
+    every _, last in by_moderator {
+      if ids.has(about) and last.answers_for is some(covered) { found.has(covered) }
+    }
+  }
+
+  prove every _, approval in @decisions {
+    if @stands(approval) and ids.has(approval.about) and approval.answers_for is some(covered) {
+      found.has(covered)
+    }
+  }
+
+  found
+}
+
+fn distinct_coverages(made: [Frozen<Decision>]) -> List<Frozen<Coverage>> {
+  claim every decision in made {
+    if decision.answers_for is some(covered) { result.has(covered) }
+  }
+
+  in_order = made.sorted_by(each => (each.id.moderator[..], each.id.number))
+  var found = in_order.filter_map(each => each.answers_for)
   found.dedup()
   found
 }

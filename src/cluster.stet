@@ -1,5 +1,6 @@
 // Runs several nodes on the simulated network, and crashes them. The seed decides every fault.
 import random
+import ./approvals { DecisionId }
 import ./dataset { Dataset, has_heard_the_same }
 import ./edits { EditId }
 import ./gossip { Batch, Summary }
@@ -61,6 +62,11 @@ pub type Cluster {
       is_kept_at(@hosts, @history.moderator_homes.get(moderator), :notice(notice))
     }
   }
+  claim every id: DecisionId {
+    if @history.decisions.get(id) is some(decision) {
+      is_kept_at(@hosts, @history.moderator_homes.get(id.moderator), :decision(decision))
+    }
+  }
 
 spec fn is_tallied(made: History, issued: Summary) -> Bool {
   (every author: Text {
@@ -68,6 +74,10 @@ spec fn is_tallied(made: History, issued: Summary) -> Bool {
   })
     and (every id: EditId {
       made.edits.has(id) == (1 <= id.number <= (issued.edit_counts.get(id.author) else 0))
+    })
+    and (every id: DecisionId {
+      made.decisions.has(id)
+        == (1 <= id.number <= (issued.decision_counts.get(id.moderator) else 0))
     })
     and every moderator: Text, contributor: Text {
       issued.revisions.get((moderator, contributor))
@@ -187,6 +197,11 @@ pub fn Cluster.decide(edit self, home: Int, moderator: Str, about: EditId, verdi
   }
 
   @wait_until_up(home)
+  proof a_home_knows_its_decisions(
+    self,
+    home,
+    @hosts[home].node.running().dataset.approvals.next_id(moderator),
+  )
   @hosts[home].node.decide(moderator, about, verdict)
   @issued.decision_counts.get_or_insert(moderator, 0) += 1
   @history = proof_only(@history.with_entry(newest_entry(@hosts[home].node), home))
@@ -412,4 +427,19 @@ proof fn a_home_knows_its_notice(cluster: Cluster, home: Int, moderator: Text, c
   require (cluster.history.moderator_homes.get(moderator) else home) == home
   claim cluster.hosts[home].node.running().dataset.trust.notice(moderator, contributor)
     == cluster.history.notices.get((moderator, contributor))
+}
+
+// A moderator's next number at their home is the next one anywhere.
+proof fn a_home_knows_its_decisions(cluster: Cluster, home: Int, next: DecisionId) {
+  require 0 <= home < cluster.hosts.size and cluster.hosts[home].node.is_up()
+  require (cluster.history.moderator_homes.get(next.moderator) else home) == home
+
+  spec heard = cluster.hosts[home].node.running().dataset.approvals
+  spec count = heard.counts.get(next.moderator) else 0
+  claim count == (cluster.issued.decision_counts.get(next.moderator) else 0)
+
+  spec last = DecisionId { ..next, number: count }
+  spec following = DecisionId { ..next, number: count + 1 }
+  prove heard.decisions.has(last) == cluster.history.decisions.has(last)
+  prove heard.decisions.has(following) == cluster.history.decisions.has(following)
 }

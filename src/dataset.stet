@@ -221,6 +221,8 @@ pub fn Dataset.basis_of(self, stamp: Stamp) -> Basis {
 
 // Returns the edits that it holds which have a standing approval.
 pub fn Dataset.approved_edits(self) -> List<Frozen<Edit>> {
+  claim every id, change in @edits { result.has(change) == @approvals.is_approved(id) }
+
   @approvals.approved().filter(id => @edits.has(id)).map(id => @edits[id])
 }
 
@@ -260,9 +262,13 @@ pub proof fn only_trusted_edits_matter(a: Dataset, b: Dataset, facility: Text, f
   }
 }
 
-// The two hold the same edits, bases included, and the same revision of every notice.
+// The two hold the same edits, bases included, the same decisions, and the same revision of every
+// notice.
 pub spec fn has_heard_the_same(a: Dataset, b: Dataset) -> Bool {
   (every id: EditId { a.edits.get(id) == b.edits.get(id) })
+    and (every id: DecisionId {
+      a.approvals.decisions.get(id) == b.approvals.decisions.get(id)
+    })
     and every moderator: Text, contributor: Text {
       a.trust.notice(moderator, contributor) == b.trust.notice(moderator, contributor)
     }

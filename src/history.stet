@@ -124,11 +124,14 @@ pub spec fn History.accounts_for(self, entry: Entry) -> Bool {
   }
 }
 
-// The journal has every edit, and the newest revision of every notice.
+// The journal has every edit and decision, and the newest revision of every notice.
 pub spec fn History.is_all_in(self, journal: [Entry]) -> Bool {
   (every id: EditId {
     if @edits.get(id) is some(change) { journal.has(:change(change)) }
   })
+    and (every id: DecisionId {
+      if @decisions.get(id) is some(decision) { journal.has(:decision(decision)) }
+    })
     and every moderator: Text, contributor: Text {
       if @notices.get((moderator, contributor)) is some(notice) { journal.has(:notice(notice)) }
     }
@@ -142,6 +145,7 @@ pub spec fn History.includes(self, known: Dataset) -> Bool {
 // The dataset has heard all that was made, and nothing else.
 pub spec fn History.is_known_to(self, known: Dataset) -> Bool {
   (every id: EditId { known.edits.get(id) == @edits.get(id) })
+    and (every id: DecisionId { known.approvals.decisions.get(id) == @decisions.get(id) })
     and every moderator: Text, contributor: Text {
       known.trust.notice(moderator, contributor) == @notices.get((moderator, contributor))
     }
@@ -157,6 +161,9 @@ pub spec fn History.is_filed_by_name(self) -> Bool {
   (every id: EditId {
     if @edits.get(id) is some(change) { change.stamp.id == id }
   })
+    and (every id: DecisionId {
+      if @decisions.get(id) is some(decision) { decision.id == id }
+    })
     and every moderator: Text, contributor: Text {
       if @notices.get((moderator, contributor)) is some(notice) {
         notice.moderator == moderator and notice.contributor == contributor

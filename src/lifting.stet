@@ -1,9 +1,10 @@
 // Proves that lifting restores the data even if people went on working under the notices. It
-// follows a node through two histories, one with notices and one without. The command doesn't use
-// it.
+// follows a node through two histories, one with notices and approvals and one without. The command
+// doesn't use it.
+import ./approvals { Decision }
 import ./dataset { has_the_same_work, is_same_work, lifting_restores_the_data }
 import ./edits { EditId }
-import ./moderation { Action, Refusal }
+import ./moderation { Action, Refusal, Verdict }
 import ./node { Node }
 import ./replica { Proposal, Replica }
 import ./trust { Notice }
@@ -43,6 +44,14 @@ pub fn Twins.moderate(edit self, moderator: Str, contributor: Str, action: Actio
 }
 
 pub fn Twins.hear_notice(edit self, notice: Notice) { @moderated.store(:notice(notice)) }
+
+pub fn Twins.decide(edit self, moderator: Str, about: EditId, verdict: Verdict) {
+  @moderated.decide(moderator, about, verdict) catch Refusal(_) {}
+}
+
+pub fn Twins.hear_decision(edit self, decision: Frozen<Decision>) {
+  @moderated.store(:decision(decision))
+}
 
 // Only one twin crashes, so their crashes needn't coincide.
 pub fn Twins.reboot(edit self, is_moderated: Bool) {

@@ -14,6 +14,7 @@ pub type Node {
   pub readonly memory: Replica?,      // This is none while the node is down.
 }
   claim is_numbered_in_order(@journal) and has_no_rival_notices(@journal)
+  claim has_no_rival_decisions(@journal)
 
   // The journal only grows.
   claim every method {
@@ -58,6 +59,14 @@ spec fn has_no_rival_notices(journal: [Entry]) -> Bool {
   }
 }
 
+spec fn has_no_rival_decisions(journal: [Entry]) -> Bool {
+  every first in journal {
+    every second in journal {
+      if first is :decision(a) and second is :decision(b) and a.id == b.id { a == b }
+    }
+  }
+}
+
 spec fn has_the_edits(replica: Replica, journal: [Entry]) -> Bool {
   (every author: Text {
     (replica.edit_counts.get(author) else 0) == edits_by(author, journal)
@@ -84,12 +93,8 @@ spec fn has_the_decisions(heard: Approvals, journal: [Entry]) -> Bool {
     if entry is :decision(decision) { heard.decisions.get(decision.id) == decision }
   })
     and every id: DecisionId {
-      if heard.decisions.has(id) { has_decision(journal, id) }
+      if heard.decisions.get(id) is some(decision) { journal.has(:decision(decision)) }
     }
-}
-
-pub spec fn has_decision(journal: [Entry], id: DecisionId) -> Bool {
-  any entry in journal { entry is :decision(decision) and decision.id == id }
 }
 
 pub fn Node.new() -> Node { Node { journal: [], memory: Replica() } }
@@ -208,7 +213,10 @@ pub fn Node.restart(edit self) {
     if entry is :change(change) { _ = replica.add_edit(change) }
   }
 
-  for entry in @journal {
+  for at, entry in @journal {
+    invariant has_the_notices(replica.dataset.trust, @journal) and has_the_edits(replica, @journal)
+    invariant has_the_decisions(replica.dataset.approvals, @journal[..at])
+
     if entry is :decision(decision) { _ = replica.add_decision(decision) }
   }
 
@@ -216,7 +224,7 @@ pub fn Node.restart(edit self) {
 }
 
 // A running node knows just what its journal says. So a crash and a restart change nothing: no edit
-// is lost, and no notice that was narrowed or lifted comes back.
+// is lost, and no notice that was narrowed or lifted comes back, nor a withdrawn approval.
 pub proof fn the_journal_decides_what_is_known(a: Node, b: Node) {
   require a.is_up() and b.is_up() and a.journal == b.journal
 

@@ -1,20 +1,19 @@
-// Proves that a node vouches for no edit that was built on a bad one, however little it has heard.
+// Proves that a node vouches for no edit that has an unanswered chain, however little it has heard.
 // It holds the node's two lists up against all that was made. The command doesn't use it.
+import ./chains { leads_to }
 import ./dataset { Dataset }
-import ./edits { Stamp }
+import ./edits { EditId, Stamp }
 import ./history { History }
-import ./review { flags, is_listed, not_yet_known }
-import ./trust { Trust }
+import ./review { flags, is_listed, leads_to_lacking, not_yet_known }
 
-// The edit relied on one that these notices cover, directly or through others, wherever those are.
-spec fn is_built_on_distrusted(made: History, notices: Trust, stamp: Stamp) -> Bool {
-  claim if result { not notices.has_none_in_force() }
+// The edit relied on `last`, directly or through others, wherever those are. None of the edits on
+// the way has an approval at this node that answers for it.
+spec fn is_built_on(made: History, known: Dataset, stamp: Stamp, last: EditId) -> Bool {
   decreases (stamp.time.clock - Int.min_value(), stamp.time.turn)
 
   change = made.edits.get(stamp.id) else return false
-  change.stamp == stamp and any seen: Stamp {
-    change.basis.has(seen)
-      and (notices.distrusts(seen.id) or is_built_on_distrusted(made, notices, seen))
+  change.stamp == stamp and not known.approvals.answers_for(stamp.id, last) and any seen: Stamp {
+    change.basis.has(seen) and (seen.id == last or is_built_on(made, known, seen, last))
   }
 }
 
@@ -22,23 +21,28 @@ pub proof fn nothing_built_on_a_bad_edit_goes_unlisted(
   made: History,
   known: Dataset,
   stamp: Stamp,
+  bad: EditId,
 ) {
   require made.includes(known)
   require flags(known) returns _, not_yet_known(known, flags(known)) returns _
   require known.edits.has(stamp.id) and not known.trust.distrusts(stamp.id)
-  require is_built_on_distrusted(made, known.trust, stamp)
+  require known.trust.distrusts(bad) and is_built_on(made, known, stamp, bad)
   claim is_listed(flags(known), stamp) or is_listed(not_yet_known(known, flags(known)), stamp)
+
+  a_chain_is_held_or_broken(made, known, stamp, bad)
+}
+
+proof fn a_chain_is_held_or_broken(made: History, known: Dataset, stamp: Stamp, last: EditId) {
+  require made.includes(known) and is_built_on(made, known, stamp, last)
+  claim leads_to(known, stamp, last) or leads_to_lacking(known, stamp)
   decreases (stamp.time.clock - Int.min_value(), stamp.time.turn)
 
   prove every seen: Stamp {
-    if known.edits[stamp.id].basis.has(seen)
-        and known.edits.has(seen.id)
-        and not known.trust.distrusts(seen.id)
-        and is_built_on_distrusted(made, known.trust, seen) {
-      is_listed(flags(known), seen) or is_listed(not_yet_known(known, flags(known)), seen)
+    if known.relies_on(stamp, seen) and is_built_on(made, known, seen, last) {
+      leads_to(known, seen, last) or leads_to_lacking(known, seen)
     }
   } by {
-    nothing_built_on_a_bad_edit_goes_unlisted(made, known, seen)
+    a_chain_is_held_or_broken(made, known, seen, last)
   }
 }
 
@@ -50,15 +54,29 @@ pub proof fn only_what_was_built_on_a_bad_edit_is_reviewed(
   require made.includes(known)
   require flags(known) returns _
   require is_listed(flags(known), stamp)
-  claim is_built_on_distrusted(made, known.trust, stamp)
+  claim any bad: EditId {
+    known.trust.distrusts(bad) and is_built_on(made, known, stamp, bad)
+  }
+
+  prove any bad: EditId { known.trust.distrusts(bad) and leads_to(known, stamp, bad) }
+  prove every bad: EditId {
+    if leads_to(known, stamp, bad) { stamp.id == bad or is_built_on(made, known, stamp, bad) }
+  } by {
+    a_held_chain_is_real(made, known, stamp, bad)
+  }
+}
+
+proof fn a_held_chain_is_real(made: History, known: Dataset, stamp: Stamp, last: EditId) {
+  require made.includes(known) and leads_to(known, stamp, last)
+  claim stamp.id == last or is_built_on(made, known, stamp, last)
   decreases (stamp.time.clock - Int.min_value(), stamp.time.turn)
 
   prove every seen: Stamp {
-    if known.edits[stamp.id].basis.has(seen) and is_listed(flags(known), seen) {
-      is_built_on_distrusted(made, known.trust, seen)
+    if known.relies_on(stamp, seen) and leads_to(known, seen, last) {
+      seen.id == last or is_built_on(made, known, seen, last)
     }
   } by {
-    only_what_was_built_on_a_bad_edit_is_reviewed(made, known, seen)
+    a_held_chain_is_real(made, known, seen, last)
   }
 }
 

@@ -9,25 +9,32 @@ type Row = List<Text>
 
 pub fn describe(known: Dataset) -> Text {
   to_review = review.flags(known)
-  unknown = review.not_yet_known(known, to_review)
-  var text = main_sections(known, to_review)
-  if not unknown.is_empty() {
-    text += section(
-      "Not yet known",
-      ["edit", "waiting for", "status", "facility", "field", "value"],
-      unknown.map(flag => review_row(known, flag)),
-    )
-  }
-
-  text + approvals_section(known)
+  all_sections(known, to_review, review.not_yet_known(known, to_review))
 }
 
 // Prints the same for a node that has heard everything, without the search for what it lacks.
 pub fn describe_settled(known: Dataset) -> Text {
   proved require known.holds_every_basis()
-  claim result == describe(known)
+  claim if describe(known) returns text { result == text }
 
-  main_sections(known, review.flags(known)) + approvals_section(known)
+  all_sections(known, review.flags(known), unknown: [])
+}
+
+fn all_sections(known: Dataset, to_review: [Flag], unknown: [Flag]) -> Text {
+  proved require to_review == review.flags(known)
+  proved require every flag in unknown {
+    known.edits.get(flag.change.stamp.id) == flag.change
+      and not known.trust.distrusts(flag.change.stamp.id)
+  }
+
+  main_sections(known, to_review)
+    + unknown_section(unknown.map(flag => review_row(known, flag)))
+    + approvals_section(known)
+}
+
+fn unknown_section(rows: List<Row>) -> Text {
+  if rows.is_empty() { return "" }
+  section("Not yet known", ["edit", "waiting for", "status", "facility", "field", "value"], rows)
 }
 
 fn main_sections(known: Dataset, to_review: [Flag]) -> Text {

@@ -24,6 +24,12 @@ pub fn Span.includes(self, other: Span) -> Bool {
       if other.has(number) { @has(number) }
     })
 
+  // If it leaves any of the other's numbers out, it leaves out the first or the last.
+  prove if other.after < @after { other.has(other.after + 1) and not @has(other.after + 1) }
+  prove if other.through is some(end) {
+    other.has(end) and @has(end) == (@after < end <= (@through else end))
+  }
+
   if other.after < @after { return false }
   last = @through else return true
   other.through is some(other_last) and other_last <= last
