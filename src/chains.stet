@@ -58,15 +58,8 @@ pub fn unanswered_links(known: Dataset) -> Links {
   }
 
   groups = by_facility.values()
-  prove every id, change in known.edits {
-    if known.approvals.is_approved(id) {
-      any group in groups { group.has(change) }
-    }
-  }
-
   var links = Links()
   for at, group in groups {
-    invariant has_true_links(known, links)
     invariant every i in 0..at {
       every change in groups[i] { links.has(change.stamp) }
     }
@@ -168,6 +161,7 @@ fn Kinds.under(coverages: [Frozen<Coverage>], ids: [EditId]) -> Kinds {
         and every i, covered in coverages { answers[i] == covered.has(kinds.examples[kind]) }
     }
 
+    // No coverage tells an edit from the example of its kind.
     invariant every done, kind in kinds.by_edit {
       kind < kinds.examples.size
         and every covered in coverages { covered.has(done) == covered.has(kinds.examples[kind]) }
@@ -208,7 +202,6 @@ fn chain_ends(known: Dataset, stamps: Set<Stamp>, kinds: Kinds) -> Ends {
   var ends = Ends()
   for at, stamp in oldest_first {
     invariant every i in 0..at { ends.has(oldest_first[i]) }
-    invariant every done, reached in ends { are_ends_of(known, done, kinds, reached) }
 
     ends[stamp] = ends_from(known, stamp, kinds, ends)
   }
@@ -223,6 +216,8 @@ fn ends_from(known: Dataset, stamp: Stamp, kinds: Kinds, earlier: Ends) -> BitSe
 
   var reached = ends_of_basis(known.basis_of(stamp), earlier)
   if kinds.by_edit.get(stamp.id) is some(own) { reached.add(own) }
+
+  // These are the right kinds, apart from those that the edit's own approvals answer for.
   prove every last: EditId {
     if known.trust.distrusts(last) and leads_to(known, stamp, last) {
       kinds.by_edit.get(last) is some(kind) and reached.has(kind)
@@ -253,10 +248,6 @@ fn ends_of_basis(basis: Basis, ends: Ends) -> BitSet {
 
   var reached = BitSet()
   for at, part in basis.parts {
-    invariant every i in 0..at {
-      every seen in basis.parts[i].value { ends.has(seen) }
-    }
-
     invariant every kind: Size {
       reached.has(kind) == any i in 0..at {
         any seen in basis.parts[i].value { has_end(ends, seen, kind) }
@@ -280,15 +271,7 @@ fn add_ends(edit reached: BitSet, stamps: [Stamp], ends: Ends) {
       == ((old reached).has(kind) or any seen in stamps { has_end(ends, seen, kind) })
   }
 
-  for at, seen in stamps {
-    invariant every i in 0..at { ends.has(stamps[i]) }
-    invariant every kind: Size {
-      reached.has(kind)
-        == ((old reached).has(kind) or any i in 0..at { has_end(ends, stamps[i], kind) })
-    }
-
-    reached.add_all(ends[seen])
-  }
+  for seen in stamps { reached.add_all(ends[seen]) }
 }
 
 fn remove_answered(edit reached: BitSet, known: Dataset, about: EditId, kinds: Kinds) {

@@ -84,6 +84,11 @@ pub fn Replica.add_notice(edit self, notice: Notice) -> Bool {
 
 // Returns false for a decision that's already held.
 pub fn Replica.add_decision(edit self, decision: Frozen<Decision>) -> Bool {
+  // Like notices, approvals stay out of all that stamps an edit.
+  claim identical(@edit_counts, old @edit_counts) and @latest_time == old @latest_time
+  claim identical(@dataset.edits, old @dataset.edits)
+  claim identical(@dataset.trust, old @dataset.trust)
+
   @dataset.add_decision(decision)
 }
 
