@@ -1,10 +1,10 @@
 # rollback
 
 Several nodes each keep a copy of a list of public facilities. A moderator can distrust one
-contributor's edits after a given number, and later narrow or lift that notice. Each field then falls
-back to its latest trusted value, and other people's edits that relied on the bad ones are listed for
-review. This command plays a script of such events on a simulated network that loses, repeats and
-reorders packets, and whose nodes crash.
+contributor's edits after a given number, with or without an end, and later narrow or lift that notice.
+Each field then falls back to its latest trusted value, and the trusted edits that relied on the bad
+ones are listed for review, until a moderator approves them. This command plays a script of such events
+on a simulated network that loses, repeats and reorders packets, and whose nodes crash.
 
     stet build
     tmp/main examples/bad-import.txt
@@ -29,6 +29,23 @@ Both runs end with this, and print a count of the faults on standard error:
 `importer#2` is the importer's second edit. An edit to review stays in the data. Its status is
 `current` if it still decides its field, and `replaced` if a later edit does.
 
+To finish the rollback, end the notice where the import was mended, and approve what you've checked:
+
+    narrow lin importer after 2 through 5
+    approve lin hao#1
+
+An approval *answers for* every edit, held or not, that any notice at the moderator's node covered at
+that moment. That never changes. A *chain* leads from an edit to a distrusted one, each edit relying
+directly on the next, and it's *answered* if any edit on it has a standing approval that answers for its
+last edit. A trusted edit is listed for review if it has an unanswered chain, of which the node holds
+every edit but perhaps the last. `relied on` names the second edit of each such chain. So an approval
+also clears what was listed only through its edit, and a wider notice can bring them back. While any
+notice is in force, a report ends with the standing approvals, if there are any:
+
+    Approvals:
+      edit   moderator
+      hao#1  lin
+
 A node that's catching up may hold an edit without those that it relied on. So while any notice is in
 force there, `show` prints the edits that it can't vouch for yet, straight after the edits to review:
 
@@ -37,9 +54,10 @@ force there, `show` prints the edits that it can't vouch for yet, straight after
       edit   waiting for  status   facility  field  value
       ann#1  bo#1         current  park      note   paper for all 401
 
-An edit is not yet known if the node holds and trusts it, doesn't list it for review, and it relied
-directly on an edit that the node lacks or that's not yet known itself. `waiting for` names those. It
-stays in the data too. If there are no such edits, even the title is left out.
+An edit is not yet known if the node holds and trusts it, doesn't list it for review, and it relied,
+directly or through any others, on an edit that the node lacks. That's so even if it's approved.
+`waiting for` names those it relied on directly that are lacking, or lead to a lacking one. It stays in
+the data too. If there are no such edits, even the title is left out.
 
 The faults are percentages, which are 20 for `--loss`, 10 for `--repeat` and 2 for `--crash` by
 default. The exit code is 1 for a mistake in the script, 2 for a wrong option or a file that can't be
@@ -53,12 +71,14 @@ name is one word, and a value is the rest of its line. Every script ends as if w
 |-|-|
 | `nodes NODE...` | Adds empty nodes. |
 | `contributor NAME at NODE` | Adds a contributor, whose edits are all made at that node. |
-| `moderator NAME at NODE` | Adds a moderator, whose notices are all made at that node. |
+| `moderator NAME at NODE` | Adds a moderator, whose notices and approvals are all made at that node. |
 | `set CONTRIBUTOR FACILITY FIELD VALUE` | Makes the contributor's next edit. They count from 1. |
 | `clear CONTRIBUTOR FACILITY FIELD` | Makes an edit that empties the field. |
 | `distrust MODERATOR CONTRIBUTOR after NUMBER [through NUMBER]` | Issues a notice, or widens one. `after 0` covers every edit, and `after 2 through 4` just the third and fourth. |
 | `narrow MODERATOR CONTRIBUTOR after NUMBER [through NUMBER]` | Replaces the notice with one that leaves some numbers out, and adds none. |
 | `lift MODERATOR CONTRIBUTOR` | Lifts the notice. |
+| `approve MODERATOR EDIT` | Approves an edit such as `ann#1`, in place of that moderator's earlier approval of it. The number follows the last `#`. |
+| `reopen MODERATOR EDIT` | Withdraws that moderator's approval. |
 | `partition NODE...` | Cuts these nodes off from the rest, in place of any earlier partition. |
 | `heal` | Ends the partition. |
 | `crash NODE`, `restart NODE` | Stops a node, which keeps only its journal, and starts it again. |
@@ -73,10 +93,15 @@ about 4 s to that. A notice goes through its contributor's edits, and redoes the
 affects. Each restart replays a node's journal, so pass `--crash 0` if a large script also waits for
 long.
 
+Approving 100,000 rows takes about 2 s, and half a million in one chain of a million edits takes 13 s and
+3 GB. A report goes through all that the approved edits were built on, which adds about 7 s for a
+facility with 20,000 fields. If one facility's approvals are each made under different notices, that
+grows with the square of their number, and 5,000 take up to 5 s.
+
 ## What's proved
 A proof covers the runs that finish. That a run does finish is only tested.
 
-**For one node,** with any edits and notices, in any order:
+**For one node,** with any edits, notices and approvals, in any order:
 - A field shows the latest trusted edit to it that the node holds, or nothing if there's none. Two
   nodes that hold the same trusted edits show the same data, whichever distrusted ones they hold.
   This takes the edits' times as given. No edit is dated ahead of every clock, but a distrusted edit
@@ -86,14 +111,18 @@ A proof covers the runs that finish. That a run does finish is only tested.
 - Making an edit adds just that edit to the journal, with its author's next number and a record of
   what the node showed for that facility. Making a notice adds just the one that was asked for, and
   it's refused only as NOTES.md says.
-- The journal only grows, and a restart brings back the same edits and notices. So neither a notice
-  nor a crash erases an edit, and no crash undoes a lift.
-- An edit that it holds is listed for review, once, just when it's trusted and something that it
-  recorded is distrusted or is listed itself. Just those are what it's said to have relied on, and
-  it's `replaced` just when the node holds a later trusted edit to its field. With no notice in force,
-  none is listed.
+- Approving or reopening an edit adds just that decision, and it's refused just as NOTES.md says. An
+  approval answers for just what the node distrusted then. It changes no edit, notice or field.
+- An approval stands just when the node holds no later decision of its moderator's about that edit. So
+  one that was withdrawn stays withdrawn, whatever arrives late.
+- The journal only grows, and a restart brings back the same edits, notices and decisions. So neither a
+  notice nor a crash erases an edit, and no crash undoes a lift or a `reopen`.
+- An edit that it holds is listed for review, once, just when it's trusted and has an unanswered chain,
+  of which the node holds every edit but perhaps the last. Just the second edits of those chains are
+  what it's said to have relied on, and it's `replaced` just when the node holds a later trusted edit to
+  its field. With no notice in force, none is listed.
 - An edit that it holds is listed as not yet known, once, just when a notice is in force, it's trusted
-  and not up for review, and something that it recorded is lacking or is not yet known itself. Just
+  and not up for review, and something that it recorded is lacking or leads to a lacking edit. Just
   those are what it's said to be waiting for, and its status follows the same rule.
 - The data's table has a row with the facility, field and value for each field that has a value, and
   for no other.
@@ -102,23 +131,25 @@ A proof covers the runs that finish. That a run does finish is only tested.
 - Once every notice is lifted, a node shows the data that it would have if there had been none, even
   if people went on working in between. This compares two histories in which the same edits reach the
   same nodes at the same points.
-- Nodes that have heard the same edits and notices show the same data, and list the same edits for
-  review.
-- An answer to a peer has all that the peer lacks, and nothing that the sender doesn't hold.
+- Nodes that have heard the same edits, notices and decisions show the same data, and list the same
+  edits for review. That the rest of what they print is the same is only tested.
+- An answer to a peer has all that the peer lacks, and nothing that the sender doesn't hold. But it only
+  passes on a moderator's decisions as far as the first one that the sender lacks.
 
 **For a script,** with any seed, faults, partitions and crashes:
-- Each person writes at only one node, so no two edits share a number. A parsed line that writes or
-  moderates makes just what it says if it's accepted, and no other line makes anything.
+- Each person writes at only one node, so no two edits share a number. A parsed line that writes,
+  moderates, approves or reopens makes just what it says if it's accepted, and no other line makes
+  anything.
 - A node turns an edit or an allowed notice away only if the script crashed it. Checking the line's
   names is only tested.
-- At any `show`, if the node holds a notice and a trusted edit that relied on an edit which that notice
-  covers, directly or through others, it lists that edit for review or as not yet known. That's so
-  whichever of the edits in between it lacks. No edit is in both lists, and only one that did rely on
-  a distrusted edit is listed for review. Printing the two lists is only tested.
+- At any `show`, if the node holds a trusted edit with a chain that's unanswered by its notices and
+  approvals, it lists that edit for review or as not yet known. That's so whichever of the edits in
+  between it lacks. No edit is in both lists, and only one that does have an unanswered chain is listed
+  for review. Printing the two lists is only tested.
 - Once a node has heard everything, nothing there is not yet known. So the final report, which doesn't
   look for such edits, leaves none out.
-- After `settle`, every node is running, and holds every edit and the newest revision of every notice.
-  So the final report, which is made from one node, holds for all of them.
+- After `settle`, every node is running, and holds every edit, every decision and the newest revision
+  of every notice. So the final report, which is made from one node, holds for all of them.
 - Each field then has the value of the last trusted line that wrote it. So the faults can't change the
   settled data, and nor can a notice that was lifted.
 
@@ -127,9 +158,9 @@ A proof covers the runs that finish. That a run does finish is only tested.
 - That each line is read rightly and played once, in order. That a person's node is the one that the
   script named, and what `wait`, `partition`, `heal`, `crash`, `restart` and `show` do.
 - The rates and delays of the simulated faults, the options, the messages and the exit codes.
-- The memory that wide records need, and the work that notices take.
-- The printed text: the order and layout of rows, the edits' labels, the table of notices, and copying
-  each listed edit into its table.
+- The memory that wide records need, and the work that notices and approvals take.
+- The printed text: the order and layout of rows, the edits' labels, the tables of notices and approvals,
+  and copying each listed edit into its table.
 
 Drawn scripts with two moderators compare the whole output, apart from its spacing, with a model's
 (src/script_model.tests). Without faults, the model also predicts what each node has heard. With
@@ -137,11 +168,12 @@ faults it's told that, and works out the rest. Drawn runs with partial deliverie
 lists that each node prints against every edit that was made (src/gossip.tests).
 
 ## What's checked at run time
-An edit is later than all that it records having seen. A node is running when it's asked to do
-anything, indexes are in range, and numbers don't overflow. If one of these fails, the program stops.
+An edit is later than all that it records having seen, a notice ends after it begins, and no approval
+answers for its own edit. A node is running when it's asked to do anything, indexes are in range, and
+numbers don't overflow. If one of these fails, the program stops.
 
 ## The code
-The rules that a node follows are in src/: edits, trust, moderation, dataset, review, replica, node
-and gossip. None of them does any input or output. network and cluster are the simulation, and script,
-session, report and main are the command. history, lifting and reliance are only for proofs. NOTES.md
-has the choices that the spec left open.
+The rules that a node follows are in src/: edits, spans, trust, coverage, approvals, moderation,
+dataset, chains, review, replica, node and gossip. None of them does any input or output. network and
+cluster are the simulation, and script, session, report and main are the command. history, lifting and
+reliance are only for proofs. NOTES.md has the choices that the spec left open.
