@@ -16,8 +16,15 @@ None.
 7. Nodes that have heard the same edits, notices and approvals print the same, and once the network
    lets them talk, they all hear everything.
 8. Approvals only change the lists. An edit is distrusted just when some notice's range covers it.
+9. The edit that's named beside a value wrote exactly that value to that field.
+10. Passing over repeats (README.md) only changes the data's `edit` column and the lists' statuses. It
+    changes no value, nor which edits are listed, nor why.
 
 ## Other rules
+- By rule 1, repeats are judged among trusted edits alone. A distrusted edit is never named beside a
+  value, and doesn't make the next edit a repeat. Nor does it count as a change: whoever puts back a
+  value that only distrusted edits had changed has made a repeat, for as long as they're distrusted.
+- An edit relies on the latest edit to each field, even if that's a repeat and the data names another.
 - An edit relies directly on its facility's whole record, as its author's node showed it when the edit
   was made, and through those edits on whatever they relied on. A value that somebody copied from
   another facility isn't noticed.
