@@ -192,6 +192,11 @@ pub fn Dataset.last_heard(self, facility: Str) -> read Frozen<Edit>? {
   changes.last()
 }
 
+// Returns the edits to this facility in the order that they were added, trusted or not.
+pub fn Dataset.edits_to(self, facility: Str) -> [Frozen<Edit>] {
+  @by_facility.get(facility) else []
+}
+
 // Returns none if no trusted edit has set the field, or if the latest one cleared it.
 pub fn Dataset.value(self, facility: Str, field: Str) -> Text? {
   claim result == shown(@records, facility, field)?.new_value

@@ -408,11 +408,15 @@ const two_moderators = """
 
   """
 
-fn expect_moderated(lines: Str, options: Str, expected: Str) {
+fn expect_output(input: Str, options: Str, expected: Str) {
   with_tool(() => {
-    result = run_command(options, input: "{two_moderators}{lines}\n")
+    result = run_command(options, input: input)
     expect result.exit_code == 0 and result.stdout == expected
   })
+}
+
+fn expect_moderated(lines: Str, options: Str, expected: Str) {
+  expect_output("{two_moderators}{lines}\n", options, expected)
 }
 
 fn expect_mistake(lines: Str, message: Str) {
@@ -725,6 +729,123 @@ test "an approved edit is not yet known while the node lacks what it relied on" 
     Approvals:
       edit   moderator
       ann#1  lin
+
+    """)
+}
+
+test "a rerun that changes nothing leaves each value's edit as it was" with scenarios {
+  input = """
+    nodes taipei tainan
+    contributor mei at taipei
+    contributor bot at tainan
+    set mei library hours 9-5
+    settle
+    set bot library hours 9-5
+    set bot library phone 2755-2823
+    set bot park hours 9-5
+    set bot library hours 9-5
+    set bot library phone 2755-2823
+    show tainan
+
+    """
+  expect_output(input, options: "", """
+    == tainan ==
+    Data:
+      facility  field  edit   value
+      library   hours  mei#1  9-5
+      library   phone  bot#2  2755-2823
+      park      hours  bot#3  9-5
+    Notices in force: none
+    Edits to review: none
+
+    == Every node, once settled ==
+    Data:
+      facility  field  edit   value
+      library   hours  mei#1  9-5
+      library   phone  bot#2  2755-2823
+      park      hours  bot#3  9-5
+    Notices in force: none
+    Edits to review: none
+
+    """)
+}
+
+test "a value that was changed or cleared is credited to the edit that put it back" with scenarios {
+  input = """
+    nodes taipei tainan
+    contributor mei at taipei
+    contributor bot at tainan
+    set mei library hours 9-5
+    set mei library phone 2755-2823
+    set mei library note Open daily
+    set mei library address 223 Xinhai Road
+    settle
+    set bot library hours 9-6
+    set bot library hours 9-5
+    clear bot library phone
+    set bot library phone 2755-2823
+    set bot library note open daily
+    set bot library address 223  Xinhai Road
+    set mei library hours 9-5
+
+    """
+  expect_output(input, options: "", """
+    == Every node, once settled ==
+    Data:
+      facility  field    edit   value
+      library   address  bot#6  223  Xinhai Road
+      library   hours    bot#2  9-5
+      library   note     bot#5  open daily
+      library   phone    bot#4  2755-2823
+    Notices in force: none
+    Edits to review: none
+
+    """)
+}
+
+test "a node finds repeats among the edits that it has heard, whatever their authors saw"
+    with scenarios {
+  input = """
+    nodes taipei tainan
+    contributor mei at taipei
+    contributor bot at tainan
+    partition tainan
+    set mei library hours 9-5
+    set bot library hours 9-5
+    set bot park toilets 4
+    set mei park toilets 6
+    set bot park toilets 4
+    show tainan
+    settle
+    crash tainan
+    restart tainan
+    show tainan
+
+    """
+  expect_output(input, options: "--seed 7 --loss 60 --repeat 30 --crash 10", """
+    == tainan ==
+    Data:
+      facility  field    edit   value
+      library   hours    bot#1  9-5
+      park      toilets  bot#2  4
+    Notices in force: none
+    Edits to review: none
+
+    == tainan ==
+    Data:
+      facility  field    edit   value
+      library   hours    mei#1  9-5
+      park      toilets  bot#3  4
+    Notices in force: none
+    Edits to review: none
+
+    == Every node, once settled ==
+    Data:
+      facility  field    edit   value
+      library   hours    mei#1  9-5
+      park      toilets  bot#3  4
+    Notices in force: none
+    Edits to review: none
 
     """)
 }

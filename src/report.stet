@@ -1,6 +1,7 @@
 // Prints what a node knows. Everything is sorted, so nodes that agree print the same text.
 import unicode
 import ./approvals { Decision }
+import ./credit { Sources }
 import ./dataset { Dataset, shown }
 import ./edits { Edit }
 import ./review { Flag }
@@ -40,7 +41,7 @@ fn unknown_section(rows: List<Row>) -> Text {
 fn main_sections(known: Dataset, to_review: [Flag]) -> Text {
   proved require to_review == review.flags(known)
 
-  section("Data", ["facility", "field", "edit", "value"], data_rows(known))
+  section("Data", ["facility", "field", "edit", "value"], data_rows(known, Sources(known)))
     + section(
       "Notices in force",
       ["contributor", "distrusted after", "moderator"],
@@ -80,7 +81,7 @@ spec fn is_printed(known: Dataset, facility: Text, field: Text, rows: [Row]) -> 
   }
 }
 
-fn data_rows(known: Dataset) -> List<Row> {
+fn data_rows(known: Dataset, sources: Sources) -> List<Row> {
   // There's a row for each field that has a value, and no other row.
   claim every row in result { row.size == 4 and known.value(row[0], row[1]) == row[3] }
   claim every facility: Text, field: Text { is_printed(known, facility, field, result) }
@@ -96,7 +97,7 @@ fn data_rows(known: Dataset) -> List<Row> {
       invariant every done: Text { _rest.has(done) or is_printed(known, facility, done, rows) }
 
       value = known.value(facility, field) else continue
-      rows.push([facility, field, change.stamp.id.label(), value])
+      rows.push([facility, field, sources.of(change).stamp.id.label(), value])
     }
   }
 

@@ -26,11 +26,13 @@ pub const cast = """
 
 pub type Facility = library | park
 pub type Field = hours | phone
+pub type Value = open | shut
 pub type Few = Int where 0 <= it <= 3
 pub type Length = Int where 1 <= it <= 3
 
 pub type Step =
-  | set(Author, Facility, Field)
+  | set(Author, Facility, Field)  // Sets a value that no other edit does.
+  | set_to(Author, Facility, Field, Value)
   | clear(Author, Facility, Field)
   | notice(Moderator, about: Author, after: Few, length: Length?)
   | lift(Moderator, about: Author)
@@ -92,10 +94,24 @@ fn View.latest(self, facility: Facility, field: Field) -> Change? {
   @changes.last_where(each => each.facility == facility and each.field == field and @trusts(each))
 }
 
+// Returns the field's trusted edits from the last one that isn't a repeat.
+fn View.current(self, facility: Facility, field: Field) -> List<Change> {
+  in_field =
+    @changes.filter(each => each.facility == facility and each.field == field and @trusts(each))
+  var run = List<Change>()
+  for change in in_field {
+    is_repeat = run.last() is some(before) and before.value == change.value
+    if not is_repeat { run.clear() }
+    run.push(change)
+  }
+
+  run
+}
+
 fn View.data_rows(self) -> List<Text> {
   Facility.all.flat_map(facility => Field.all.filter_map(field => {
     change = try @latest(facility, field)
-    "{facility.name} {field.name} {change.label()} {try change.value}"
+    "{facility.name} {field.name} {@current(facility, field)[0].label()} {try change.value}"
   }))
 }
 
@@ -214,7 +230,7 @@ pub fn Model.of(steps: [Step], ticks_per_wait: Int) -> Model {
 // Returns the node that has to be running for this step's line.
 pub fn Model.node_for(self, step: Step) -> NodeName? {
   match step {
-    :set(author, ..) | :clear(author, ..) => author.home
+    :set(author, ..) | :set_to(author, ..) | :clear(author, ..) => author.home
     :notice(moderator, ..) | :approve(moderator, _) | :reopen(moderator, _) => moderator.home
     :lift(moderator, about) if @made.covered(moderator, about) is not none => moderator.home
     :show(node) => node
@@ -237,6 +253,10 @@ fn Model.line_for(edit self, step: Step) -> Text {
       value = "v{@made.changes.size}"
       @write(author, facility, field, value)
       "set {author.name} {facility.name} {field.name} {value}"
+    }
+    :set_to(author, facility, field, value) => {
+      @write(author, facility, field, value.name)
+      "set {author.name} {facility.name} {field.name} {value.name}"
     }
     :clear(author, facility, field) => {
       @write(author, facility, field, none)
