@@ -849,3 +849,141 @@ test "a node finds repeats among the edits that it has heard, whatever their aut
 
     """)
 }
+
+test "an edit that only repeats have followed is current, and a repeat can be approved"
+    with scenarios {
+  input = """
+    nodes taipei tainan
+    contributor mei at taipei
+    contributor bot at tainan
+    contributor ann at taipei
+    moderator lin at taipei
+    set bot park toilets 400
+    settle
+    set mei park note bring paper
+    set mei park note paper for all 400
+    set ann park note paper for all 400
+    set ann park hours 9-5
+    distrust lin bot after 0
+    show taipei
+    approve lin ann#1
+
+    """
+  expect_output(input, options: "", """
+    == taipei ==
+    Data:
+      facility  field  edit   value
+      park      hours  ann#2  9-5
+      park      note   mei#2  paper for all 400
+    Notices in force:
+      contributor  distrusted after  moderator
+      bot          0                 lin
+    Edits to review:
+      edit   relied on    status    facility  field  value
+      ann#1  bot#1 mei#2  current   park      note   paper for all 400
+      ann#2  ann#1 bot#1  current   park      hours  9-5
+      mei#1  bot#1        replaced  park      note   bring paper
+      mei#2  bot#1 mei#1  current   park      note   paper for all 400
+
+    == Every node, once settled ==
+    Data:
+      facility  field  edit   value
+      park      hours  ann#2  9-5
+      park      note   mei#2  paper for all 400
+    Notices in force:
+      contributor  distrusted after  moderator
+      bot          0                 lin
+    Edits to review:
+      edit   relied on    status    facility  field  value
+      ann#2  bot#1        current   park      hours  9-5
+      mei#1  bot#1        replaced  park      note   bring paper
+      mei#2  bot#1 mei#1  current   park      note   paper for all 400
+    Approvals:
+      edit   moderator
+      ann#1  lin
+
+    """)
+}
+
+test "a clear repeats a clear, but the word that's printed for one doesn't" with scenarios {
+  input = """
+    nodes taipei tainan
+    contributor mei at taipei
+    contributor bot at tainan
+    contributor ann at taipei
+    moderator lin at taipei
+    set bot park toilets 400
+    set bot pool toilets 400
+    settle
+    clear mei park note
+    clear ann park note
+    clear mei pool note
+    set ann pool note (cleared)
+    distrust lin bot after 0
+
+    """
+  expect_output(input, options: "", """
+    == Every node, once settled ==
+    Data:
+      facility  field  edit   value
+      pool      note   ann#2  (cleared)
+    Notices in force:
+      contributor  distrusted after  moderator
+      bot          0                 lin
+    Edits to review:
+      edit   relied on    status    facility  field  value
+      ann#1  bot#1 mei#1  current   park      note   (cleared)
+      ann#2  bot#2 mei#2  current   pool      note   (cleared)
+      mei#1  bot#1        current   park      note   (cleared)
+      mei#2  bot#2        replaced  pool      note   (cleared)
+
+    """)
+}
+
+test "an edit that's not yet known is current if only repeats have followed it" with scenarios {
+  input = """
+    nodes tainan taipei
+    contributor bot at tainan
+    contributor bo at tainan
+    contributor ann at tainan
+    moderator lin at taipei
+    set bot park toilets 400
+    settle
+    set bo park toilets 401
+    set ann park note paper for all 400
+    set ann park note paper for all 400
+    distrust lin bot after 0
+    wait 5
+    show taipei
+
+    """
+  expect_output(input, options: "--seed 6 --crash 0", """
+    == taipei ==
+    Data:
+      facility  field  edit   value
+      park      note   ann#1  paper for all 400
+    Notices in force:
+      contributor  distrusted after  moderator
+      bot          0                 lin
+    Edits to review: none
+    Not yet known:
+      edit   waiting for  status   facility  field  value
+      ann#1  bo#1         current  park      note   paper for all 400
+      ann#2  ann#1 bo#1   current  park      note   paper for all 400
+
+    == Every node, once settled ==
+    Data:
+      facility  field    edit   value
+      park      note     ann#1  paper for all 400
+      park      toilets  bo#1   401
+    Notices in force:
+      contributor  distrusted after  moderator
+      bot          0                 lin
+    Edits to review:
+      edit   relied on   status   facility  field    value
+      ann#1  bo#1        current  park      note     paper for all 400
+      ann#2  ann#1 bo#1  current  park      note     paper for all 400
+      bo#1   bot#1       current  park      toilets  401
+
+    """)
+}

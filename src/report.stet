@@ -28,8 +28,9 @@ fn all_sections(known: Dataset, to_review: [Flag], unknown: [Flag]) -> Text {
       and not known.trust.distrusts(flag.change.stamp.id)
   }
 
-  main_sections(known, to_review)
-    + unknown_section(unknown.map(flag => review_row(known, flag)))
+  sources = Sources(known)
+  main_sections(known, sources, to_review)
+    + unknown_section(unknown.map(flag => review_row(known, sources, flag)))
     + approvals_section(known)
 }
 
@@ -38,10 +39,10 @@ fn unknown_section(rows: List<Row>) -> Text {
   section("Not yet known", ["edit", "waiting for", "status", "facility", "field", "value"], rows)
 }
 
-fn main_sections(known: Dataset, to_review: [Flag]) -> Text {
+fn main_sections(known: Dataset, sources: Sources, to_review: [Flag]) -> Text {
   proved require to_review == review.flags(known)
 
-  section("Data", ["facility", "field", "edit", "value"], data_rows(known, Sources(known)))
+  section("Data", ["facility", "field", "edit", "value"], data_rows(known, sources))
     + section(
       "Notices in force",
       ["contributor", "distrusted after", "moderator"],
@@ -50,7 +51,7 @@ fn main_sections(known: Dataset, to_review: [Flag]) -> Text {
     + section(
       "Edits to review",
       ["edit", "relied on", "status", "facility", "field", "value"],
-      to_review.map(flag => review_row(known, flag)),
+      to_review.map(flag => review_row(known, sources, flag)),
     )
 }
 
@@ -121,11 +122,12 @@ spec fn is_replaced(known: Dataset, change: Edit) -> Bool {
     other.facility == change.facility
       and other.field == change.field
       and change.stamp.is_before(other.stamp)
+      and other.new_value != change.new_value
       and not known.trust.distrusts(id)
   }
 }
 
-fn review_row(known: Dataset, flag: Flag) -> Row {
+fn review_row(known: Dataset, sources: Sources, flag: Flag) -> Row {
   proved require known.edits.get(flag.change.stamp.id) == flag.change
   proved require not known.trust.distrusts(flag.change.stamp.id)
   claim result.size == 6
@@ -135,7 +137,8 @@ fn review_row(known: Dataset, flag: Flag) -> Row {
   relied_on = flag.relied_on.sorted_by(id => (id.author[..], id.number)).map(id => id.label())
 
   // A flagged edit is trusted, so its field shows either it or a later one.
-  is_current = known.records[change.facility][change.field].stamp == change.stamp
+  source = sources.of(known.records[change.facility][change.field])
+  is_current = not change.stamp.is_before(source.stamp)
   [
     change.stamp.id.label(),
     relied_on.join(" "),

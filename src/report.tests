@@ -38,6 +38,24 @@ test "the cleaned data, the notices and the flagged edits line up" {
     """
 }
 
+fn statuses(node: Node) -> List<Text> {
+  words = describe(node.running().dataset).words().map(word => copy word)
+  words.filter(word => word is "current" | "replaced")
+}
+
+test "an edit stays replaced when its value is put back, unless the change is distrusted" {
+  var node = Node()
+  node.set("bot", "park", "toilets", "400")
+  node.set("ann", "park", "hours", "9-5")
+  node.set("bot", "park", "hours", each<Text?>("9-6", none))
+  node.set("ann", "park", "hours", "9-5")
+  node.moderate("lin", "bot", :distrust(Span(0, 1)))
+  expect statuses(node) == ["replaced", "current", "replaced"]
+
+  node.moderate("lin", "bot", :distrust(Span(0)))
+  expect statuses(node) == ["current", "current"]
+}
+
 test "a value can't send commands to the terminal" {
   var node = Node()
   node.set("bot", "library", "hours", "{Char(u8(27))}[2J")

@@ -194,7 +194,8 @@ fn View.rows_for(self, listings: [Listing]) -> List<Text> {
   listings.sorted_by(listing => listing.change.author.name).map(listing => {
     change = listing.change
     labels = listing.reasons.sorted_by(each => each.author.name).map(each => each.label()).join(" ")
-    status = if @latest(change.facility, change.field) == change { "current" } else { "replaced" }
+    is_current = @current(change.facility, change.field).has(change)
+    status = if is_current { "current" } else { "replaced" }
     what = "{change.facility.name} {change.field.name} {change.value else "(cleared)"}"
     "{change.label()} {labels} {status} {what}"
   })

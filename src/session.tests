@@ -306,6 +306,31 @@ test "a tangle of edits, notices and approvals in one record prints what the mod
   expect printed(model, seed, faults) == model.output()
 }
 
+// Drawn scripts seldom give one field a long history of repeats, some of them distrusted.
+test "a tangle of repeats, clears and notices in one field prints what the model does" {
+  set_time_limit(120s)
+  seed = each(0..100)
+  var rng = random.new(seed), steps = List<Step>()
+  for _ in 0..60 {
+    author = Author.all[rng.below(3)]
+    who = Moderator.all[rng.below(2)]
+    steps.push(match rng.below(16) {
+      0..=3 => :set_to(author, :park, :hours, :open)
+      4 => :set_to(author, :park, :hours, :shut)
+      5..=6 => :clear(author, :park, :hours)
+      7..=8 => :notice(who, author, after: rng.below(4), length: 1 + rng.below(3))
+      9 => :lift(who, author)
+      10 => :approve(who, age: rng.below(4))
+      11..=13 => :show(script_model.NodeName.all[rng.below(4)])
+      else => :wait(1)
+    })
+  }
+
+  faults = Faults { loss: 30, repeat: 10, crash: 2 }
+  model = rehearsed(steps, seed, faults)
+  expect printed(model, seed, faults) == model.output()
+}
+
 // Plays the lines, and stops the test if they need more than 12 KB each.
 fn output_in_proportion(lines: [Text]) -> Text {
   limits = tasks.Limits { memory: lines.size * 12_000 }
