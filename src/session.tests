@@ -422,3 +422,16 @@ test "a wave of spammers can be distrusted and worked off one at a time, in litt
 
   expect output_in_proportion(lines).contains("Edits to review: none\nApprovals:")
 }
+
+test "thousands of repeats are listed quickly, even if as many changes arrive late between them" {
+  late_changes = each(0, 3000)
+  var lines: List<Text> = ["set bot park toilets 400", "settle"]
+  for i in 0..6000 {
+    lines.push("set bo park hours 9-5")
+    if i < late_changes { lines.push("set ann park hours 9-6") }
+  }
+
+  output = output_in_time(lines + ["distrust lin bot after 0"])
+  expect data_rows(output) == ["park hours bo#{late_changes + 1} 9-5"]
+  expect output.count(" current ") == 6000 - late_changes
+}

@@ -46,3 +46,20 @@ awk 'BEGIN {
 }' | "$PROGRAM" --seed 9 --crash 0 > out
 test "$(sed -n '/^Not yet known:$/,/^$/p' out | grep -c '^  ann#')" = 20000
 test "$(sed -n '/once settled/,$p' out | grep -c '^  ann#')" = 20000
+
+# One value is repeated 100,000 times, and each repeat is listed. Then a change arrives late, from
+# halfway through them.
+awk 'BEGIN {
+  print "nodes a b"; print "moderator lin at a"; print "contributor ann at b"
+  print "contributor bad at a"; print "contributor mei at a"; print "contributor bot at a"
+  print "set bad park toilets 400"; print "set mei park hours 9-5"
+  for (i = 1; i <= 100000; i++) {
+    print "set bot park hours 9-5"
+    if (i == 50000) print "set ann park hours 9-6"
+  }
+  print "distrust lin bad after 0"; print "show a"
+}' | "$PROGRAM" > out
+test "$(awk '$1 == "park" { printf "%s, ", $3 }' out)" = 'mei#1, bot#50001, '
+test "$(sed '/once settled/,$d' out | grep -c ' current ')" = 100001
+test "$(sed -n '/once settled/,$p' out | grep -c ' current ')" = 50000
+test "$(grep -c ' replaced ' out)" = 50001
