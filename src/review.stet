@@ -105,6 +105,8 @@ pub fn flags(dataset: Dataset) -> List<Flag> {
   // Nobody is asked to review anything once every notice is lifted.
   claim if dataset.trust.has_none_in_force() { result.is_empty() }
 
+  if not dataset.trust.has_any_in_force() { return [] }
+
   approved = chains.unanswered_links(dataset)
   flagged = flagged_stamps(dataset, approved)
   in_order = by_label(dataset, flagged)
