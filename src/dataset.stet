@@ -28,8 +28,10 @@ pub type Dataset {
   claim every id, change in @edits {
     is_filed(@by_author, id.author, change) and is_filed(@by_facility, change.facility, change)
   }
-  claim every _, changes in @by_facility {
-    every change in changes { @edits.get(change.stamp.id) == change }
+  claim every facility, changes in @by_facility {
+    every change in changes {
+      @edits.get(change.stamp.id) == change and change.facility == facility
+    }
   }
 
 spec fn is_filed(index: Index, key: Text, change: Frozen<Edit>) -> Bool {
@@ -194,6 +196,10 @@ pub fn Dataset.last_heard(self, facility: Str) -> read Frozen<Edit>? {
 
 // Returns the edits to this facility in the order that they were added, trusted or not.
 pub fn Dataset.edits_to(self, facility: Str) -> [Frozen<Edit>] {
+  claim every change: Frozen<Edit> {
+    result.has(change) == (@edits.get(change.stamp.id) == change and change.facility == facility)
+  }
+
   @by_facility.get(facility) else []
 }
 
@@ -240,7 +246,7 @@ pub spec fn Dataset.holds_every_basis(self) -> Bool {
   }
 }
 
-spec fn trusted_edit(dataset: Dataset, id: EditId) -> Frozen<Edit>? {
+pub spec fn trusted_edit(dataset: Dataset, id: EditId) -> Frozen<Edit>? {
   if dataset.trust.distrusts(id) { none } else { dataset.edits.get(id) }
 }
 

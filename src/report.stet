@@ -4,6 +4,7 @@ import ./approvals { Decision }
 import ./credit { Sources }
 import ./dataset { Dataset, shown }
 import ./edits { Edit }
+import ./repeats { is_overwritten, is_source }
 import ./review { Flag }
 
 type Row = List<Text>
@@ -40,7 +41,7 @@ fn unknown_section(rows: List<Row>) -> Text {
 }
 
 fn main_sections(known: Dataset, sources: Sources, to_review: [Flag]) -> Text {
-  proved require to_review == review.flags(known)
+  proved require sources.are_for(known) and to_review == review.flags(known)
 
   section("Data", ["facility", "field", "edit", "value"], data_rows(known, sources))
     + section(
@@ -82,7 +83,17 @@ spec fn is_printed(known: Dataset, facility: Text, field: Text, rows: [Row]) -> 
   }
 }
 
+// The row names the edit that brought its value in, which wrote exactly that value to that field.
+spec fn names_its_source(known: Dataset, row: Row) -> Bool {
+  row.size == 4 and any id, source in known.edits {
+    row[2] == id.label() and is_source(known, source, row[0], row[1]) and source.new_value == row[3]
+  }
+}
+
 fn data_rows(known: Dataset, sources: Sources) -> List<Row> {
+  proved require sources.are_for(known)
+  claim every row in result { names_its_source(known, row) }
+
   // There's a row for each field that has a value, and no other row.
   claim every row in result { row.size == 4 and known.value(row[0], row[1]) == row[3] }
   claim every facility: Text, field: Text { is_printed(known, facility, field, result) }
@@ -98,7 +109,9 @@ fn data_rows(known: Dataset, sources: Sources) -> List<Row> {
       invariant every done: Text { _rest.has(done) or is_printed(known, facility, done, rows) }
 
       value = known.value(facility, field) else continue
-      rows.push([facility, field, sources.of(change).stamp.id.label(), value])
+      source = sources.of(change)
+      proof repeats.the_first_to_stand_is_the_source(known, source, facility, field)
+      rows.push([facility, field, source.stamp.id.label(), value])
     }
   }
 
@@ -117,27 +130,22 @@ fn notice_rows(known: Dataset) -> List<Row> {
   rows
 }
 
-spec fn is_replaced(known: Dataset, change: Edit) -> Bool {
-  any id, other in known.edits {
-    other.facility == change.facility
-      and other.field == change.field
-      and change.stamp.is_before(other.stamp)
-      and other.new_value != change.new_value
-      and not known.trust.distrusts(id)
-  }
-}
-
 fn review_row(known: Dataset, sources: Sources, flag: Flag) -> Row {
   proved require known.edits.get(flag.change.stamp.id) == flag.change
   proved require not known.trust.distrusts(flag.change.stamp.id)
+  proved require sources.are_for(known)
   claim result.size == 6
-    and result[2] == if is_replaced(known, flag.change) { "replaced" } else { "current" }
+    and result[2] == if repeats.is_current(known, flag.change) { "current" } else { "replaced" }
+
+  // Nobody is told that a value is gone while it still stands, or the other way around.
+  claim (result[2] == "replaced") == is_overwritten(known, flag.change)
 
   change = flag.change
   relied_on = flag.relied_on.sorted_by(id => (id.author[..], id.number)).map(id => id.label())
 
   // A flagged edit is trusted, so its field shows either it or a later one.
   source = sources.of(known.records[change.facility][change.field])
+  proof repeats.edits_are_current_from_the_source_on(known, source, change)
   is_current = not change.stamp.is_before(source.stamp)
   [
     change.stamp.id.label(),
