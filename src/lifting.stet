@@ -3,9 +3,10 @@
 // doesn't use it.
 import ./approvals { Decision }
 import ./dataset { has_the_same_work, is_same_work, lifting_restores_the_data }
-import ./edits { EditId }
+import ./edits { Edit, EditId }
 import ./moderation { Action, Refusal, Verdict }
 import ./node { Node }
+import ./repeats { is_source, only_trusted_edits_decide_the_credit }
 import ./replica { Proposal, Replica }
 import ./trust { Notice }
 
@@ -76,6 +77,25 @@ pub proof fn lifting_undoes_any_history(twins: Twins, facility: Text, field: Tex
     twins.untouched.running().dataset,
     facility,
     field,
+  )
+}
+
+// It also names the same edit beside each value.
+pub proof fn lifting_restores_the_credit(
+  twins: Twins,
+  lifted: Frozen<Edit>,
+  untouched: Frozen<Edit>,
+) {
+  require twins.moderated.running().dataset.trust.has_none_in_force()
+  require is_source(twins.moderated.running().dataset, lifted, lifted.facility, lifted.field)
+  require is_source(twins.untouched.running().dataset, untouched, lifted.facility, lifted.field)
+  claim lifted.stamp.id == untouched.stamp.id
+
+  only_trusted_edits_decide_the_credit(
+    twins.moderated.running().dataset,
+    lifted,
+    twins.untouched.running().dataset,
+    untouched,
   )
 }
 

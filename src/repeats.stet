@@ -1,7 +1,7 @@
 // Says what a repeat is, for the claims on the report to use, and proves what follows from that.
 // The command doesn't use it.
-import ./dataset { Dataset, shown, trusted_edit }
-import ./edits { Edit }
+import ./dataset { Dataset, has_heard_the_same, is_same_work, shown, trusted_edit }
+import ./edits { Edit, EditId }
 
 // The node holds and trusts the edit, which was made to this field.
 pub spec fn is_in_field(known: Dataset, change: Frozen<Edit>, facility: Text, field: Text) -> Bool {
@@ -130,4 +130,39 @@ pub proof fn edits_are_current_from_the_source_on(
   claim is_overwritten(known, change) == change.stamp.is_before(first.stamp)
 
   repeats_change_nothing(known, change)
+}
+
+// Like the values, the credit depends on the trusted edits alone. So a distrusted edit can neither
+// take it nor move it, and nodes that have heard the same name the same edit.
+pub proof fn only_trusted_edits_decide_the_credit(
+  a: Dataset,
+  in_a: Frozen<Edit>,
+  b: Dataset,
+  in_b: Frozen<Edit>,
+) {
+  require has_heard_the_same(a, b)
+    or every id: EditId { is_same_work(trusted_edit(a, id), trusted_edit(b, id)) }
+  require is_source(a, in_a, in_a.facility, in_a.field),
+    is_source(b, in_b, in_a.facility, in_a.field)
+  claim in_a.stamp.id == in_b.stamp.id
+
+  prove every id: EditId { is_same_work(trusted_edit(a, id), trusted_edit(b, id)) }
+
+  neither_source_is_earlier(a, in_a, b, in_b)
+  neither_source_is_earlier(b, in_b, a, in_a)
+}
+
+proof fn neither_source_is_earlier(a: Dataset, in_a: Frozen<Edit>, b: Dataset, in_b: Frozen<Edit>) {
+  require every id: EditId { is_same_work(trusted_edit(a, id), trusted_edit(b, id)) }
+  require is_source(a, in_a, in_a.facility, in_a.field),
+    is_source(b, in_b, in_a.facility, in_a.field)
+  claim not in_a.stamp.is_before(in_b.stamp)
+
+  // Otherwise, either the later source or the edit before it would have changed the value.
+  repeats_change_nothing(a, in_a)
+  prove is_same_work(trusted_edit(a, in_b.stamp.id), in_b)
+  prove is_same_work(in_a, trusted_edit(b, in_a.stamp.id))
+  if edit_before(b, in_b) is some(before) {
+    prove is_same_work(trusted_edit(a, before.stamp.id), before)
+  }
 }
