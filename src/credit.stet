@@ -80,14 +80,13 @@ fn sources_of_repeats(known: Dataset, facility: Text, record: Record) -> Record 
     }
   }
 
+  // Each trusted edit has been overwritten, or has the field's value and may be its source.
   prove every _, change in known.edits {
     if is_in_field(known, change, facility, change.field) {
       is_at_or_before(change, last_differing)
         or alike.has(change)
         or record.get(change.field) == change
     }
-  } by {
-    prove if change.facility == facility { changes.has(change) }
   }
 
   var found: Record = Map()
