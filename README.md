@@ -26,8 +26,13 @@ Both runs end with this, and print a count of the faults on standard error:
       edit   relied on   status   facility     field  value
       hao#1  importer#4  current  tainan-park  note   bring your own paper for all 400
 
-`importer#2` is the importer's second edit. An edit to review stays in the data. Its status is
-`current` if it still decides its field, and `replaced` if a later edit does.
+`importer#2` is the importer's second edit. The data's `edit` column names the edit that brought each
+value in, so rerunning an import takes nobody's credit. It passes over *repeats*, which are edits that
+give a field exactly the value that the trusted edit before them did, or clear it again. If a trusted
+edit changed or cleared a value, the one that put it back is named. A node goes by what it has heard.
+
+An edit to review stays in the data. Its status is `current` if the only trusted edits to follow it in
+its field are repeats, and `replaced` otherwise. A repeat is relied on, listed and approved like any edit.
 
 To finish the rollback, end the notice where the import was mended, and approve what you've checked:
 
@@ -93,6 +98,9 @@ about 4 s to that. A notice goes through its contributor's edits, and redoes the
 affects. Each restart replays a node's journal, so pass `--crash 0` if a large script also waits for
 long.
 
+Listing 100,000 repeats of one value takes under 1 s. Each report goes through the node's edits to find
+the repeats, which takes about 10 ms for every 100,000.
+
 Approving 100,000 rows takes about 2 s, and half a million in one chain of a million edits takes 13 s and
 3 GB. A report goes through all that the approved edits were built on, which adds about 7 s for a
 facility with 20,000 fields. If one facility's approvals are each made under different notices, that
@@ -102,8 +110,9 @@ grows with the square of their number, and 5,000 take up to 5 s.
 A proof covers the runs that finish. That a run does finish is only tested.
 
 **For one node,** with any edits, notices and approvals, in any order:
-- A field shows the latest trusted edit to it that the node holds, or nothing if there's none. Two
-  nodes that hold the same trusted edits show the same data, whichever distrusted ones they hold.
+- A field shows the value of the latest trusted edit to it that the node holds, or nothing if there's
+  none. Two nodes that hold the same trusted edits show the same values and name the same edits beside
+  them, whichever distrusted ones they hold.
   This takes the edits' times as given. No edit is dated ahead of every clock, but a distrusted edit
   can move another's time if its own clock was fast, or read the same (NOTES.md).
 - An edit is distrusted just when some moderator's newest notice covers it. An older revision that
@@ -119,13 +128,15 @@ A proof covers the runs that finish. That a run does finish is only tested.
   notice nor a crash erases an edit, and no crash undoes a lift or a `reopen`.
 - An edit that it holds is listed for review, once, just when it's trusted and has an unanswered chain,
   of which the node holds every edit but perhaps the last. Just the second edits of those chains are
-  what it's said to have relied on, and it's `replaced` just when the node holds a later trusted edit to
-  its field. With no notice in force, none is listed.
+  what it's said to have relied on. It's `current` just when only repeats have followed it, and so
+  `replaced` just when the node holds a later trusted edit that gave its field another value. With no
+  notice in force, none is listed.
 - An edit that it holds is listed as not yet known, once, just when a notice is in force, it's trusted
   and not up for review, and something that it recorded is lacking or leads to a lacking edit. Just
   those are what it's said to be waiting for, and its status follows the same rule.
 - The data's table has a row with the facility, field and value for each field that has a value, and
-  for no other.
+  for no other. The edit that it names wrote exactly that value to that field. It's the field's latest
+  trusted edit that isn't a repeat.
 
 **For several nodes,** with any clocks:
 - Once every notice is lifted, a node shows the data that it would have if there had been none, even
@@ -151,14 +162,15 @@ A proof covers the runs that finish. That a run does finish is only tested.
 - After `settle`, every node is running, and holds every edit, every decision and the newest revision
   of every notice. So the final report, which is made from one node, holds for all of them.
 - Each field then has the value of the last trusted line that wrote it. So the faults can't change the
-  settled data, and nor can a notice that was lifted.
+  settled values, and nor can a notice that was lifted. That the faults can't change which edits are
+  named beside them is only tested.
 
 ## What's only tested
 - That gossip gets through, so that `settle` ends, and that a `wait` spreads what it can.
 - That each line is read rightly and played once, in order. That a person's node is the one that the
   script named, and what `wait`, `partition`, `heal`, `crash`, `restart` and `show` do.
 - The rates and delays of the simulated faults, the options, the messages and the exit codes.
-- The memory that wide records need, and the work that notices and approvals take.
+- The memory that wide records need, and the work that notices, approvals and repeats take.
 - The printed text: the order and layout of rows, the edits' labels, the tables of notices and approvals,
   and copying each listed edit into its table.
 
@@ -174,6 +186,6 @@ numbers don't overflow. If one of these fails, the program stops.
 
 ## The code
 The rules that a node follows are in src/: edits, spans, trust, coverage, approvals, moderation,
-dataset, chains, review, replica, node and gossip. None of them does any input or output. network and
-cluster are the simulation, and script, session, report and main are the command. history, lifting and
-reliance are only for proofs. NOTES.md has the choices that the spec left open.
+dataset, credit, chains, review, replica, node and gossip. None of them does any input or output. network
+and cluster are the simulation, and script, session, report and main are the command. history, lifting,
+reliance and repeats are only for proofs. NOTES.md has the choices that the spec left open.
