@@ -107,14 +107,16 @@ facility with 20,000 fields. If one facility's approvals are each made under dif
 grows with the square of their number, and 5,000 take up to 5 s.
 
 ## What's proved
-A proof covers the runs that finish. That a run does finish is only tested.
+A proof covers the runs that finish. That a run does finish is only tested. So is all printing: the
+proofs say what belongs in the data and the two lists, and not that each row reaches the output.
 
 **For one node,** with any edits, notices and approvals, in any order:
 - A field shows the value of the latest trusted edit to it that the node holds, or nothing if there's
   none. Two nodes that hold the same trusted edits show the same values and name the same edits beside
   them, whichever distrusted ones they hold.
-  This takes the edits' times as given. No edit is dated ahead of every clock, but a distrusted edit
-  can move another's time if its own clock was fast, or read the same (NOTES.md).
+- "Latest" goes by the edits' times, and no edit is dated later than the fastest clock. If clocks run
+  fast or tie, a distrusted edit can still sway which of two trusted ones is later (NOTES.md). This
+  command's clocks never do.
 - An edit is distrusted just when some moderator's newest notice covers it. An older revision that
   arrives late changes nothing.
 - Making an edit adds just that edit to the journal, with its author's next number and a record of
@@ -123,17 +125,17 @@ A proof covers the runs that finish. That a run does finish is only tested.
 - Approving or reopening an edit adds just that decision, and it's refused just as NOTES.md says. An
   approval answers for just what the node distrusted then. It changes no edit, notice or field.
 - An approval stands just when the node holds no later decision of its moderator's about that edit. So
-  one that was withdrawn stays withdrawn, whatever arrives late.
+  once a node has heard that it was withdrawn, it stays withdrawn there, whatever arrives late.
 - The journal only grows, and a restart brings back the same edits, notices and decisions. So neither a
   notice nor a crash erases an edit, and no crash undoes a lift or a `reopen`.
 - An edit that it holds is listed for review, once, just when it's trusted and has an unanswered chain,
-  of which the node holds every edit but perhaps the last. Just the second edits of those chains are
-  what it's said to have relied on. It's `current` just when only repeats have followed it, and so
-  `replaced` just when the node holds a later trusted edit that gave its field another value. With no
-  notice in force, none is listed.
+  of which the node holds every edit but perhaps the last. `relied on` has just the second edits of
+  those chains. With no notice in force, none is listed.
 - An edit that it holds is listed as not yet known, once, just when a notice is in force, it's trusted
-  and not up for review, and something that it recorded is lacking or leads to a lacking edit. Just
-  those are what it's said to be waiting for, and its status follows the same rule.
+  and not up for review, and it relied on an edit that's lacking or leads to a lacking one.
+  `waiting for` has just those that it relied on directly.
+- In both lists, an edit is `replaced` just when the node holds a later trusted edit that gave its field
+  another value. Otherwise it's `current`.
 - The data's table has a row with the facility, field and value for each field that has a value, and
   for no other. The edit that it names wrote exactly that value to that field. It's the field's latest
   trusted edit that isn't a repeat.
@@ -144,8 +146,9 @@ A proof covers the runs that finish. That a run does finish is only tested.
   same nodes at the same points.
 - Nodes that have heard the same edits, notices and decisions show the same data, and list the same
   edits for review. That the rest of what they print is the same is only tested.
-- An answer to a peer has all that the peer lacks, and nothing that the sender doesn't hold. But it only
-  passes on a moderator's decisions as far as the first one that the sender lacks.
+- A node answers a peer with all that it holds and the peer lacks, and makes nothing up. There's one
+  exception: if it has missed one of a moderator's decisions, it holds back their later ones. So until
+  it catches up, it can pass on an approval without the `reopen` that withdrew it (REVIEWS.md).
 
 **For a script,** with any seed, faults, partitions and crashes:
 - Each person writes at only one node, so no two edits share a number. A parsed line that writes,
@@ -156,11 +159,12 @@ A proof covers the runs that finish. That a run does finish is only tested.
 - At any `show`, if the node holds a trusted edit with a chain that's unanswered by its notices and
   approvals, it lists that edit for review or as not yet known. That's so whichever of the edits in
   between it lacks. No edit is in both lists, and only one that does have an unanswered chain is listed
-  for review. Printing the two lists is only tested.
+  for review.
 - Once a node has heard everything, nothing there is not yet known. So the final report, which doesn't
   look for such edits, leaves none out.
-- After `settle`, every node is running, and holds every edit, every decision and the newest revision
-  of every notice. So the final report, which is made from one node, holds for all of them.
+- At the script's end, every node is running, and holds every edit, every decision and the newest
+  revision of every notice. So the final report, which is made from one node, holds for all of them.
+  That a `settle` line does the same earlier on is only tested.
 - Each field then has the value of the last trusted line that wrote it. So the faults can't change the
   settled values, and nor can a notice that was lifted. That the faults can't change which edits are
   named beside them is only tested.
@@ -171,8 +175,8 @@ A proof covers the runs that finish. That a run does finish is only tested.
   script named, and what `wait`, `partition`, `heal`, `crash`, `restart` and `show` do.
 - The rates and delays of the simulated faults, the options, the messages and the exit codes.
 - The memory that wide records need, and the work that notices, approvals and repeats take.
-- The printed text: the order and layout of rows, the edits' labels, the tables of notices and approvals,
-  and copying each listed edit into its table.
+- The printed text: that every row is there, their order and layout, the edits' labels, and the tables
+  of notices and approvals.
 
 Drawn scripts with two moderators compare the whole output, apart from its spacing, with a model's
 (src/script_model.tests). Without faults, the model also predicts what each node has heard. With
