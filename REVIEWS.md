@@ -82,3 +82,63 @@ README.md or NOTES.md allows each of these. I saw them all, and they could hurt 
   itself, and with a full or closed output.
 - 2,000 nodes, 20,000 contributors, 1,000 moderators, 10,000 notices, 5,000 narrowings and 200,000
   decisions about one edit. Each took under 20 s.
+
+## 2027-01-08, at ed580de
+This one looked where the review above didn't. It found two bugs, one of speed and one of memory. I found
+no wrong value, credit or list, no lost edit and no panic.
+
+### Bug: distrusting 5,000 spammers one at a time takes 7 minutes
+Each spammer makes one edit and is distrusted, and the nodes settle before the next:
+
+    awk -v n=5000 'BEGIN { print "nodes a b c d e\nmoderator lin at b"
+      for (i = 0; i < n; i++) {
+        print "contributor s" i " at " substr("abcde", i % 5 + 1, 1)
+        print "set s" i " f" i " hours spam\ndistrust lin s" i " after 0\nsettle" } }' | tmp/main --crash 0
+
+It should take seconds. There are only 5,000 edits and 5,000 notices, and each `settle` has one of each
+to spread. It took 460 s, and printed just what it prints in 0.5 s without the `settle` lines. This
+isn't the bug above: it needs no faults, so README.md's advice to pass `--crash 0` doesn't help.
+
+| Script | Options | Time |
+|-|-|-|
+| 1,000 spammers | `--crash 0` | 9 s |
+| 2,000 spammers | `--crash 0` | 45 s |
+| 2,000 spammers | `--crash 0 --loss 0 --repeat 0` | 49 s |
+| 5,000 spammers | `--crash 0` | 460 s |
+| 5,000 spammers | none | 414 s |
+| 5,000 spammers, then one `settle` and `wait 10000`, with nothing left to hear | `--crash 0` | 122 s |
+
+It needs no notices either. On five nodes with `--crash 0`, 5,000 volunteers who make 10,000 edits, with
+a `settle` after each, take 118 s. With 100,000 edits and a `wait 1` after each, they take 126 s.
+
+### Bug: a wide facility takes 40 times README.md's memory if two nodes write to it
+This takes two writers who both keep adding fields to one facility, so it's less likely than the first:
+
+    awk 'BEGIN { print "nodes a b\ncontributor bot at a\ncontributor ann at b"
+      for (i = 0; i < 10000; i++)
+        print "set bot hours x" i " 9-5\nset ann hours y" i " 9-5\nwait 1" }' | tmp/main --crash 0
+
+README.md says that "giving one facility 20,000 fields takes 7 s and 120 MB". This took 11 s and 4.7 GB,
+and half as many fields took 1.2 GB. With `contributor ann at a`, it prints the same in 106 MB.
+
+### For the owner to decide
+**One wide row makes every row of the review list as wide.** The owner chose to keep the padding and the
+full `relied on` column, and this is what the two cost together. Say an import swaps facility and field,
+so that `hours` gets 5,000 fields, and one volunteer then edits `hours`. Beside 1,628 ordinary rows to
+review, the output is 72 MB, and each row has about 44,000 spaces before its status. With 20,000 fields
+and 25,000 rows, it's 4.7 GB, and takes 9 GB of memory.
+
+### What I tried
+- `show` at nodes that were catching up, with approvals. I ran 8,000 random scripts against a new model,
+  with ranges, reopening, partitions, crashes, late nodes and people with both roles. A scratch copy of
+  the program told the model what each node had heard. All 467,000 reports matched. Of those, 97,000 were
+  from a node that was behind and printed approvals, and 2,500 printed both approvals and edits not yet
+  known. No node forgot anything, and each held everything after a `settle` line.
+- In the same scripts, every notice, `approve` and `reopen` was accepted or refused as NOTES.md says.
+- 100,000 approvals by ten moderators (4 s, or 17 s with README.md's example faults), 50,000 with a notice
+  before every tenth (4 s), and 300 nodes with 3,000 contributors (17 s).
+- Private-use and rare Han characters, variation selectors, Tâi-lô, Bopomofo, emoji and U+2028. Full-width
+  digits and `＃`, malformed edit labels, UTF-16, a file name that isn't UTF-8, a folder, a closed input,
+  and a full or closed standard error.
+- Two scripts joined with `cat`, each with a byte order mark. The second's first line is refused, and the
+  mark is invisible in the message, which reads `there's no command called #` for a comment.
