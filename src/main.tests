@@ -987,3 +987,125 @@ test "an edit that's not yet known is current if only repeats have followed it" 
 
     """)
 }
+
+test "a node passes on a reopen, though it missed the decision before it" with scenarios {
+  input = """
+    nodes a b c
+    contributor bot at a
+    contributor ann at a
+    moderator lin at a
+    set bot park toilets 400
+    set ann park note paper for 400
+    distrust lin bot after 0
+    settle
+    partition c
+    approve lin ann#1
+    wait 50
+    approve lin ann#1
+    reopen lin ann#1
+    wait 30
+    partition a
+    wait 1000
+    show b
+    show c
+
+    """
+  expect_output(input, options: "--seed 653", """
+    == b ==
+    Data:
+      facility  field  edit   value
+      park      note   ann#1  paper for 400
+    Notices in force:
+      contributor  distrusted after  moderator
+      bot          0                 lin
+    Edits to review:
+      edit   relied on  status   facility  field  value
+      ann#1  bot#1      current  park      note   paper for 400
+
+    == c ==
+    Data:
+      facility  field  edit   value
+      park      note   ann#1  paper for 400
+    Notices in force:
+      contributor  distrusted after  moderator
+      bot          0                 lin
+    Edits to review:
+      edit   relied on  status   facility  field  value
+      ann#1  bot#1      current  park      note   paper for 400
+
+    == Every node, once settled ==
+    Data:
+      facility  field  edit   value
+      park      note   ann#1  paper for 400
+    Notices in force:
+      contributor  distrusted after  moderator
+      bot          0                 lin
+    Edits to review:
+      edit   relied on  status   facility  field  value
+      ann#1  bot#1      current  park      note   paper for 400
+
+    """)
+}
+
+test "a node passes on a fresh approval, though it missed the decision before it" with scenarios {
+  input = """
+    nodes a b c
+    contributor bot at a
+    contributor ann at a
+    moderator lin at a
+    set bot park toilets 400
+    set ann park note paper for 400
+    distrust lin bot after 0
+    approve lin ann#1
+    settle
+    partition c
+    reopen lin ann#1
+    wait 50
+    approve lin ann#1
+    approve lin ann#1
+    wait 30
+    partition a
+    wait 1000
+    show b
+    show c
+
+    """
+  expect_output(input, options: "--seed 3381", """
+    == b ==
+    Data:
+      facility  field  edit   value
+      park      note   ann#1  paper for 400
+    Notices in force:
+      contributor  distrusted after  moderator
+      bot          0                 lin
+    Edits to review: none
+    Approvals:
+      edit   moderator
+      ann#1  lin
+
+    == c ==
+    Data:
+      facility  field  edit   value
+      park      note   ann#1  paper for 400
+    Notices in force:
+      contributor  distrusted after  moderator
+      bot          0                 lin
+    Edits to review: none
+    Approvals:
+      edit   moderator
+      ann#1  lin
+
+    == Every node, once settled ==
+    Data:
+      facility  field  edit   value
+      park      note   ann#1  paper for 400
+    Notices in force:
+      contributor  distrusted after  moderator
+      bot          0                 lin
+    Edits to review: none
+    Approvals:
+      edit   moderator
+      ann#1  lin
+
+    """)
+}
