@@ -11,7 +11,7 @@ pub data Decision {
   id: DecisionId,
   about: EditId,
   answers_for: Frozen<Coverage>?,  // This is none if it withdraws the approval.
-} where not (answers_for is some(covered) and covered.has(about))
+} where id.number >= 1 and not (answers_for is some(covered) and covered.has(about))
 
 pub type Decisions = Map<DecisionId, Frozen<Decision>>
 

@@ -138,3 +138,18 @@ fn decisions_after(own: Replica, moderator: Text, held: Size, last: Size) -> Bat
 
   batch
 }
+
+// The node has no need of the entry, since it has that one, or a later revision of that notice.
+pub spec fn has_heard(own: Replica, entry: Entry) -> Bool {
+  match entry {
+    :change(change) => own.dataset.edits.has(change.stamp.id)
+    :notice(notice) => not own.dataset.trust.is_news(notice)
+    :decision(decision) => own.dataset.approvals.decisions.has(decision.id)
+  }
+}
+
+// This goes by what the two nodes hold, and not by what their summaries can say.
+pub proof fn nothing_is_held_back(own: Replica, asker: Replica, entry: Entry) {
+  require holds(own, entry) and not has_heard(asker, entry)
+  claim any batch in answer(own, summarize(asker)) { batch.has(entry) }
+}

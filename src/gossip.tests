@@ -322,3 +322,55 @@ test "neither a batch that's cut short nor a late copy brings back a withdrawn a
   expect node.running().dataset.approvals.all_standing().map(made => made.about.label())
     == ["ann#1"]
 }
+
+// Returns what the asker would write down, of all that's in its peer's journal.
+fn news_for(asker: Node, peer: Node) -> List<Entry> {
+  var trial = copy asker
+  for entry in peer.journal {
+    is_revised = entry is :notice(notice)
+      and peer.running().dataset.trust.notice(notice.moderator, notice.contributor) != notice
+    if not is_revised { trial.store(entry) }
+  }
+
+  copy trial.journal[asker.journal.size..]
+}
+
+fn World.expect_exact_answers(self) {
+  for asker in Person.all {
+    for peer in Person.all {
+      sent = @answer_for(asker, peer)
+      news = news_for(@nodes[Int(asker)], @nodes[Int(peer)])
+      expect sent.all(batch => not batch.is_empty())
+      expect sent.sum(batch => batch.size) == news.size
+      expect news.all(entry => sent.any(batch => batch.has(entry)))
+    }
+  }
+}
+
+test "a node answers with just what it holds and its peer lacks" (steps: List<Step>) {
+  set_time_limit(120s)
+  var world = World()
+  for step in approved_chain + steps {
+    world.run(step)
+    world.expect_exact_answers()
+  }
+}
+
+// Drawn runs seldom leave two nodes with different gaps.
+test "whichever of a moderator's decisions two nodes have missed, they pass on the rest" (
+  heard: List<(Bool, u8)>,
+) {
+  var world = World()
+  for step in approved_chain { world.run(step) }
+  for _ in 0..3 {
+    world.run(:approve(:ann, author: :bo, number: 1))
+    world.run(:reopen(:ann, author: :bo, number: 1))
+  }
+
+  made = world.nodes[Int(Person.ann)].journal.filter(entry => entry is :decision(_))
+  for (is_bo, which) in heard {
+    who: Person = if is_bo { :bo } else { :bot }
+    world.nodes[Int(who)].store(made[Int(which) % made.size])
+    world.expect_exact_answers()
+  }
+}
