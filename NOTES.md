@@ -14,7 +14,8 @@ None.
 6. No crash or late copy brings back a notice that was narrowed or lifted, or an approval that was
    withdrawn.
 7. Nodes that have heard the same edits, notices and approvals print the same, and once the network
-   lets them talk, they all hear everything.
+   lets them talk, they all hear everything. A node answers a peer with every edit, notice, approval
+   and withdrawal that it holds and the peer lacks, whichever earlier ones it has missed.
 8. Approvals only change the lists. An edit is distrusted just when some notice's range covers it.
 9. The edit that's named beside a value wrote exactly that value to that field.
 10. Passing over repeats (README.md) only changes the data's `edit` column and the lists' statuses. It

@@ -146,9 +146,8 @@ proofs say what belongs in the data and the two lists, and not that each row rea
   same nodes at the same points.
 - Nodes that have heard the same edits, notices and decisions show the same data, and list the same
   edits for review. That the rest of what they print is the same is only tested.
-- A node answers a peer with all that it holds and the peer lacks, and makes nothing up. There's one
-  exception: if it has missed one of a moderator's decisions, it holds back their later ones. So until
-  it catches up, it can pass on an approval without the `reopen` that withdrew it (REVIEWS.md).
+- A node answers a peer with every edit, notice, approval and `reopen` that it holds and the peer lacks,
+  whichever earlier ones either has missed. It makes nothing up.
 
 **For a script,** with any seed, faults, partitions and crashes:
 - Each person writes at only one node, so no two edits share a number. A parsed line that writes,

@@ -1,6 +1,7 @@
 // The moderators' approvals of edits, and which other edits each of them answers for.
 import ./coverage { Coverage }
 import ./edits { EditId }
+import ./numbers { Numbers }
 
 // Each moderator's decisions are numbered 1, 2, 3 and so on, whichever edits they're about.
 pub data DecisionId { moderator: Text, number: Int }
@@ -18,16 +19,12 @@ pub type Decisions = Map<DecisionId, Frozen<Decision>>
 // The decisions that a node has heard. They may arrive in any order.
 pub type Approvals {
   pub readonly decisions: Decisions,
-  // How many of each moderator's are held from the first on with no gap. Gossip sends just these,
-  // so a tick costs no more after thousands of approvals.
-  pub readonly counts: Map<Text, Size>,
+  pub readonly numbers: Map<Text, Numbers>,          // By moderator.
   newest: Map<EditId, Map<Text, Frozen<Decision>>>,  // By edit, and then by moderator.
 }
   claim every id, decision in @decisions { decision.id == id }
   claim every id: DecisionId {
-    if 1 <= id.number <= (@counts.get(id.moderator) else 0) + 1 {
-      @decisions.has(id) == (id.number <= (@counts.get(id.moderator) else 0))
-    }
+    (id.number < 1 or @decisions.has(id)) == numbers_by(@numbers, id.moderator).has(id.number)
   }
 
   // Of the decisions that a moderator made about an edit, the last one that's held counts.
@@ -44,14 +41,18 @@ pub type Approvals {
       and last.id.number >= id.number
   }
 
+pub fn numbers_by(numbers: Map<Text, Numbers>, moderator: Str) -> Numbers {
+  numbers.get(moderator) else Numbers.up_to(0)
+}
+
 pub fn Approvals.new() -> Approvals {
   claim result.decisions.is_empty()
 
-  Approvals { decisions: Map(), counts: Map(), newest: Map() }
+  Approvals { decisions: Map(), numbers: Map(), newest: Map() }
 }
 
 pub fn Approvals.next_id(self, moderator: Str) -> DecisionId {
-  DecisionId { moderator, number: (@counts.get(moderator) else 0) + 1 }
+  DecisionId { moderator, number: numbers_by(@numbers, moderator).last + 1 }
 }
 
 // Returns false for a decision that's already held.
@@ -70,31 +71,11 @@ pub fn Approvals.hear(edit self, decision: Frozen<Decision>) -> Bool {
   if @decisions.has(decision.id) { return false }
   @decisions[decision.id] = decision
   moderator = decision.id.moderator
-  @counts[moderator] = unbroken_count(@decisions, moderator, from: @counts.get(moderator) else 0)
+  @numbers.get_or_insert(moderator, Numbers.up_to(0)).add(decision.id.number)
 
   edit last = @newest.get_or_insert(decision.about, Map()).get_or_insert(moderator, decision)
   if last.id.number < decision.id.number { last = decision }
   true
-}
-
-// Counts on until the moderator's next decision is missing.
-fn unbroken_count(held: Decisions, moderator: Text, from: Size) -> Size {
-  claim result >= from and every id: DecisionId {
-    if id.moderator == moderator and from < id.number <= result + 1 {
-      held.has(id) == (id.number <= result)
-    }
-  }
-
-  var count = from
-  while held.has(DecisionId { moderator, number: count + 1 }) {
-    invariant count >= from and every id: DecisionId {
-      if id.moderator == moderator and from < id.number <= count { held.has(id) }
-    }
-
-    count += 1
-  }
-
-  count
 }
 
 // It's an approval that's held, and no later decision of its moderator's about that edit is.

@@ -1,6 +1,6 @@
 // Runs several nodes on the simulated network, and crashes them. The seed decides every fault.
 import random
-import ./approvals { DecisionId }
+import ./approvals { DecisionId, numbers_by }
 import ./dataset { Dataset, has_heard_the_same }
 import ./edits { EditId }
 import ./gossip { Batch, Summary }
@@ -8,6 +8,7 @@ import ./history { History }
 import ./moderation { Action, Refusal, Verdict, carries_out, gives, is_allowed }
 import ./network { Faults, Network, Packet, happens, no_faults }
 import ./node { Entry, Node }
+import ./numbers { Numbers }
 import ./replica { Proposal, says }
 
 const max_downtime_ticks = 10
@@ -76,8 +77,8 @@ spec fn is_tallied(made: History, issued: Summary) -> Bool {
       made.edits.has(id) == (1 <= id.number <= (issued.edit_counts.get(id.author) else 0))
     })
     and (every id: DecisionId {
-      made.decisions.has(id)
-        == (1 <= id.number <= (issued.decision_counts.get(id.moderator) else 0))
+      (id.number < 1 or made.decisions.has(id))
+        == numbers_by(issued.decisions, id.moderator).has(id.number)
     })
     and every moderator: Text, contributor: Text {
       issued.revisions.get((moderator, contributor))
@@ -119,7 +120,7 @@ spec fn has_the_same_stopped(before: [Host], now: [Host]) -> Bool {
 }
 
 pub fn Cluster.new(seed: Int, faults: Faults) -> Cluster {
-  issued = Summary { edit_counts: Map(), revisions: Map(), decision_counts: Map() }
+  issued = Summary { edit_counts: Map(), revisions: Map(), decisions: Map() }
   Cluster { hosts: [], network: Network.new<Message>(), faults, rng: random.new(seed), issued }
 }
 
@@ -203,7 +204,8 @@ pub fn Cluster.decide(edit self, home: Int, moderator: Str, about: EditId, verdi
     @hosts[home].node.running().dataset.approvals.next_id(moderator),
   )
   @hosts[home].node.decide(moderator, about, verdict)
-  @issued.decision_counts.get_or_insert(moderator, 0) += 1
+  edit numbers = @issued.decisions.get_or_insert(moderator, Numbers.up_to(0))
+  numbers.add(numbers.last + 1)
   @history = proof_only(@history.with_entry(newest_entry(@hosts[home].node), home))
 }
 
@@ -435,11 +437,10 @@ proof fn a_home_knows_its_decisions(cluster: Cluster, home: Int, next: DecisionI
   require (cluster.history.moderator_homes.get(next.moderator) else home) == home
 
   spec heard = cluster.hosts[home].node.running().dataset.approvals
-  spec count = heard.counts.get(next.moderator) else 0
-  claim count == (cluster.issued.decision_counts.get(next.moderator) else 0)
+  spec count = numbers_by(heard.numbers, next.moderator).last
+  spec issued = numbers_by(cluster.issued.decisions, next.moderator).last
+  claim count == issued
 
-  spec last = DecisionId { ..next, number: count }
-  spec following = DecisionId { ..next, number: count + 1 }
+  spec last = DecisionId { ..next, number: max(count, issued) }
   prove heard.decisions.has(last) == cluster.history.decisions.has(last)
-  prove heard.decisions.has(following) == cluster.history.decisions.has(following)
 }

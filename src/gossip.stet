@@ -1,22 +1,23 @@
 // How nodes catch up. A node sends a summary of what it holds, and its peer sends back the rest.
 // Nothing is acknowledged, since what's lost is simply missing from the next summary too.
-import ./approvals { DecisionId }
+import ./approvals { DecisionId, numbers_by }
 import ./edits { EditId }
 import ./node { Entry }
+import ./numbers { Numbers }
 import ./replica { Replica }
 import ./trust { Notice }
 
 pub data Summary {
   edit_counts: Map<Text, Size>,       // By author.
   revisions: Map<(Text, Text), Int>,  // By moderator and contributor.
-  decision_counts: Map<Text, Size>,   // By moderator.
+  decisions: Map<Text, Numbers>,      // By moderator.
 }
 
 pub type Batch = List<Entry>
 
 pub fn summarize(own: Replica) -> Summary {
   claim identical(result.edit_counts, own.edit_counts)
-  claim identical(result.decision_counts, own.dataset.approvals.counts)
+  claim identical(result.decisions, own.dataset.approvals.numbers)
   claim every moderator: Text, contributor: Text {
     result.revisions.get((moderator, contributor))
       == own.dataset.trust.notice(moderator, contributor)?.revision
@@ -26,7 +27,7 @@ pub fn summarize(own: Replica) -> Summary {
   Summary {
     edit_counts: own.edit_counts,
     revisions: Map.of(notices, notice => ((notice.moderator, notice.contributor), notice.revision)),
-    decision_counts: own.dataset.approvals.counts,
+    decisions: own.dataset.approvals.numbers,
   }
 }
 
@@ -52,13 +53,16 @@ spec fn is_run(batch: [Entry], author: Text, held: Int, last: Int) -> Bool {
   }
 }
 
-// The batch is the moderator's decisions, from `last` back to the one after `held`.
-spec fn is_countdown(batch: [Entry], moderator: Text, held: Int, last: Int) -> Bool {
-  batch.size == last - held and every at, entry in batch {
-    entry is :decision(decision)
-      and decision.id.moderator == moderator
-      and decision.id.number == last - at
-  }
+// The batch has each decision of the moderator's that the asker lacks, with the newest first.
+spec fn is_countdown(batch: [Entry], own: Replica, moderator: Text, held: Numbers) -> Bool {
+  (every id, decision in own.dataset.approvals.decisions {
+    if id.moderator == moderator and not held.has(id.number) { batch.has(:decision(decision)) }
+  })
+    and every at in 1..batch.size {
+      batch[at] is :decision(older)
+        and batch[at - 1] is :decision(newer)
+        and older.id.number < newer.id.number
+    }
 }
 
 // Returns what the summary lacks, as a batch for each notice, one for each author's edits and one
@@ -85,10 +89,10 @@ pub fn answer(own: Replica, theirs: Summary) -> List<Batch> {
     }
   }
 
-  claim every moderator, count in own.dataset.approvals.counts {
-    spec held = theirs.decision_counts.get(moderator) else 0
-    if held < count {
-      any batch in result { is_countdown(batch, moderator, held, count) }
+  claim every id, _ in own.dataset.approvals.decisions {
+    spec held = numbers_by(theirs.decisions, id.moderator)
+    if not held.has(id.number) {
+      any batch in result { is_countdown(batch, own, id.moderator, held) }
     }
   }
 
@@ -104,9 +108,9 @@ pub fn answer(own: Replica, theirs: Summary) -> List<Batch> {
     if held < count { batches.push(edits_after(own, author, held, count)) }
   }
 
-  for moderator, count in own.dataset.approvals.counts {
-    held = theirs.decision_counts.get(moderator) else 0
-    if held < count { batches.push(decisions_after(own, moderator, held, count)) }
+  for moderator, numbers in own.dataset.approvals.numbers {
+    held = numbers_by(theirs.decisions, moderator)
+    if not held.includes(numbers) { batches.push(decisions_besides(own, moderator, held)) }
   }
 
   batches
@@ -126,17 +130,12 @@ fn edits_after(own: Replica, author: Text, held: Size, last: Size) -> Batch {
 
 // The newest goes first, so a crash that cuts the batch short can't leave an approval without the
 // decision that withdrew it.
-fn decisions_after(own: Replica, moderator: Text, held: Size, last: Size) -> Batch {
-  proved require held <= last
-  claim is_countdown(result, moderator, held, last) and every entry in result { holds(own, entry) }
+fn decisions_besides(own: Replica, moderator: Text, held: Numbers) -> Batch {
+  claim is_countdown(result, own, moderator, held) and every entry in result { holds(own, entry) }
 
-  var batch = Batch()
-  for age in 0..last - held {
-    id = DecisionId { moderator, number: last - age }
-    batch.push(:decision(own.dataset.approvals.decisions[id]))
-  }
-
-  batch
+  heard = own.dataset.approvals
+  missing = numbers_by(heard.numbers, moderator).missing_from(held)
+  missing.map(number => Entry.decision(heard.decisions[DecisionId { moderator, number }]))
 }
 
 // The node has no need of the entry, since it has that one, or a later revision of that notice.
