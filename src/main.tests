@@ -1109,3 +1109,79 @@ test "a node passes on a fresh approval, though it missed the decision before it
 
     """)
 }
+
+test "nightly imports and a notice survive crashes" with scenarios {
+  input = """
+    nodes a b c d e
+    contributor bot at a
+    contributor ann at b
+    contributor mei at c
+    moderator lin at d
+    set bot park toilets 4
+    set bot pool hours 9-5
+    set ann park note night 1
+    settle
+    set bot park toilets 4
+    set bot pool hours 9-5
+    set ann park note night 2
+    settle
+    set bot park toilets 400
+    set bot pool hours 9-5
+    set ann park note night 3
+    settle
+    set mei park phone 555
+    distrust lin bot after 4
+    settle
+    crash d
+    crash b
+    restart d
+    restart b
+    show d
+    show b
+
+    """
+  expect_output(input, options: "--seed 7 --loss 60 --repeat 30 --crash 10", """
+    == d ==
+    Data:
+      facility  field    edit   value
+      park      note     ann#3  night 3
+      park      phone    mei#1  555
+      park      toilets  bot#1  4
+      pool      hours    bot#2  9-5
+    Notices in force:
+      contributor  distrusted after  moderator
+      bot          4                 lin
+    Edits to review:
+      edit   relied on  status   facility  field  value
+      mei#1  bot#5      current  park      phone  555
+
+    == b ==
+    Data:
+      facility  field    edit   value
+      park      note     ann#3  night 3
+      park      phone    mei#1  555
+      park      toilets  bot#1  4
+      pool      hours    bot#2  9-5
+    Notices in force:
+      contributor  distrusted after  moderator
+      bot          4                 lin
+    Edits to review:
+      edit   relied on  status   facility  field  value
+      mei#1  bot#5      current  park      phone  555
+
+    == Every node, once settled ==
+    Data:
+      facility  field    edit   value
+      park      note     ann#3  night 3
+      park      phone    mei#1  555
+      park      toilets  bot#1  4
+      pool      hours    bot#2  9-5
+    Notices in force:
+      contributor  distrusted after  moderator
+      bot          4                 lin
+    Edits to review:
+      edit   relied on  status   facility  field  value
+      mei#1  bot#5      current  park      phone  555
+
+    """)
+}

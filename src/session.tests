@@ -367,9 +367,9 @@ test "a mixed-up import that goes on under a notice, beside other work, fits in 
 
 // Plays the lines, and stops the test if they need more than 30 us each. A test counts steps for
 // this, so the machine's speed doesn't matter.
-fn output_in_time(lines: [Text]) -> Text {
+fn output_in_time(lines: [Text], faults: Faults = no_faults) -> Text {
   limits = tasks.Limits { cpu: :total(30us * lines.size) }
-  tasks.isolated(limits: limits, () => output_of(lines.join("\n")))
+  tasks.isolated(limits: limits, () => output_of(lines.join("\n"), faults: faults))
 }
 
 test "a wave of spammers can be rolled back quickly, beside a large list" {
@@ -434,4 +434,15 @@ test "thousands of repeats are listed quickly, even if as many changes arrive la
   output = output_in_time(lines + ["distrust lin bot after 0"])
   expect data_rows(output) == ["park hours bo#{late_changes + 1} 9-5"]
   expect output.count(" current ") == 6000 - late_changes
+}
+
+test "nightly imports stay quick while nodes crash" {
+  var lines = List<Text>()
+  for night in 0..60 {
+    lines.append(List.filled_by(200, i => "set bot p{i} hours 9"))
+    lines.append(["set ann p0 note {night}", "set bo p1 note {night}", "settle"])
+  }
+
+  output = output_in_time(lines, Faults { loss: 60, repeat: 30, crash: 10 })
+  expect data_rows(output).size == 202 and output.contains(" ann#60 ")
 }
