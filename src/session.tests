@@ -446,3 +446,23 @@ test "nightly imports stay quick while nodes crash" {
   output = output_in_time(lines, Faults { loss: 60, repeat: 30, crash: 10 })
   expect data_rows(output).size == 202 and output.contains(" ann#60 ")
 }
+
+test "no outage is slowed by what a node already holds, whatever that is" {
+  held = each(
+    "set bo p@ hours 9",
+    "set bo park hours @",
+    "distrust lin bot after 0 through @",
+    "approve lin bo#1",
+  )
+  (outage, crash) = each<(Text, network.Percent)>(
+    ("crash south\nrestart south", 0),
+    ("crash south\nsettle", 0),
+    ("wait 1", 50),
+  )
+  var lines: List<Text> = ["set bo pool hours 9", "distrust lin ann after 0"]
+  lines.append(List.filled_by(4000, i => held.replace("@", "{i + 1}")))
+  for i in 1..=200 { lines.append([outage, "set bo pool hours {i}"]) }
+  expect data_rows(output_in_time(lines, Faults { ..no_faults, crash })).last() is some(row)
+    and row.starts_with("pool hours bo#")
+    and row.ends_with(" 200")
+}
