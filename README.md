@@ -86,7 +86,7 @@ name is one word, and a value is the rest of its line. Every script ends as if w
 | `reopen MODERATOR EDIT` | Withdraws that moderator's approval. |
 | `partition NODE...` | Cuts these nodes off from the rest, in place of any earlier partition. |
 | `heal` | Ends the partition. |
-| `crash NODE`, `restart NODE` | Stops a node, which keeps only its journal, and starts it again. |
+| `crash NODE`, `restart NODE` | Stops a node, which keeps only what's on its disk, and starts it again. |
 | `wait TICKS` | Lets the nodes gossip. A packet takes 1 to 5 ticks. |
 | `settle` | Heals, restarts every node, and runs until each has heard everything. |
 | `show NODE` | Prints what that node knows now. |
@@ -95,8 +95,8 @@ name is one word, and a value is the rest of its line. Every script ends as if w
 fields to a facility. Each edit reads its facility's whole record, so giving one facility 20,000 fields
 takes 7 s and 120 MB, and that grows with the square of their number. A `show` under a notice adds
 about 4 s to that. A notice goes through its contributor's edits, and redoes the facilities that it
-affects. Each restart replays a node's journal, so pass `--crash 0` if a large script also waits for
-long.
+affects. A node saves its tables to its simulated disk with each entry of its journal, so a restart has
+nothing to replay.
 
 Listing 100,000 repeats of one value takes under 1 s. Each report goes through the node's edits to find
 the repeats, which takes about 10 ms for every 100,000.

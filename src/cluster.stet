@@ -247,7 +247,7 @@ pub fn Cluster.crash(edit self, at: Int) {
 
 pub fn Cluster.restart(edit self, at: Int) {
   edit host = @hosts[at]
-  if not host.node.is_up() { host.node.restart() }
+  host.node.restart()
   host.restart_at = none
 }
 
@@ -293,7 +293,7 @@ pub fn Cluster.settle(edit self) {
 // Every node is running, and has heard all that was made anywhere.
 pub spec fn Cluster.is_settled(self) -> Bool {
   every host in @hosts {
-    host.node.memory is some(replica) and @history.is_known_to(replica.dataset)
+    host.node.is_up() and @history.is_known_to(host.node.running().dataset)
   }
 }
 
@@ -316,7 +316,8 @@ pub fn Cluster.agreed(self) -> read Dataset {
 fn Cluster.is_caught_up(self, at: Int) -> Bool {
   claim if result { @history.is_all_in(@hosts[at].node.journal) }
 
-  @hosts[at].node.memory is some(replica) and gossip.summarize(replica) == @issued
+  node = @hosts[at].node
+  node.is_up() and gossip.summarize(node.running()) == @issued
 }
 
 fn Cluster.tick(edit self, faults: Faults) {
@@ -385,11 +386,10 @@ fn Cluster.deliver(edit self, packet: Packet<Message>, is_crashing: Bool, faults
 }
 
 fn Cluster.ask_a_peer(edit self, from: Int, faults: Faults) {
-  replica = @hosts[from].node.memory else return
-  if @hosts.size == 1 { return }
+  if not @hosts[from].node.is_up() or @hosts.size == 1 { return }
 
   to = (from + 1 + @rng.below(@hosts.size - 1)) % @hosts.size
-  message = Message.ask(gossip.summarize(replica))
+  message = Message.ask(gossip.summarize(@hosts[from].node.running()))
   @network.send(Packet { from, to, message }, faults, edit @rng)
 }
 

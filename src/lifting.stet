@@ -13,10 +13,9 @@ import ./trust { Notice }
 // The methods below are all that can happen to a node, so this covers any number of nodes, with any
 // clocks, and any order of events. A claim on Node rules out any other way to add to its journal.
 pub type Twins { moderated: Node, untouched: Node }
-  claim @moderated.memory is some(one)
-    and @untouched.memory is some(other)
-    and has_the_same_work(one.dataset, other.dataset)
-    and other.dataset.trust.has_none_in_force()
+  claim @moderated.is_up() and @untouched.is_up()
+  claim has_the_same_work(@moderated.tables.dataset, @untouched.tables.dataset)
+  claim @untouched.tables.dataset.trust.has_none_in_force()
 
 pub fn Twins.new() -> Twins { Twins { moderated: Node(), untouched: Node() } }
 

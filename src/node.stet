@@ -1,5 +1,6 @@
-// A replica with a disk. Whatever it takes in is written to its journal before anybody can see it,
-// so a crash can't make it forget a notice, or give out an edit's number twice.
+// A replica that's kept on disk, as a database is. Whatever it takes in is written to its journal
+// and its tables before anybody can see it, so a crash can't make it forget a notice, or give out
+// an edit's number twice. A restart opens the tables as they were saved, and replays nothing.
 import ./approvals { Approvals, Decision, DecisionId }
 import ./dataset { has_heard_the_same }
 import ./edits { Edit, EditId, Stamp }
@@ -10,8 +11,9 @@ import ./trust { Notice, Trust }
 pub type Entry = change(Frozen<Edit>) | notice(Notice) | decision(Frozen<Decision>)
 
 pub type Node {
-  pub readonly journal: List<Entry>,  // This stands for the disk.
-  pub readonly memory: Replica?,      // This is none while the node is down.
+  pub readonly journal: List<Entry>,
+  pub readonly tables: Replica,
+  is_running: Bool = true,  // All the other fields stand for the disk.
 }
   claim is_numbered_in_order(@journal) and has_no_rival_notices(@journal)
   claim has_no_rival_decisions(@journal)
@@ -25,12 +27,10 @@ pub type Node {
   // too.
   claim every method except [store, write, moderate, decide] { @journal == old @journal }
 
-  // A running node holds all that it ever wrote down, and nothing that a crash could take away.
-  claim if @memory is some(replica) {
-    has_the_edits(replica, @journal)
-      and has_the_notices(replica.dataset.trust, @journal)
-      and has_the_decisions(replica.dataset.approvals, @journal)
-  }
+  // Up or down, the tables have all that's in the journal, and nothing that wasn't written there.
+  claim has_the_edits(@tables, @journal)
+  claim has_the_notices(@tables.dataset.trust, @journal)
+  claim has_the_decisions(@tables.dataset.approvals, @journal)
 
 spec fn edits_by(author: Text, journal: [Entry]) -> Int {
   journal.count(entry => entry is :change(change) and change.stamp.id.author == author)
@@ -97,14 +97,14 @@ spec fn has_the_decisions(heard: Approvals, journal: [Entry]) -> Bool {
     }
 }
 
-pub fn Node.new() -> Node { Node { journal: [], memory: Replica() } }
+pub fn Node.new() -> Node { Node { journal: [], tables: Replica() } }
 
-pub fn Node.is_up(self) -> Bool { @memory is not none }
+pub fn Node.is_up(self) -> Bool { @is_running }
 
 pub fn Node.running(self) -> read Replica {
   require @is_up()
 
-  @memory else panic("the node is up")
+  @tables
 }
 
 // Takes in an edit, a notice or a decision, unless it's a repeat, stale or out of turn.
@@ -120,8 +120,7 @@ pub fn Node.store(edit self, entry: Entry) {
   claim @is_up()
   claim @journal == if is_due { old @journal + [entry] } else { old @journal }
 
-  edit replica = @memory else panic("the node is up")
-  if apply(edit replica, entry) { @journal.push(entry) }
+  if apply(edit @tables, entry) { @journal.push(entry) }
 }
 
 fn apply(edit replica: Replica, entry: Entry) -> Bool {
@@ -191,36 +190,13 @@ pub fn Node.decide(edit self, moderator: Str, about: EditId, verdict: Verdict) {
 pub fn Node.crash(edit self) {
   claim not @is_up() and @journal == old @journal
 
-  @memory = none
+  @is_running = false
 }
 
 pub fn Node.restart(edit self) {
   claim @is_up() and @journal == old @journal
 
-  // The notices go first, while there are no records for each of them to recompute.
-  var replica = Replica()
-  for at, entry in @journal {
-    invariant has_the_notices(replica.dataset.trust, @journal[..at])
-    invariant has_the_edits(replica, [])  // This loop leaves the edits alone.
-
-    if entry is :notice(notice) { _ = replica.add_notice(notice) }
-  }
-
-  for at, entry in @journal {
-    invariant has_the_notices(replica.dataset.trust, @journal)  // This one leaves the notices.
-    invariant has_the_edits(replica, @journal[..at])
-
-    if entry is :change(change) { _ = replica.add_edit(change) }
-  }
-
-  for at, entry in @journal {
-    invariant has_the_notices(replica.dataset.trust, @journal) and has_the_edits(replica, @journal)
-    invariant has_the_decisions(replica.dataset.approvals, @journal[..at])
-
-    if entry is :decision(decision) { _ = replica.add_decision(decision) }
-  }
-
-  @memory = replica
+  @is_running = true
 }
 
 // A running node knows just what its journal says. So a crash and a restart change nothing: no edit

@@ -68,7 +68,9 @@ type Step =
   | moderate(Person, about: Person, Action)
   | decide(Person, author: Person, Verdict)
 
-test "a restart rebuilds exactly what was in memory" (steps: List<Step>) {
+test "a restart brings back exactly what the node knew, which is just what its journal says" (
+  steps: List<Step>,
+) {
   var node = Node()
   for at, step in steps {
     match step {
@@ -89,5 +91,9 @@ test "a restart rebuilds exactly what was in memory" (steps: List<Step>) {
     node.crash()
     node.restart()
     expect node == before
+
+    var replayed = Node()
+    for entry in node.journal { replayed.store(entry) }
+    expect node.running() == replayed.running()
   }
 }
