@@ -1185,3 +1185,57 @@ test "nightly imports and a notice survive crashes" with scenarios {
 
     """)
 }
+
+test "spammers are distrusted one at a time, and a late node hears it all" with scenarios {
+  input = """
+    nodes a b c d e
+    moderator lin at b
+    contributor s0 at a
+    set s0 f0 hours spam
+    distrust lin s0 after 0
+    settle
+    contributor s1 at b
+    set s1 f1 hours spam
+    distrust lin s1 after 0
+    settle
+    contributor s2 at c
+    set s2 f2 hours spam
+    distrust lin s2 after 0
+    settle
+    contributor s3 at d
+    set s3 f3 hours spam
+    distrust lin s3 after 0
+    settle
+    lift lin s1
+    set s0 f1 note more spam
+    settle
+    nodes f
+    settle
+    show f
+
+    """
+  expect_output(input, options: "--crash 0", """
+    == f ==
+    Data:
+      facility  field  edit  value
+      f1        hours  s1#1  spam
+    Notices in force:
+      contributor  distrusted after  moderator
+      s0           0                 lin
+      s2           0                 lin
+      s3           0                 lin
+    Edits to review: none
+
+    == Every node, once settled ==
+    Data:
+      facility  field  edit  value
+      f1        hours  s1#1  spam
+    Notices in force:
+      contributor  distrusted after  moderator
+      s0           0                 lin
+      s2           0                 lin
+      s3           0                 lin
+    Edits to review: none
+
+    """)
+}

@@ -466,3 +466,24 @@ test "no outage is slowed by what a node already holds, whatever that is" {
     and row.starts_with("pool hours bo#")
     and row.ends_with(" 200")
 }
+
+// Plays the lines, and stops the test if they need more than 30 us each, and 60 us for each tick.
+fn output_in_step(lines: [Text], ticks: Int, faults: Faults = no_faults) -> Text {
+  limits = tasks.Limits { cpu: :total(30us * lines.size + 60us * ticks) }
+  tasks.isolated(limits: limits, () => output_of(lines.join("\n"), faults: faults))
+}
+
+test "spammers can be distrusted quickly one at a time, with a settle after each" {
+  var lines = List<Text>()
+  for i in 0..1000 {
+    lines.append([
+      "contributor c{i} at {["north", "south", "east"][i % 3]}",
+      "set c{i} p{i} hours spam",
+      "distrust lin c{i} after 0",
+      "settle",
+    ])
+  }
+
+  output = output_in_step(lines, ticks: 8000)
+  expect output.contains("Data: none") and output.count(" lin\n") == 1000
+}
