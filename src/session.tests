@@ -487,3 +487,24 @@ test "spammers can be distrusted quickly one at a time, with a settle after each
   output = output_in_step(lines, ticks: 8000)
   expect output.contains("Data: none") and output.count(" lin\n") == 1000
 }
+
+test "no tick is slowed by the people, notices or approvals that the nodes already agree on" {
+  set_time_limit(120s)
+  crowd = each(
+    "contributor c@ at east\nset c@ p@ hours 9",
+    "contributor c@ at east\ndistrust lin c@ after 0",
+    "moderator m@ at north\napprove m@ bo#1",
+  )
+  (work, ticks, faults) = each<(Text, Int, Faults)>(
+    ("wait 1", 1, no_faults),
+    ("set ann pool hours 8\nwait 1", 1, no_faults),
+    ("set ann pool hours 8\nsettle", 8, no_faults),
+    ("set ann pool hours 8\nwait 1", 2, Faults { loss: 20, repeat: 30, crash: 10 }),
+    ("partition east\nset ann pool hours 8\nwait 1", 1, no_faults),
+  )
+  lines = ["set bo pool hours 9", "distrust lin bot after 0", "settle"].map(line => "{line}")
+    + List.filled_by(2000, i => crowd.replace("@", "{i}"))
+    + ["settle"]
+    + List.filled(2000 / ticks, work)
+  expect output_in_step(lines, 2000, faults).contains(" pool ")
+}
