@@ -1,7 +1,6 @@
 // The moderators' approvals of edits, and which other edits each of them answers for.
 import ./coverage { Coverage }
 import ./edits { EditId }
-import ./numbers { Numbers }
 
 // Each moderator's decisions are numbered 1, 2, 3 and so on, whichever edits they're about.
 pub data DecisionId { moderator: Text, number: Int }
@@ -19,12 +18,13 @@ pub type Decisions = Map<DecisionId, Frozen<Decision>>
 // The decisions that a node has heard. They may arrive in any order.
 pub type Approvals {
   pub readonly decisions: Decisions,
-  pub readonly numbers: Map<Text, Numbers>,          // By moderator.
+  last_numbers: Map<Text, Int>,                      // By moderator.
   newest: Map<EditId, Map<Text, Frozen<Decision>>>,  // By edit, and then by moderator.
 }
   claim every id, decision in @decisions { decision.id == id }
-  claim every id: DecisionId {
-    (id.number < 1 or @decisions.has(id)) == numbers_by(@numbers, id.moderator).has(id.number)
+  claim every id, _ in @decisions { id.number <= (@last_numbers.get(id.moderator) else 0) }
+  claim every moderator, number in @last_numbers {
+    @decisions.has(DecisionId { moderator, number })
   }
 
   // Of the decisions that a moderator made about an edit, the last one that's held counts.
@@ -41,18 +41,21 @@ pub type Approvals {
       and last.id.number >= id.number
   }
 
-pub fn numbers_by(numbers: Map<Text, Numbers>, moderator: Str) -> Numbers {
-  numbers.get(moderator) else Numbers.up_to(0)
-}
-
 pub fn Approvals.new() -> Approvals {
   claim result.decisions.is_empty()
 
-  Approvals { decisions: Map(), numbers: Map(), newest: Map() }
+  Approvals { decisions: Map(), last_numbers: Map(), newest: Map() }
 }
 
 pub fn Approvals.next_id(self, moderator: Str) -> DecisionId {
-  DecisionId { moderator, number: numbers_by(@numbers, moderator).last + 1 }
+  claim result.moderator == moderator and result.number >= 1
+  claim every id, _ in @decisions {
+    if id.moderator == moderator { id.number < result.number }
+  }
+
+  claim result.number == 1 or @decisions.has(DecisionId { ..result, number: result.number - 1 })
+
+  DecisionId { moderator, number: (@last_numbers.get(moderator) else 0) + 1 }
 }
 
 // Returns false for a decision that's already held.
@@ -71,7 +74,7 @@ pub fn Approvals.hear(edit self, decision: Frozen<Decision>) -> Bool {
   if @decisions.has(decision.id) { return false }
   @decisions[decision.id] = decision
   moderator = decision.id.moderator
-  @numbers.get_or_insert(moderator, Numbers.up_to(0)).add(decision.id.number)
+  @last_numbers[moderator] = max(@last_numbers.get(moderator) else 0, decision.id.number)
 
   edit last = @newest.get_or_insert(decision.about, Map()).get_or_insert(moderator, decision)
   if last.id.number < decision.id.number { last = decision }

@@ -40,8 +40,8 @@ test "each moderator has their own approval of an edit" {
   expect answered(both + [by("lin", 2, none)]) == [4]
 }
 
-test "a moderator's numbers have a gap, until that's filled" {
+test "a moderator's next number follows their highest, before and after a gap is filled" {
   with_gap: List<Frozen<Decision>> = [by("lin", 4, none), by("lin", 3, none), by("lin", 1, none)]
-  expect hearing(with_gap).numbers["lin"].missing_from(Numbers.up_to(0)) == [4, 3, 1]
-  expect hearing(with_gap + [by("lin", 2, none)]).numbers["lin"] == Numbers.up_to(4)
+  expect hearing(with_gap).next_id("lin").number == 5
+  expect hearing(with_gap + [by("lin", 2, none)]).next_id("lin").number == 5
 }

@@ -1,15 +1,16 @@
 // Runs several nodes on the simulated network, and crashes them. The seed decides every fault.
 import random
-import ./approvals { DecisionId, numbers_by }
+import ./approvals { DecisionId }
 import ./dataset { Dataset, has_heard_the_same }
 import ./edits { EditId }
-import ./gossip { Batch, Summary }
+import ./entries { Entry, Topic }
+import ./gossip { Batch }
 import ./history { History }
 import ./moderation { Action, Refusal, Verdict, carries_out, gives, is_allowed }
 import ./network { Faults, Network, Packet, happens, no_faults }
-import ./node { Entry, Node }
-import ./numbers { Numbers }
+import ./node { Node }
 import ./replica { Proposal, says }
+import ./summary { Summary }
 
 const max_downtime_ticks = 10
 
@@ -70,20 +71,9 @@ pub type Cluster {
   }
 
 spec fn is_tallied(made: History, issued: Summary) -> Bool {
-  (every author: Text {
-    (issued.edit_counts.get(author) else 0) == made.count_by(author)
-  })
-    and (every id: EditId {
-      made.edits.has(id) == (1 <= id.number <= (issued.edit_counts.get(id.author) else 0))
-    })
-    and (every id: DecisionId {
-      (id.number < 1 or made.decisions.has(id))
-        == numbers_by(issued.decisions, id.moderator).has(id.number)
-    })
-    and every moderator: Text, contributor: Text {
-      issued.revisions.get((moderator, contributor))
-        == made.notices.get((moderator, contributor))?.revision
-    }
+  (every id: EditId {
+    made.edits.has(id) == (1 <= id.number <= made.count_by(id.author))
+  }) and every topic: Topic, number: Int { issued.has(topic, number) == made.has(topic, number) }
 }
 
 spec fn have_only_grown(before: [Host], now: [Host]) -> Bool {
@@ -120,7 +110,7 @@ spec fn has_the_same_stopped(before: [Host], now: [Host]) -> Bool {
 }
 
 pub fn Cluster.new(seed: Int, faults: Faults) -> Cluster {
-  issued = Summary { edit_counts: Map(), revisions: Map(), decisions: Map() }
+  issued = Summary()
   Cluster { hosts: [], network: Network.new<Message>(), faults, rng: random.new(seed), issued }
 }
 
@@ -158,7 +148,7 @@ pub fn Cluster.write(edit self, home: Int, author: Str, proposal: Proposal) {
     }
   }
 
-  @issued.edit_counts.get_or_insert(author, 0) += 1
+  @issued.record(newest_entry(@hosts[home].node))
   @history = proof_only(@history.with_entry(newest_entry(@hosts[home].node), home))
 }
 
@@ -180,7 +170,7 @@ pub fn Cluster.moderate(edit self, home: Int, moderator: Str, contributor: Str, 
   @wait_until_up(home)
   proof a_home_knows_its_notice(self, home, moderator, contributor)
   @hosts[home].node.moderate(moderator, contributor, action)
-  @issued.revisions.increment((moderator, contributor))
+  @issued.record(newest_entry(@hosts[home].node))
   @history = proof_only(@history.with_entry(newest_entry(@hosts[home].node), home))
 }
 
@@ -204,12 +194,11 @@ pub fn Cluster.decide(edit self, home: Int, moderator: Str, about: EditId, verdi
     @hosts[home].node.running().dataset.approvals.next_id(moderator),
   )
   @hosts[home].node.decide(moderator, about, verdict)
-  edit numbers = @issued.decisions.get_or_insert(moderator, Numbers.up_to(0))
-  numbers.add(numbers.last + 1)
+  @issued.record(newest_entry(@hosts[home].node))
   @history = proof_only(@history.with_entry(newest_entry(@hosts[home].node), home))
 }
 
-spec fn newest_entry(node: Node) -> Entry {
+fn newest_entry(node: Node) -> read Entry {
   require node.journal.size > 0
 
   node.journal[node.journal.size - 1]
@@ -317,7 +306,7 @@ fn Cluster.is_caught_up(self, at: Int) -> Bool {
   claim if result { @history.is_all_in(@hosts[at].node.journal) }
 
   node = @hosts[at].node
-  node.is_up() and gossip.summarize(node.running()) == @issued
+  node.is_up() and @issued.ahead_of(node.summary).is_empty()
 }
 
 fn Cluster.tick(edit self, faults: Faults) {
@@ -360,7 +349,7 @@ fn Cluster.deliver(edit self, packet: Packet<Message>, is_crashing: Bool, faults
 
   match packet.message {
     :ask(summary) => {
-      batches = gossip.answer(node.running(), summary)
+      batches = gossip.answer(node, summary)
       prove every batch in batches {
         every entry in batch { node.journal.has(entry) }
       }
@@ -389,7 +378,7 @@ fn Cluster.ask_a_peer(edit self, from: Int, faults: Faults) {
   if not @hosts[from].node.is_up() or @hosts.size == 1 { return }
 
   to = (from + 1 + @rng.below(@hosts.size - 1)) % @hosts.size
-  message = Message.ask(gossip.summarize(@hosts[from].node.running()))
+  message = Message.ask(@hosts[from].node.summary)
   @network.send(Packet { from, to, message }, faults, edit @rng)
 }
 
@@ -405,8 +394,7 @@ proof fn a_home_knows_its_author(cluster: Cluster, home: Int, next: EditId) {
   require (cluster.history.author_homes.get(next.author) else home) == home
 
   spec replica = cluster.hosts[home].node.running()
-  claim (replica.edit_counts.get(next.author) else 0)
-    == (cluster.issued.edit_counts.get(next.author) else 0)
+  claim (replica.edit_counts.get(next.author) else 0) == cluster.history.count_by(next.author)
   claim replica.latest_time.clock <= cluster.clock
 
   prove every id: EditId {
@@ -415,10 +403,7 @@ proof fn a_home_knows_its_author(cluster: Cluster, home: Int, next: EditId) {
 
   spec last = EditId {
     ..next,
-    number: max(
-      replica.edit_counts.get(next.author) else 0,
-      cluster.issued.edit_counts.get(next.author) else 0,
-    ),
+    number: max(replica.edit_counts.get(next.author) else 0, cluster.history.count_by(next.author)),
   }
 
   prove replica.dataset.edits.has(last) == cluster.history.edits.has(last)
@@ -431,16 +416,9 @@ proof fn a_home_knows_its_notice(cluster: Cluster, home: Int, moderator: Text, c
     == cluster.history.notices.get((moderator, contributor))
 }
 
-// A moderator's next number at their home is the next one anywhere.
-proof fn a_home_knows_its_decisions(cluster: Cluster, home: Int, next: DecisionId) {
+proof fn a_home_knows_its_decisions(cluster: Cluster, home: Int, id: DecisionId) {
   require 0 <= home < cluster.hosts.size and cluster.hosts[home].node.is_up()
-  require (cluster.history.moderator_homes.get(next.moderator) else home) == home
-
-  spec heard = cluster.hosts[home].node.running().dataset.approvals
-  spec count = numbers_by(heard.numbers, next.moderator).last
-  spec issued = numbers_by(cluster.issued.decisions, next.moderator).last
-  claim count == issued
-
-  spec last = DecisionId { ..next, number: max(count, issued) }
-  prove heard.decisions.has(last) == cluster.history.decisions.has(last)
+  require (cluster.history.moderator_homes.get(id.moderator) else home) == home
+  claim cluster.hosts[home].node.running().dataset.approvals.decisions.has(id)
+    == cluster.history.decisions.has(id)
 }

@@ -3,11 +3,11 @@
 import ./approvals { Decision }
 import ./edits { Edit }
 import ./moderation
-import ./node { Node }
 import ./replica { Proposal }
 import ./report
 import ./review
 import ./spans { Span }
+import ./trust { Notice }
 
 // Each person has a node of their own, and is both a contributor and a moderator.
 type Person = ann | bo | bot
@@ -33,7 +33,7 @@ type World { nodes: List<Node>, wire: List<Batch> = [], step_count: Int = 0 }
 fn World.new() -> World { World { nodes: Person.all.map(_ => Node()) } }
 
 fn World.answer_for(self, asker: Person, peer: Person) -> List<Batch> {
-  answer(@nodes[Int(peer)].running(), summarize(@nodes[Int(asker)].running()))
+  answer(@nodes[Int(peer)], @nodes[Int(asker)].summary)
 }
 
 fn World.moderate(edit self, who: Person, about: Person, action: moderation.Action) {

@@ -3,8 +3,9 @@
 import ./approvals { Decision, DecisionId }
 import ./dataset { Dataset, shown }
 import ./edits { Edit, EditId, Stamp }
+import ./entries { Entry, Topic }
 import ./moderation { Action, Verdict, carries_out, gives }
-import ./node { Entry, Node }
+import ./node { Node }
 import ./replica { Proposal, is_based_on }
 import ./trust { Notice }
 
@@ -121,6 +122,16 @@ pub spec fn History.accounts_for(self, entry: Entry) -> Bool {
     :notice(notice) => @notices.get((notice.moderator, notice.contributor)) is some(newest)
       and (notice.revision < newest.revision or notice == newest)
     :decision(decision) => @decisions.get(decision.id) == decision
+  }
+}
+
+// Somebody made that entry, or a later revision of that notice. No entry has a number below 1.
+pub spec fn History.has(self, topic: Topic, number: Int) -> Bool {
+  number < 1 or match topic {
+    :notice(moderator, contributor) =>
+      @notices.get((moderator, contributor)) is some(notice) and number <= notice.revision
+    :edits(author) => @edits.has(EditId { author, number })
+    :decisions(moderator) => @decisions.has(DecisionId { moderator, number })
   }
 }
 

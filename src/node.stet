@@ -4,15 +4,16 @@
 import ./approvals { Approvals, Decision, DecisionId }
 import ./dataset { has_heard_the_same }
 import ./edits { Edit, EditId, Stamp }
+import ./entries { Entry, Topic }
 import ./moderation { Action, Verdict, carries_out, gives, is_allowed, is_made_under, may_decide }
 import ./replica { Proposal, Replica, is_based_on, says }
+import ./summary { Summary }
 import ./trust { Notice, Trust }
-
-pub type Entry = change(Frozen<Edit>) | notice(Notice) | decision(Frozen<Decision>)
 
 pub type Node {
   pub readonly journal: List<Entry>,
   pub readonly tables: Replica,
+  pub readonly summary: Summary,
   is_running: Bool = true,  // All the other fields stand for the disk.
 }
   claim is_numbered_in_order(@journal) and has_no_rival_notices(@journal)
@@ -31,6 +32,21 @@ pub type Node {
   claim has_the_edits(@tables, @journal)
   claim has_the_notices(@tables.dataset.trust, @journal)
   claim has_the_decisions(@tables.dataset.approvals, @journal)
+
+  // What it tells its peers is true.
+  claim every topic: Topic, number: Int {
+    @summary.has(topic, number) == has_heard(@tables, topic, number)
+  }
+
+// The replica has that entry, or a later revision of that notice. No entry has a number below 1.
+pub spec fn has_heard(own: Replica, topic: Topic, number: Int) -> Bool {
+  number < 1 or match topic {
+    :notice(moderator, contributor) =>
+      own.dataset.trust.notice(moderator, contributor) is some(notice) and number <= notice.revision
+    :edits(author) => own.dataset.edits.has(EditId { author, number })
+    :decisions(moderator) => own.dataset.approvals.decisions.has(DecisionId { moderator, number })
+  }
+}
 
 spec fn edits_by(author: Text, journal: [Entry]) -> Int {
   journal.count(entry => entry is :change(change) and change.stamp.id.author == author)
@@ -97,7 +113,7 @@ spec fn has_the_decisions(heard: Approvals, journal: [Entry]) -> Bool {
     }
 }
 
-pub fn Node.new() -> Node { Node { journal: [], tables: Replica() } }
+pub fn Node.new() -> Node { Node { journal: [], tables: Replica(), summary: Summary() } }
 
 pub fn Node.is_up(self) -> Bool { @is_running }
 
@@ -120,7 +136,9 @@ pub fn Node.store(edit self, entry: Entry) {
   claim @is_up()
   claim @journal == if is_due { old @journal + [entry] } else { old @journal }
 
-  if apply(edit @tables, entry) { @journal.push(entry) }
+  if not apply(edit @tables, entry) { return }
+  @summary.record(entry)
+  @journal.push(entry)
 }
 
 fn apply(edit replica: Replica, entry: Entry) -> Bool {

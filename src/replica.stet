@@ -59,7 +59,7 @@ pub fn Replica.add_edit(edit self, change: Frozen<Edit>) -> Bool {
   claim identical(@dataset.trust, old @dataset.trust)
 
   id = change.stamp.id
-  if id != @next_id(id.author) { return false }
+  if id.number != (@edit_counts.get(id.author) else 0) + 1 { return false }
   @dataset.add_edit(change)
   @edit_counts[id.author] = id.number
   @latest_time = max(@latest_time, change.stamp.time)

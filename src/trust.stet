@@ -10,7 +10,7 @@ pub data Notice {
   contributor: Text,
   revision: Int,
   span: Span?,  // The numbers that are distrusted. This is none once it's lifted.
-}
+} where revision >= 1
 
 // The newest revision that a node has heard of each notice. A lifted notice stays here, so that a
 // late copy of an older revision is known to be stale.

@@ -44,7 +44,7 @@ test "a coverage that was kept says what was distrusted then, whatever is heard 
   for revision in 0..1500 {
     span: Span? = if revision % 7 == 0 { none } else { Span(revision % 7 % 3, through: 3) }
     moderator = "m{revision / 300 % 2}"
-    trust.hear(Notice { moderator, contributor: "c{revision % 300}", revision, span })
+    trust.hear(Notice { moderator, contributor: "c{revision % 300}", revision: revision + 1, span })
     if revision % 100 == 0 {
       kept.push((trust.coverage, ids.filter(id => trust.distrusts(id))))
     }

@@ -1,0 +1,22 @@
+import ./trust { Notice }
+
+type Few = Int where 0 <= it <= 30
+
+fn revision_of(contributor: Int, revision: Int) -> Entry {
+  :notice(Notice { moderator: "lin", contributor: "{contributor}", revision, span: none })
+}
+
+test "a copy says what had been heard then, whatever is recorded later" (heard: List<Few>) {
+  var summary = Summary(), revisions = Map<Int, Int>(), copies = List<(Summary, Map<Int, Int>)>()
+  for contributor in heard {
+    revisions.increment(contributor)
+    summary.record(revision_of(contributor, revisions[contributor]))
+    copies.push((summary, revisions))
+  }
+
+  for (earlier, then) in copies {
+    changed = revisions.keys().filter(each => then.get(each) != revisions[each])
+    expect summary.ahead_of(earlier) == changed.map(each => revision_of(each, 1).topic())
+    expect earlier.ahead_of(summary).is_empty()
+  }
+}
