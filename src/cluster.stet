@@ -4,11 +4,12 @@ import ./approvals { DecisionId }
 import ./dataset { Dataset, has_heard_the_same }
 import ./edits { EditId }
 import ./entries { Entry, Topic }
-import ./gossip { Batch }
+import ./gossip { Batch, holds }
 import ./history { History }
+import ./ledger { Ledger }
 import ./moderation { Action, Refusal, Verdict, carries_out, gives, is_allowed }
 import ./network { Faults, Network, Packet, happens, no_faults }
-import ./node { Node }
+import ./node { Node, has_heard }
 import ./replica { Proposal, says }
 import ./summary { Summary }
 
@@ -31,12 +32,12 @@ pub type Cluster {
   rng: random.Rng,
   clock: Int = 0,  // The nodes' clocks agree, and move on between any two edits.
   // All that was made anywhere. No node sees this: it tells `settle` when to stop.
-  issued: Summary,
+  issued: Ledger,
   crashes: Int = 0,
   pub readonly history: ProofOnly<History> = proof_only(History.new()),
 }
   // The tally and the clock keep step with what's made, and no fault or outage changes that.
-  claim @history.is_filed_by_name() and is_tallied(@history, @issued)
+  claim @history.is_filed_by_name() and is_tallied(@history, @issued.summary)
   claim @history.is_stamped_in_order() and @clock == @history.writes.size
   claim every method except [write, moderate, decide] { identical(@history, old @history) }
 
@@ -52,6 +53,11 @@ pub type Cluster {
     every entry in host.node.journal { @history.accounts_for(entry) }
   }
   claim carries_only(@network, @history)
+
+  // No summary or bookmark says that a node has more than it does.
+  claim asks_truly(@network, @hosts)
+  claim assumes_truly(@issued, @hosts)
+  claim every host in @hosts { assumes_truly(host.node.ledger, @hosts) }
 
   // Whatever somebody made is in the journal at their home.
   claim every id: EditId {
@@ -96,6 +102,30 @@ spec fn carries_only(network: Network<Message>, made: History) -> Bool {
   }
 }
 
+spec fn is_heard_at(hosts: [Host], at: Int, topic: Topic, number: Int) -> Bool {
+  0 <= at < hosts.size and hosts[at].node.ledger.summary.has(topic, number)
+}
+
+spec fn is_true_of(summary: Summary, hosts: [Host], at: Int) -> Bool {
+  every topic: Topic, number: Int {
+    if summary.has(topic, number) { is_heard_at(hosts, at, topic, number) }
+  }
+}
+
+spec fn asks_truly(network: Network<Message>, hosts: [Host]) -> Bool {
+  every _, packets in network.in_flight {
+    every packet in packets {
+      if packet.message is :ask(summary) { is_true_of(summary, hosts, packet.from) }
+    }
+  }
+}
+
+spec fn assumes_truly(ledger: Ledger, hosts: [Host]) -> Bool {
+  every peer: Int, topic: Topic, number: Int {
+    if ledger.assumes(peer, topic, number) { is_heard_at(hosts, peer, topic, number) }
+  }
+}
+
 spec fn is_kept_at(hosts: [Host], home: Int?, entry: Entry) -> Bool {
   home is some(at) and 0 <= at < hosts.size and hosts[at].node.journal.has(entry)
 }
@@ -110,7 +140,7 @@ spec fn has_the_same_stopped(before: [Host], now: [Host]) -> Bool {
 }
 
 pub fn Cluster.new(seed: Int, faults: Faults) -> Cluster {
-  issued = Summary()
+  issued = Ledger()
   Cluster { hosts: [], network: Network.new<Message>(), faults, rng: random.new(seed), issued }
 }
 
@@ -302,11 +332,11 @@ pub fn Cluster.agreed(self) -> read Dataset {
   @hosts[0].node.running().dataset
 }
 
-fn Cluster.is_caught_up(self, at: Int) -> Bool {
+fn Cluster.is_caught_up(edit self, at: Int) -> Bool {
   claim if result { @history.is_all_in(@hosts[at].node.journal) }
 
   node = @hosts[at].node
-  node.is_up() and @issued.ahead_of(node.summary).is_empty()
+  node.is_up() and @issued.compare(at, node.ledger.summary).is_empty()
 }
 
 fn Cluster.tick(edit self, faults: Faults) {
@@ -343,21 +373,13 @@ fn Cluster.tick(edit self, faults: Faults) {
 
 fn Cluster.deliver(edit self, packet: Packet<Message>, is_crashing: Bool, faults: Faults) {
   proved require is_genuine(packet.message, @history)
+  proved require if packet.message is :ask(summary) { is_true_of(summary, @hosts, packet.from) }
 
-  edit node = @hosts[packet.to].node
-  if not node.is_up() { return }
+  if not @hosts[packet.to].node.is_up() { return }
 
   match packet.message {
     :ask(summary) => {
-      batches = gossip.answer(node, summary)
-      prove every batch in batches {
-        every entry in batch { node.journal.has(entry) }
-      }
-
-      prove every batch in batches {
-        every entry in batch { @history.accounts_for(entry) }
-      }
-
+      batches = @answer(packet.to, packet.from, summary)
       for batch in take batches {
         invariant carries_only(@network, @history)
 
@@ -369,16 +391,40 @@ fn Cluster.deliver(edit self, packet: Packet<Message>, is_crashing: Bool, faults
     :answer(batch) => {
       // A crash can come partway through a batch.
       stored = if is_crashing { @rng.below(batch.size + 1) } else { batch.size }
-      for entry in batch[..stored] { node.store(entry) }
+      for entry in batch[..stored] { @hosts[packet.to].node.store(entry) }
     }
   }
+}
+
+fn Cluster.answer(edit self, at: Int, asker: Int, theirs: Summary) -> List<Batch> {
+  proved require is_true_of(theirs, @hosts, asker)
+  claim every batch in result {
+    every entry in batch { @history.accounts_for(entry) }
+  }
+
+  // Nothing is held back. This goes by what the two nodes hold, and not by what their summaries and
+  // bookmarks say.
+  claim every entry: Entry {
+    if holds(@hosts[at].node.tables, entry)
+        and not has_heard(@hosts[asker].node.tables, entry.topic(), entry.number()) {
+      any batch in result { batch.has(entry) }
+    }
+  }
+
+  edit node = @hosts[at].node
+  batches = gossip.answer(edit node, asker, theirs)
+  prove every batch in batches {
+    every entry in batch { node.journal.has(entry) }
+  }
+
+  batches
 }
 
 fn Cluster.ask_a_peer(edit self, from: Int, faults: Faults) {
   if not @hosts[from].node.is_up() or @hosts.size == 1 { return }
 
   to = (from + 1 + @rng.below(@hosts.size - 1)) % @hosts.size
-  message = Message.ask(@hosts[from].node.summary)
+  message = Message.ask(@hosts[from].node.ledger.summary)
   @network.send(Packet { from, to, message }, faults, edit @rng)
 }
 

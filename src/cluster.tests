@@ -121,7 +121,7 @@ test "an answer can be lost or repeated, like any other packet" {
     each<(network.Percent, network.Percent, Int)>((0, 0, 1), (100, 0, 0), (0, 100, 2))
   var cluster = three_nodes(1, no_faults)
   cluster.write(0, "ann", hours("9-21"))
-  message = Message.ask(cluster.hosts[1].node.summary)
+  message = Message.ask(cluster.hosts[1].node.ledger.summary)
   cluster.deliver(Packet { from: 1, to: 0, message }, false, Faults { loss, repeat, crash: 0 })
   expect cluster.network.in_flight.values().sum(packets => packets.size) == copies
 }

@@ -3,7 +3,7 @@
 import ./approvals { DecisionId }
 import ./edits { EditId }
 import ./entries { Entry, Topic }
-import ./node { Node, has_heard }
+import ./node { Node }
 import ./replica { Replica }
 import ./summary { Summary }
 
@@ -37,20 +37,21 @@ spec fn is_batch_for(batch: [Entry], own: Replica, theirs: Summary, topic: Topic
 // for each moderator's decisions. They can be lost, repeated or reordered: a node never forgets, so
 // a batch always begins at or before the edit that its asker needs next. Distrusted edits are sent
 // too, since a notice may be lifted.
-pub fn answer(node: Node, theirs: Summary) -> List<Batch> {
+pub fn answer(edit node: Node, peer: Int, theirs: Summary) -> List<Batch> {
   // Nothing is made up or altered.
   claim every batch in result {
     every entry in batch { holds(node.tables, entry) }
   }
 
-  // Nothing that the asker lacks is held back.
+  // Nothing that the asker lacks is held back, unless it has said before that it has it.
   claim every entry: Entry {
     if holds(node.tables, entry) and not theirs.has(entry.topic(), entry.number()) {
-      any batch in result { is_batch_for(batch, node.tables, theirs, entry.topic()) }
+      (old node).ledger.assumes(peer, entry.topic(), entry.number())
+        or any batch in result { is_batch_for(batch, node.tables, theirs, entry.topic()) }
     }
   }
 
-  var topics = node.summary.ahead_of(theirs)
+  var topics = node.compare(peer, theirs)
   topics.sort_by_int(turn_of)
   topics.map(topic => batch_for(node, theirs, topic))
 }
@@ -65,7 +66,7 @@ fn batch_for(node: Node, theirs: Summary, topic: Topic) -> Batch {
   claim is_batch_for(result, node.tables, theirs, topic)
 
   known = node.running().dataset
-  heard = node.summary.numbers(topic)
+  heard = node.ledger.summary.numbers(topic)
   match topic {
     :notice(moderator, contributor) => [
       :notice(known.trust.notice(moderator, contributor) else panic("the summary has it")),
@@ -82,10 +83,4 @@ fn batch_for(node: Node, theirs: Summary, topic: Topic) -> Batch {
       newest_first.map(number => Entry.decision(decisions[DecisionId { moderator, number }]))
     }
   }
-}
-
-// This goes by what the two nodes hold, and not by what their summaries can say.
-pub proof fn nothing_is_held_back(node: Node, asker: Node, entry: Entry) {
-  require holds(node.tables, entry) and not has_heard(asker.tables, entry.topic(), entry.number())
-  claim any batch in answer(node, asker.summary) { batch.has(entry) }
 }

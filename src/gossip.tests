@@ -32,8 +32,9 @@ type World { nodes: List<Node>, wire: List<Batch> = [], step_count: Int = 0 }
 
 fn World.new() -> World { World { nodes: Person.all.map(_ => Node()) } }
 
-fn World.answer_for(self, asker: Person, peer: Person) -> List<Batch> {
-  answer(@nodes[Int(peer)], @nodes[Int(asker)].summary)
+fn World.answer_for(edit self, asker: Person, peer: Person) -> List<Batch> {
+  theirs = copy @nodes[Int(asker)].ledger.summary
+  answer(edit @nodes[Int(peer)], Int(asker), theirs)
 }
 
 fn World.moderate(edit self, who: Person, about: Person, action: moderation.Action) {
@@ -335,7 +336,7 @@ fn news_for(asker: Node, peer: Node) -> List<Entry> {
   copy trial.journal[asker.journal.size..]
 }
 
-fn World.expect_exact_answers(self) {
+fn World.expect_exact_answers(edit self) {
   for asker in Person.all {
     for peer in Person.all {
       sent = @answer_for(asker, peer)
@@ -372,5 +373,20 @@ test "whichever of a moderator's decisions two nodes have missed, they pass on t
     who: Person = if is_bo { :bo } else { :bot }
     world.nodes[Int(who)].store(made[Int(which) % made.size])
     world.expect_exact_answers()
+  }
+}
+
+test "a summary that arrives late or twice gets the answer that a stranger's would" (
+  steps: List<(Step, Person, Person, u8)>,
+) {
+  var world = World(), sent = List<(Person, Summary)>()
+  for step in approved_chain { world.run(step) }
+  for (step, sender, peer, which) in steps {
+    world.run(step)
+    sent.push((sender, world.nodes[Int(sender)].ledger.summary))
+    (asker, theirs) = sent[Int(which) % sent.size]
+    edit node = world.nodes[Int(peer)]
+    stranger = Person.all.size + sent.size
+    expect answer(edit node, Int(asker), theirs) == answer(edit node, stranger, theirs)
   }
 }

@@ -5,6 +5,7 @@ import ./approvals { Approvals, Decision, DecisionId }
 import ./dataset { has_heard_the_same }
 import ./edits { Edit, EditId, Stamp }
 import ./entries { Entry, Topic }
+import ./ledger { Ledger }
 import ./moderation { Action, Verdict, carries_out, gives, is_allowed, is_made_under, may_decide }
 import ./replica { Proposal, Replica, is_based_on, says }
 import ./summary { Summary }
@@ -13,7 +14,7 @@ import ./trust { Notice, Trust }
 pub type Node {
   pub readonly journal: List<Entry>,
   pub readonly tables: Replica,
-  pub readonly summary: Summary,
+  pub readonly ledger: Ledger,
   is_running: Bool = true,  // All the other fields stand for the disk.
 }
   claim is_numbered_in_order(@journal) and has_no_rival_notices(@journal)
@@ -35,7 +36,14 @@ pub type Node {
 
   // What it tells its peers is true.
   claim every topic: Topic, number: Int {
-    @summary.has(topic, number) == has_heard(@tables, topic, number)
+    @ledger.summary.has(topic, number) == has_heard(@tables, topic, number)
+  }
+
+  // Only a peer's own summary makes it assume anything more about that peer.
+  claim every method except [compare] {
+    every peer: Int, topic: Topic, number: Int {
+      if @ledger.assumes(peer, topic, number) { (old @ledger).assumes(peer, topic, number) }
+    }
   }
 
 // The replica has that entry, or a later revision of that notice. No entry has a number below 1.
@@ -113,7 +121,7 @@ spec fn has_the_decisions(heard: Approvals, journal: [Entry]) -> Bool {
     }
 }
 
-pub fn Node.new() -> Node { Node { journal: [], tables: Replica(), summary: Summary() } }
+pub fn Node.new() -> Node { Node { journal: [], tables: Replica(), ledger: Ledger() } }
 
 pub fn Node.is_up(self) -> Bool { @is_running }
 
@@ -137,7 +145,7 @@ pub fn Node.store(edit self, entry: Entry) {
   claim @journal == if is_due { old @journal + [entry] } else { old @journal }
 
   if not apply(edit @tables, entry) { return }
-  @summary.record(entry)
+  @ledger.record(entry)
   @journal.push(entry)
 }
 
@@ -203,6 +211,13 @@ pub fn Node.decide(edit self, moderator: Str, about: EditId, verdict: Verdict) {
 
   decision = moderation.draft_decision(@running().dataset, moderator, about, verdict)
   @store(:decision(Frozen.of(decision)))
+}
+
+// Returns the topics in which the peer lacks something, and notes how far it has caught up.
+pub fn Node.compare(edit self, peer: Int, theirs: Summary) -> List<Topic> {
+  require @is_up()
+
+  @ledger.compare(peer, theirs)
 }
 
 pub fn Node.crash(edit self) {

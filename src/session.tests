@@ -508,3 +508,8 @@ test "no tick is slowed by the people, notices or approvals that the nodes alrea
     + List.filled(2000 / ticks, work)
   expect output_in_step(lines, 2000, faults).contains(" pool ")
 }
+
+test "hundreds of nodes with little to share can gossip for long in little memory" {
+  lines = List.filled_by(300, i => "nodes n{i}") + ["set ann pool hours 9", "wait 300"]
+  expect data_rows(output_in_proportion(lines)) == ["pool hours ann#1 9"]
+}

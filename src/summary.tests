@@ -16,7 +16,8 @@ test "a copy says what had been heard then, whatever is recorded later" (heard: 
 
   for (earlier, then) in copies {
     changed = revisions.keys().filter(each => then.get(each) != revisions[each])
-    expect summary.ahead_of(earlier) == changed.map(each => revision_of(each, 1).topic())
-    expect earlier.ahead_of(summary).is_empty()
+    topics = changed.map(each => revision_of(each, 1).topic())
+    for since in [0, earlier.version] { expect summary.lead_over(earlier, since).topics == topics }
+    expect earlier.lead_over(summary, since: 0).topics.is_empty()
   }
 }

@@ -1,0 +1,71 @@
+// A node's summary, and how far each of its peers is known to have caught up with that. A peer
+// never forgets, so a comparison only has to go through what has changed since an earlier one.
+import ./entries { Entry, Topic }
+import ./summary { Summary }
+
+// The peer's summary of this version lacked nothing in the topics that last changed by `through`.
+data Bookmark { their_version: Size, through: Size }
+
+// A summary may arrive after a few newer ones, and needs a bookmark that's no newer than itself.
+const bookmarks_per_peer = 5
+
+pub type Ledger { pub readonly summary: Summary, bookmarks: Map<Int, List<Bookmark>> }
+  claim every _, marks in @bookmarks {
+    every mark in marks { mark.through <= @summary.version }
+  }
+
+// A bookmark says that the peer has this entry, so a comparison may pass over it.
+pub spec fn Ledger.assumes(self, peer: Int, topic: Topic, number: Int) -> Bool {
+  opaque
+
+  @bookmarks.get(peer) is some(marks)
+    and any mark in marks { @summary.had(topic, number, mark.through) }
+}
+
+pub fn Ledger.new() -> Ledger {
+  claim every topic: Topic, number: Int { result.summary.has(topic, number) == (number < 1) }
+  claim every peer: Int, topic: Topic, number: Int { not result.assumes(peer, topic, number) }
+
+  Ledger { summary: Summary(), bookmarks: Map() }
+}
+
+pub fn Ledger.record(edit self, entry: Entry) {
+  proved require not @summary.has(entry.topic(), entry.number())
+  claim @summary.follows(old @summary, entry)
+  claim every peer: Int, topic: Topic, number: Int {
+    if @assumes(peer, topic, number) { (old self).assumes(peer, topic, number) }
+  }
+
+  @summary.record(entry)
+}
+
+// Returns the topics in which the peer lacks something, oldest first.
+pub fn Ledger.compare(edit self, peer: Int, theirs: Summary) -> List<Topic> {
+  claim identical(@summary, old @summary)
+  claim every topic: Topic, number: Int {
+    if @summary.has(topic, number) and not theirs.has(topic, number) {
+      result.has(topic) or (old self).assumes(peer, topic, number)
+    }
+  }
+
+  // It only comes to assume what the peer has said.
+  claim every other: Int, topic: Topic, number: Int {
+    if @assumes(other, topic, number) {
+      (old self).assumes(other, topic, number) or (other == peer and theirs.has(topic, number))
+    }
+  }
+
+  // Among thousands of nodes, the bookmarks could otherwise take more room than the entries.
+  if @bookmarks.size >= @summary.version and not @bookmarks.has(peer) {
+    return @summary.lead_over(theirs, since: 0).topics
+  }
+
+  edit marks = @bookmarks.get_or_insert(peer, [])
+  since = marks.last_where(mark => mark.their_version <= theirs.version)?.through else 0
+  lead = @summary.lead_over(theirs, since)
+
+  marks.retain(mark => mark.their_version != theirs.version)
+  if marks.size == bookmarks_per_peer { _ = marks.remove(0) }
+  marks.push(Bookmark { their_version: theirs.version, through: lead.level_through })
+  lead.topics
+}
