@@ -20,6 +20,7 @@ None.
 9. The edit that's named beside a value wrote exactly that value to that field.
 10. Passing over repeats (README.md) only changes the data's `edit` column and the lists' statuses. It
     changes no value, nor which edits are listed, nor why.
+11. No cell of a table is ever shortened.
 
 ## Other rules
 - By rule 1, repeats are judged among trusted edits alone. A distrusted edit is never named beside a
@@ -31,8 +32,7 @@ None.
   another facility isn't noticed.
 - An edit that relied directly on a distrusted one is listed for review at once, even if the node lacks
   that one, unless an approval of it answers for that one.
-- The `relied on` and `waiting for` columns are never shortened, and a facility may have any number of
-  fields.
+- A facility may have any number of fields, so a `relied on` or `waiting for` cell may be of any width.
 - Each moderator has their own notice about a contributor, and only they can change it. An edit is
   distrusted while any moderator's notice covers it.
 - The latest edit is the one with the later reading of its node's clock. Within one reading, an edit
@@ -59,7 +59,9 @@ None.
 - A facility with no values left isn't printed.
 - Control characters, including tabs, are printed as U+FFFD. The tables leave out the invisible
   direction marks U+200E, U+200F and U+061C, so two different names can look alike.
-- Every row is padded to the longest name in its table.
+- Each column is as wide as its widest cell, leaving out any that's wider than 120 terminal columns.
+  Such a cell is printed whole, in its place, and the rest of its row follows after two spaces, padded
+  as usual. A cell is measured as it's printed, and a Chinese character counts as two columns.
 - A listed edit that cleared its field shows `(cleared)`, as does one that set it to that word.
 - A `#` later in a line doesn't begin a comment. It's part of a name or a value.
 - Nothing crosses the network between two lines, unless time passes. It passes at `wait` and `settle`,
