@@ -1,13 +1,11 @@
 // Prints what a node knows. Everything is sorted, so nodes that agree print the same text.
-import unicode
 import ./approvals { Decision }
 import ./credit { Sources }
 import ./dataset { Dataset, shown }
 import ./edits { Edit }
+import ./layout { Row }
 import ./repeats { is_overwritten, is_source }
 import ./review { Flag }
-
-type Row = List<Text>
 
 pub fn describe(known: Dataset) -> Text {
   to_review = review.flags(known)
@@ -71,7 +69,7 @@ fn section(title: Str, heading: Row, rows: List<Row>) -> Text {
   if rows.is_empty() { return "{title}: none\n" }
 
   var text = "{title}:\n"
-  for line in unicode.format_table([heading] + rows, []).lines() { text.add("  {line}\n") }
+  for line in layout.lines([heading] + rows) { text.add("  {line}\n") }
   text
 }
 
