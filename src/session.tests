@@ -513,3 +513,8 @@ test "hundreds of nodes with little to share can gossip for long in little memor
   lines = List.filled_by(300, i => "nodes n{i}") + ["set ann pool hours 9", "wait 300"]
   expect data_rows(output_in_proportion(lines)) == ["pool hours ann#1 9"]
 }
+
+test "two nodes can add fields to one facility in turn, in little memory" {
+  lines = List.filled_by(2400, i => "set {["bot", "ann"][i % 2]} hours f{i} 9\nwait {i % 2}")
+  expect data_rows(output_in_proportion(lines)).size == 2400
+}
