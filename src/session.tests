@@ -332,9 +332,9 @@ test "a tangle of repeats, clears and notices in one field prints what the model
 }
 
 // Plays the lines, and stops the test if they need more than 12 KB each.
-fn output_in_proportion(lines: [Text]) -> Text {
+fn output_in_proportion(lines: [Text], faults: Faults = no_faults) -> Text {
   limits = tasks.Limits { memory: lines.size * 12_000 }
-  tasks.isolated(limits: limits, () => output_of(lines.join("\n")))
+  tasks.isolated(limits: limits, () => output_of(lines.join("\n"), faults: faults))
 }
 
 test "an import that mixed up facilities and fields can be rolled back in little memory" {
@@ -517,4 +517,19 @@ test "hundreds of nodes with little to share can gossip for long in little memor
 test "two nodes can add fields to one facility in turn, in little memory" {
   lines = List.filled_by(2400, i => "set {["bot", "ann"][i % 2]} hours f{i} 9\nwait {i % 2}")
   expect data_rows(output_in_proportion(lines)).size == 2400
+}
+
+test "wide records fit in little memory, whoever writes to them from wherever" {
+  set_time_limit(120s)
+  (authors, facilities, fields) = each((3, 1, 2400), (2400, 1, 2400), (3, 2, 1200), (3, 1, 1200))
+  faults = each(no_faults, Faults { loss: 30, repeat: 10, crash: 10 })
+  var rng = random.new(1), lines = List<Text>()
+  for i in 0..2400 {
+    author = "c{if authors == 3 { rng.below(3) } else { i }}"
+    lines.push("set {author} p{i % facilities} f{i / facilities % fields} 9\nwait {rng.below(2)}")
+  }
+
+  people = List.filled_by(authors, i => "contributor c{i} at {["north", "south", "east"][i % 3]}")
+  lines.insert(0, people.join("\n"))
+  expect data_rows(output_in_proportion(lines, faults)).size == facilities * fields
 }
