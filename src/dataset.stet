@@ -188,12 +188,6 @@ fn show_if_latest(edit records: Records, change: Frozen<Edit>) {
   record[change.field] = change
 }
 
-// Returns the edit to this facility that was added last, even if it's distrusted.
-pub fn Dataset.last_heard(self, facility: Str) -> read Frozen<Edit>? {
-  changes = try @by_facility.get(facility)
-  changes.last()
-}
-
 // Returns the edits to this facility in the order that they were added, trusted or not.
 pub fn Dataset.edits_to(self, facility: Str) -> [Frozen<Edit>] {
   claim every change: Frozen<Edit> {

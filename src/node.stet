@@ -3,7 +3,7 @@
 // an edit's number twice. A restart opens the tables as they were saved, and replays nothing.
 import ./approvals { Approvals, Decision, DecisionId }
 import ./dataset { has_heard_the_same }
-import ./edits { Edit, EditId, Stamp }
+import ./edits { Basis, Edit, EditId, Stamp }
 import ./entries { Entry, Topic }
 import ./ledger { Ledger }
 import ./moderation { Action, Verdict, carries_out, gives, is_allowed, is_made_under, may_decide }
@@ -15,6 +15,9 @@ pub type Node {
   pub readonly journal: List<Entry>,
   pub readonly tables: Replica,
   pub readonly ledger: Ledger,
+  // By facility. Each node has a record's fields in the order that it heard of them, so a new basis
+  // has most in common with the last one that was made here.
+  last_made: Map<Text, Frozen<Edit>> = Map(),
   is_running: Bool = true,  // All the other fields stand for the disk.
 }
   claim is_numbered_in_order(@journal) and has_no_rival_notices(@journal)
@@ -171,7 +174,10 @@ pub fn Node.write(edit self, author: Str, proposal: Proposal, now: Int) {
     and made.stamp.time == before.latest_time.next(now)
     and is_based_on(made, before.dataset)
 
-  @store(:change(Frozen.of(@running().draft_edit(author, proposal, now))))
+  earlier = @last_made.get(proposal.facility)?.basis else Basis {}
+  change = Frozen.of(@running().draft_edit(author, proposal, now, earlier))
+  @last_made[proposal.facility] = change
+  @store(:change(change))
 }
 
 // Changes the notice of a moderator whose home this is.

@@ -93,8 +93,9 @@ pub fn Replica.add_decision(edit self, decision: Frozen<Decision>) -> Bool {
 }
 
 // Makes an author's next edit, where `now` is the node's clock. Only the author's home node may do
-// this, since no other is sure to know which numbers are taken.
-pub fn Replica.draft_edit(self, author: Str, proposal: Proposal, now: Int) -> Edit {
+// this, since no other is sure to know which numbers are taken. Its basis shares what it can
+// with the earlier one.
+pub fn Replica.draft_edit(self, author: Str, proposal: Proposal, now: Int, earlier: Basis) -> Edit {
   claim result.stamp == Stamp { time: @latest_time.next(now), id: @next_id(author) }
   claim says(result, proposal) and is_based_on(result, @dataset)
 
@@ -111,12 +112,11 @@ pub fn Replica.draft_edit(self, author: Str, proposal: Proposal, now: Int) -> Ed
     facility: proposal.facility,
     field: proposal.field,
     new_value: proposal.new_value,
-    basis: @basis_for(proposal.facility),
+    basis: @basis_for(proposal.facility, earlier),
   }
 }
 
-fn Replica.basis_for(self, facility: Str) -> Basis {
+fn Replica.basis_for(self, facility: Str, earlier: Basis) -> Basis {
   record = @dataset.records.get(facility) else return Basis {}
-  previous = @dataset.last_heard(facility) else panic("a record is made of edits that were heard")
-  Basis.of(record.values(), earlier: previous.basis)
+  Basis.of(record.values(), earlier)
 }

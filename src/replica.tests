@@ -6,7 +6,8 @@ fn about_bot(span: Span) -> Notice {
 
 fn Replica.write(edit self, author: Str, field: Str, text: Str, now: Int) -> Frozen<Edit> {
   proposal = Proposal { facility: "library", field, new_value: text }
-  change = Frozen.of(@draft_edit(author, proposal, now))
+  earlier = @dataset.edits_to("library").last()?.basis else Basis {}
+  change = Frozen.of(@draft_edit(author, proposal, now, earlier))
   expect @add_edit(change)
   change
 }
