@@ -533,3 +533,18 @@ test "wide records fit in little memory, whoever writes to them from wherever" {
   lines.insert(0, people.join("\n"))
   expect data_rows(output_in_proportion(lines, faults)).size == facilities * fields
 }
+
+test "a wide record fits in little memory while notices take fields out of it and put them back" {
+  set_time_limit(120s)
+  var lines = List.filled_by(1200, i => "set bot hours f{i} 9")
+  for i in 1..=400 {
+    lines.push("distrust lin bot after 0 through {i}\nset bo hours out{i} 9")
+  }
+
+  for i in 1..400 {
+    lines.push("narrow lin bot after {i} through 400\nset bo hours in{i} 9")
+  }
+
+  lines.insert(1200, "settle")
+  expect data_rows(output_in_proportion(lines + ["lift lin bot"])).size == 1999
+}
