@@ -20,7 +20,9 @@ pub data Stamp { time: Time, id: EditId }
 
 // The edits that an author could see in a facility's record. They're kept in parts that edits can
 // share, since a faulty import may give one facility thousands of fields.
-pub data Basis { parts: List<Frozen<List<Stamp>>> = [] }
+pub data Basis { parts: List<Part> = [] }
+
+pub type Part = Frozen<List<Stamp>>
 
 const stamps_per_part = 64
 
@@ -45,12 +47,13 @@ pub fn Basis.stamps(self) -> List<Stamp> {
   @parts.flat_map(part => part.value)
 }
 
-// Shares each part that's the same as in the earlier basis.
+// Shares each part of the earlier basis that's still shown, even if a notice has moved it.
 pub fn Basis.of(shown: [Frozen<Edit>], earlier: Basis) -> Basis {
   claim every seen: Stamp {
     result.has(seen) == any change in shown { change.stamp == seen }
   }
 
+  starts = Map.of(earlier.parts, part => (part[0].time, part))
   var basis = Basis {}, done = 0
   while done < shown.size {
     invariant 0 <= done <= shown.size
@@ -60,16 +63,30 @@ pub fn Basis.of(shown: [Frozen<Edit>], earlier: Basis) -> Basis {
       basis.has(seen) == any i in 0..done { shown[i].stamp == seen }
     }
 
-    changes = shown[done..].first_items(stamps_per_part)
-    done += changes.size
-    if earlier.parts.get(basis.parts.size) is some(part) and has_stamps(changes, part) {
-      basis.parts.push(part)
-    } else {
-      basis.parts.push(Frozen.of(changes.map(change => change.stamp)))
-    }
+    part = next_part(shown[done..], starts, earlier)
+    done += part.size
+    basis.parts.push(part)
   }
 
   basis
+}
+
+// Returns the stamps of the first few edits. `starts` has the earlier parts, by their first times.
+fn next_part(rest: [Frozen<Edit>], starts: Map<Time, Part>, earlier: Basis) -> Part {
+  require not rest.is_empty()
+  claim has_stamps(rest.first_items(result.size), result)
+
+  changes = rest.first_items(stamps_per_part)
+  if starts.get(changes[0].stamp.time) is some(part) {
+    // The last part takes in new fields until it's full.
+    is_last = earlier.parts[earlier.parts.size - 1][0].time == part[0].time
+    if has_stamps(if is_last { changes } else { changes.first_items(part.size) }, part) {
+      return part
+    }
+  }
+
+  others = changes[1..].find_where(change => starts.has(change.stamp.time)) else changes.size - 1
+  Frozen.of(changes[..others + 1].map(change => change.stamp))
 }
 
 fn has_stamps(changes: [Frozen<Edit>], stamps: [Stamp]) -> Bool {
