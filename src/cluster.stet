@@ -46,6 +46,7 @@ pub type Cluster {
 
   // No node ever forgets.
   claim every method { have_only_grown(old @hosts, @hosts) }
+  claim every method { have_heard_no_less(old @hosts, @hosts) }
 
   // No node or packet holds anything that nobody made, so an edit's number names one edit
   // everywhere.
@@ -106,6 +107,12 @@ spec fn is_heard_at(hosts: [Host], at: Int, topic: Topic, number: Int) -> Bool {
   0 <= at < hosts.size and hosts[at].node.ledger.summary.has(topic, number)
 }
 
+spec fn have_heard_no_less(before: [Host], now: [Host]) -> Bool {
+  every at: Int, topic: Topic, number: Int {
+    if is_heard_at(before, at, topic, number) { is_heard_at(now, at, topic, number) }
+  }
+}
+
 spec fn is_true_of(summary: Summary, hosts: [Host], at: Int) -> Bool {
   every topic: Topic, number: Int {
     if summary.has(topic, number) { is_heard_at(hosts, at, topic, number) }
@@ -137,6 +144,12 @@ spec fn Host.is_stopped(self) -> Bool { not @node.is_up() and @restart_at is non
 
 spec fn has_the_same_stopped(before: [Host], now: [Host]) -> Bool {
   before.size == now.size and every at, host in before { now[at].is_stopped() == host.is_stopped() }
+}
+
+spec fn differ_only_at(before: [Host], now: [Host], at: Int) -> Bool {
+  0 <= at < now.size
+    and before.size == now.size
+    and every i, host in before { i == at or identical(now[i], host) }
 }
 
 pub fn Cluster.new(seed: Int, faults: Faults) -> Cluster {
@@ -258,6 +271,8 @@ fn Cluster.wait_until_up(edit self, at: Int) {
 
 // The node stays down until it's restarted.
 pub fn Cluster.crash(edit self, at: Int) {
+  claim differ_only_at(old @hosts, @hosts, at)
+
   edit host = @hosts[at]
   if host.node.is_up() { @crashes += 1 }
   host.node.crash()
@@ -265,6 +280,8 @@ pub fn Cluster.crash(edit self, at: Int) {
 }
 
 pub fn Cluster.restart(edit self, at: Int) {
+  claim differ_only_at(old @hosts, @hosts, at) and @hosts[at].node.is_up()
+
   edit host = @hosts[at]
   host.node.restart()
   host.restart_at = none
@@ -336,7 +353,13 @@ fn Cluster.is_caught_up(edit self, at: Int) -> Bool {
   claim if result { @history.is_all_in(@hosts[at].node.journal) }
 
   node = @hosts[at].node
-  node.is_up() and @issued.compare(at, node.ledger.summary).is_empty()
+  if not node.is_up() { return false }
+  lacking = @issued.compare(at, node.ledger.summary)
+  prove if lacking.is_empty() { @history.is_all_in(node.journal) } by {
+    history.a_node_that_has_heard_everything_holds_it(@history, node)
+  }
+
+  lacking.is_empty()
 }
 
 fn Cluster.tick(edit self, faults: Faults) {
@@ -374,6 +397,7 @@ fn Cluster.tick(edit self, faults: Faults) {
 fn Cluster.deliver(edit self, packet: Packet<Message>, is_crashing: Bool, faults: Faults) {
   proved require is_genuine(packet.message, @history)
   proved require if packet.message is :ask(summary) { is_true_of(summary, @hosts, packet.from) }
+  claim has_the_same_stopped(old @hosts, @hosts)
 
   if not @hosts[packet.to].node.is_up() { return }
 
@@ -398,6 +422,8 @@ fn Cluster.deliver(edit self, packet: Packet<Message>, is_crashing: Bool, faults
 
 fn Cluster.answer(edit self, at: Int, asker: Int, theirs: Summary) -> List<Batch> {
   proved require is_true_of(theirs, @hosts, asker)
+  claim 0 <= at < @hosts.size and 0 <= asker < @hosts.size by { prove theirs.has(:edits(""), 0) }
+  claim identical(@network, old @network) and has_the_same_stopped(old @hosts, @hosts)
   claim every batch in result {
     every entry in batch { @history.accounts_for(entry) }
   }
@@ -421,6 +447,8 @@ fn Cluster.answer(edit self, at: Int, asker: Int, theirs: Summary) -> List<Batch
 }
 
 fn Cluster.ask_a_peer(edit self, from: Int, faults: Faults) {
+  claim identical(@hosts, old @hosts)
+
   if not @hosts[from].node.is_up() or @hosts.size == 1 { return }
 
   to = (from + 1 + @rng.below(@hosts.size - 1)) % @hosts.size

@@ -3,7 +3,7 @@
 import ./approvals { DecisionId }
 import ./edits { EditId }
 import ./entries { Entry, Topic }
-import ./node { Node }
+import ./node { Node, has_heard }
 import ./replica { Replica }
 import ./summary { Summary }
 
@@ -17,13 +17,25 @@ pub spec fn holds(own: Replica, entry: Entry) -> Bool {
   }
 }
 
-// The batch has just what the node holds on the topic and the summary lacks. Edits come oldest
-// first, and decisions newest first.
+// The batch has all that the node holds on the topic and the summary lacks, and no other edit or
+// decision. Edits come oldest first, and decisions newest first.
 spec fn is_batch_for(batch: [Entry], own: Replica, theirs: Summary, topic: Topic) -> Bool {
+  opaque
+
+  claim if result {
+    every entry in batch { holds(own, entry) }
+  }
+
   (every entry: Entry {
-    batch.has(entry)
-      == (holds(own, entry) and entry.topic() == topic and not theirs.has(topic, entry.number()))
+    if holds(own, entry) and entry.topic() == topic and not theirs.has(topic, entry.number()) {
+      batch.has(entry)
+    }
   })
+    and (every entry in batch {
+      holds(own, entry)
+        and entry.topic() == topic
+        and (entry is :notice(_) or not theirs.has(topic, entry.number()))
+    })
     and every at in 1..batch.size {
       if topic is :edits(_) {
         batch[at - 1].number() < batch[at].number()
@@ -38,6 +50,8 @@ spec fn is_batch_for(batch: [Entry], own: Replica, theirs: Summary, topic: Topic
 // a batch always begins at or before the edit that its asker needs next. Distrusted edits are sent
 // too, since a notice may be lifted.
 pub fn answer(edit node: Node, peer: Int, theirs: Summary) -> List<Batch> {
+  claim identical(node.tables, (old node).tables) and node.is_up() == (old node).is_up()
+
   // Nothing is made up or altered.
   claim every batch in result {
     every entry in batch { holds(node.tables, entry) }
@@ -53,7 +67,13 @@ pub fn answer(edit node: Node, peer: Int, theirs: Summary) -> List<Batch> {
 
   var topics = node.compare(peer, theirs)
   topics.sort_by_int(turn_of)
-  topics.map(topic => batch_for(node, theirs, topic))
+  batches = topics.map(topic => batch_for(node, theirs, topic))
+  prove every at, topic in topics { is_batch_for(batches[at], node.tables, theirs, topic) }
+  prove every entry: Entry {
+    if holds(node.tables, entry) { node.ledger.summary.has(entry.topic(), entry.number()) }
+  }
+
+  batches
 }
 
 table turn_of(topic: Topic) -> Int {
@@ -67,6 +87,11 @@ fn batch_for(node: Node, theirs: Summary, topic: Topic) -> Batch {
 
   known = node.running().dataset
   heard = node.ledger.summary.numbers(topic)
+  prove every number: Int { heard.has(number) == has_heard(node.tables, topic, number) }
+  prove every number: Int {
+    theirs.numbers(topic).has(number) == theirs.has(topic, number)
+  }
+
   match topic {
     :notice(moderator, contributor) => [
       :notice(known.trust.notice(moderator, contributor) else panic("the summary has it")),

@@ -5,7 +5,7 @@ import ./dataset { Dataset, shown }
 import ./edits { Edit, EditId, Stamp }
 import ./entries { Entry, Topic }
 import ./moderation { Action, Verdict, carries_out, gives }
-import ./node { Node }
+import ./node { Node, has_heard }
 import ./replica { Proposal, is_based_on }
 import ./trust { Notice }
 
@@ -160,6 +160,31 @@ pub spec fn History.is_known_to(self, known: Dataset) -> Bool {
     and every moderator: Text, contributor: Text {
       known.trust.notice(moderator, contributor) == @notices.get((moderator, contributor))
     }
+}
+
+pub proof fn a_node_that_has_heard_everything_holds_it(made: History, node: Node) {
+  require made.is_filed_by_name()
+  require every id: EditId { id.number >= 1 or not made.edits.has(id) }
+  require every entry in node.journal { made.accounts_for(entry) }
+  require every topic: Topic, number: Int {
+    if made.has(topic, number) { node.ledger.summary.has(topic, number) }
+  }
+
+  claim made.is_all_in(node.journal)
+
+  prove every id: EditId {
+    if made.edits.has(id) { has_heard(node.tables, :edits(id.author), id.number) }
+  }
+
+  prove every id: DecisionId {
+    if made.decisions.has(id) { has_heard(node.tables, :decisions(id.moderator), id.number) }
+  }
+
+  prove every moderator: Text, contributor: Text {
+    if made.notices.get((moderator, contributor)) is some(notice) {
+      has_heard(node.tables, :notice(moderator, contributor), notice.revision)
+    }
+  }
 }
 
 pub proof fn a_full_journal_is_known(made: History, node: Node) {

@@ -30,7 +30,7 @@ pub fn Ledger.new() -> Ledger {
 }
 
 pub fn Ledger.record(edit self, entry: Entry) {
-  proved require not @summary.has(entry.topic(), entry.number())
+  proved require @summary.can_take(entry)
   claim @summary.follows(old @summary, entry)
   claim every peer: Int, topic: Topic, number: Int {
     if @assumes(peer, topic, number) { (old self).assumes(peer, topic, number) }
@@ -39,21 +39,30 @@ pub fn Ledger.record(edit self, entry: Entry) {
   @summary.record(entry)
 }
 
+// The topics cover all that the peer lacks, and the ledger only came to assume what the peer said.
+pub spec fn Ledger.is_compared(
+  self,
+  before: Ledger,
+  peer: Int,
+  theirs: Summary,
+  topics: [Topic],
+) -> Bool {
+  identical(@summary, before.summary)
+    and (every topic: Topic, number: Int {
+      if @summary.has(topic, number) and not theirs.has(topic, number) {
+        topics.has(topic) or before.assumes(peer, topic, number)
+      }
+    })
+    and every other: Int, topic: Topic, number: Int {
+      if @assumes(other, topic, number) {
+        before.assumes(other, topic, number) or (other == peer and theirs.has(topic, number))
+      }
+    }
+}
+
 // Returns the topics in which the peer lacks something, oldest first.
 pub fn Ledger.compare(edit self, peer: Int, theirs: Summary) -> List<Topic> {
-  claim identical(@summary, old @summary)
-  claim every topic: Topic, number: Int {
-    if @summary.has(topic, number) and not theirs.has(topic, number) {
-      result.has(topic) or (old self).assumes(peer, topic, number)
-    }
-  }
-
-  // It only comes to assume what the peer has said.
-  claim every other: Int, topic: Topic, number: Int {
-    if @assumes(other, topic, number) {
-      (old self).assumes(other, topic, number) or (other == peer and theirs.has(topic, number))
-    }
-  }
+  claim @is_compared(old self, peer, theirs, result)
 
   // Among thousands of nodes, the bookmarks could otherwise take more room than the entries.
   if @bookmarks.size >= @summary.version and not @bookmarks.has(peer) {

@@ -42,6 +42,13 @@ pub type Node {
     @ledger.summary.has(topic, number) == has_heard(@tables, topic, number)
   }
 
+  // It never takes back what it has told them.
+  claim every method {
+    every topic: Topic, number: Int {
+      if (old @ledger).summary.has(topic, number) { @ledger.summary.has(topic, number) }
+    }
+  }
+
   // Only a peer's own summary makes it assume anything more about that peer.
   claim every method except [compare] {
     every peer: Int, topic: Topic, number: Int {
@@ -222,6 +229,8 @@ pub fn Node.decide(edit self, moderator: Str, about: EditId, verdict: Verdict) {
 // Returns the topics in which the peer lacks something, and notes how far it has caught up.
 pub fn Node.compare(edit self, peer: Int, theirs: Summary) -> List<Topic> {
   require @is_up()
+  claim identical(self, Node { ..old self, ledger: @ledger })
+  claim @ledger.is_compared(old @ledger, peer, theirs, result)
 
   @ledger.compare(peer, theirs)
 }

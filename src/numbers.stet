@@ -1,6 +1,6 @@
 // Which numbers of a series a node has heard, when they may arrive in any order.
 
-data Gap { first: Int, last: Int }
+data Gap { first: Int, last: Int } where first <= last
 
 fn Gap.has(self, number: Int) -> Bool { @first <= number <= @last }
 
@@ -69,6 +69,12 @@ pub fn Numbers.missing_from(self, other: Numbers) -> List<Int> {
   first = other.gaps.map(gap => gap.first).min() else other.last + 1
   var missing = List<Int>()
   for number in reverse first..@last + 1 {
+    invariant every done: Int {
+      missing.has(done) == (done >= number and @has(done) and not other.has(done))
+    }
+
+    invariant every at in 1..missing.size { missing[at] < missing[at - 1] }
+
     if @has(number) and not other.has(number) { missing.push(number) }
   }
 

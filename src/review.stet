@@ -1,6 +1,7 @@
 // Finds the trusted edits that relied on distrusted ones, where no approval answers for that. They
 // stay in the data, but a person should look at them. A node that's catching up also says which
 // edits it can't vouch for yet.
+import ./approvals { Decision }
 import ./chains { Links, are_the_links, begins_chain, leads_to }
 import ./dataset { Dataset, has_heard_the_same }
 import ./edits { Edit, EditId, Stamp }
@@ -327,6 +328,10 @@ pub proof fn the_same_edits_are_listed(a: Dataset, b: Dataset, stamp: Stamp) {
   claim is_listed(flags(a), stamp) == is_listed(flags(b), stamp)
 
   prove every id: EditId { a.trust.distrusts(id) == b.trust.distrusts(id) }
+  prove every approval: Frozen<Decision> {
+    a.approvals.stands(approval) == b.approvals.stands(approval)
+  }
+
   prove every about: EditId, bad: EditId {
     a.approvals.answers_for(about, bad) == b.approvals.answers_for(about, bad)
   }

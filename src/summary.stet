@@ -15,8 +15,12 @@ pub type Summary {
   merged_at: Size = 0,
 }
   claim @merged_at <= @version
-  claim every _, line in @older.value { 1 <= line.changed_at <= @merged_at }
-  claim every _, line in @recent.value { 1 <= line.changed_at <= @version }
+  claim every _, line in @older.value { line.is_sound(@merged_at) }
+  claim every _, line in @recent.value { line.is_sound(@version) }
+
+spec fn Line.is_sound(self, version: Size) -> Bool {
+  1 <= @changed_at <= version and every number: Int { number >= 1 or @numbers.has(number) }
+}
 
 pub fn Summary.new() -> Summary {
   claim every topic: Topic, number: Int { result.has(topic, number) == (number < 1) }
@@ -31,11 +35,28 @@ pub fn Summary.numbers(self, topic: Topic) -> Numbers {
   @line(topic)?.numbers else Numbers.up_to(0)
 }
 
-pub spec fn Summary.has(self, topic: Topic, number: Int) -> Bool { @numbers(topic).has(number) }
+pub spec fn Summary.has(self, topic: Topic, number: Int) -> Bool {
+  opaque
+
+  claim number >= 1 or result
+
+  @numbers(topic).has(number)
+}
 
 // It has the entry, in a topic that hasn't changed since that version.
 pub spec fn Summary.had(self, topic: Topic, number: Int, version: Size) -> Bool {
+  opaque
+
+  claim if result { version >= 1 and @has(topic, number) }
+
   @line(topic) is some(line) and line.changed_at <= version and line.numbers.has(number)
+}
+
+// It has no later revision of the notice, if that's what the entry is.
+pub spec fn Summary.can_take(self, entry: Entry) -> Bool {
+  entry is not :notice(_) or every number: Int {
+    if @has(entry.topic(), number) { number <= entry.number() }
+  }
 }
 
 // All that's new is this entry. A notice stands for its earlier revisions too.
@@ -49,7 +70,7 @@ pub spec fn Summary.follows(self, before: Summary, entry: Entry) -> Bool {
 }
 
 pub fn Summary.record(edit self, entry: Entry) {
-  proved require not @has(entry.topic(), entry.number())
+  proved require @can_take(entry)
   claim @follows(old self, entry) and @version == old @version + 1
   claim every topic: Topic, number: Int, version: Size {
     if version < @version and @had(topic, number, version) {
@@ -98,7 +119,7 @@ pub fn Summary.lead_over(self, other: Summary, since: Size) -> Lead {
   claim result.level_through <= @version
   claim every topic: Topic, number: Int {
     if @has(topic, number) and not other.has(topic, number) and not @had(topic, number, since) {
-      number < 1 or (result.topics.has(topic) and not @had(topic, number, result.level_through))
+      result.topics.has(topic) and not @had(topic, number, result.level_through)
     }
   }
 
@@ -108,6 +129,23 @@ pub fn Summary.lead_over(self, other: Summary, since: Size) -> Lead {
   }
 
   ahead.sort_by_int(each => each.added_at)
+  prove every each in ahead { @line(each.topic)?.changed_at == each.changed_at }
+  prove every topic: Topic, number: Int {
+    if @has(topic, number) and not other.has(topic, number) and not @had(topic, number, since) {
+      @line(topic) is some(line)
+        and line.changed_at > since
+        and not other.numbers(topic).includes(line.numbers)
+    }
+  }
+
+  prove every topic: Topic {
+    if @line(topic) is some(line)
+        and line.changed_at > since
+        and not other.numbers(topic).includes(line.numbers) {
+      any each in ahead { each.topic == topic }
+    }
+  }
+
   first_change = ahead.map(each => each.changed_at).min() else @version + 1
   Lead { topics: ahead.map(each => each.topic), level_through: first_change - 1 }
 }
@@ -115,6 +153,13 @@ pub fn Summary.lead_over(self, other: Summary, since: Size) -> Lead {
 data Ahead { topic: read Topic, added_at: Size, changed_at: Size }
 
 fn lines_ahead(lines: Lines, other: Summary, since: Size) -> List<Ahead> {
+  claim every each in result { lines.get(each.topic)?.changed_at == each.changed_at }
+  claim every topic, line in lines {
+    line.changed_at <= since
+      or other.numbers(topic).includes(line.numbers)
+      or any each in result { each.topic == topic }
+  }
+
   var ahead = List<Ahead>()
   for topic, line in lines {
     if line.changed_at > since and not other.numbers(topic).includes(line.numbers) {
