@@ -66,6 +66,8 @@ None.
 - A `#` later in a line doesn't begin a comment. It's part of a name or a value.
 - Nothing crosses the network between two lines, unless time passes. It passes at `wait` and `settle`,
   and when a line needs a node that crashed at random, which is back within 10 ticks.
+- A node writes all that it takes in to its disk at once, so a crash only loses the packets that it
+  hadn't finished with, and those that arrive while it's down.
 - A line that needs a node that the script crashed is a mistake. After any mistake, only the error is
   printed.
 - Faults go on during `settle`, for up to 1,000 ticks. Then they pause until it's done.

@@ -64,6 +64,9 @@ directly or through any others, on an edit that the node lacks. That's so even i
 `waiting for` names those it relied on directly that are lacking, or lead to a lacking one. It stays in
 the data too. If there are no such edits, even the title is left out.
 
+No cell is ever shortened. One that's wider than 120 terminal columns doesn't count toward its column's
+width, so it only pushes along the rest of its own row.
+
 The faults are percentages, which are 20 for `--loss`, 10 for `--repeat` and 2 for `--crash` by
 default. The exit code is 1 for a mistake in the script, 2 for a wrong option or a file that can't be
 read, 3 if the output can't be written, and 141 if it's a pipe that was closed.
@@ -91,18 +94,26 @@ name is one word, and a value is the rest of its line. Every script ends as if w
 | `settle` | Heals, restarts every node, and runs until each has heard everything. |
 | `show NODE` | Prints what that node knows now. |
 
-100,000 edits on five nodes take about 1 s and 250 MB, and a million take 8 s and 2.2 GB, with five
+100,000 edits on five nodes take under 1 s and 330 MB, and a million take 7 s and 3 GB, with five
 fields to a facility. Each edit reads its facility's whole record, so giving one facility 20,000 fields
-takes 7 s and 120 MB, and that grows with the square of their number. A `show` under a notice adds
-about 4 s to that. A notice goes through its contributor's edits, and redoes the facilities that it
-affects. A node saves its tables to its simulated disk with each entry of its journal, so a restart has
-nothing to replay.
+takes 6 s and 110 MB, from one node or from two. The time grows with the square of their number. Under
+a notice, a `show` and the final report add about 13 s between them. A notice goes through its
+contributor's edits, and redoes the facilities that it affects.
+
+A node saves its tables to its simulated disk with each entry of its journal, so a restart has nothing
+to replay. Importing 25,000 values on each of 30 nights, with the faults above, takes 5 s and 1.2 GB,
+and 60 nights take twice that.
+
+A node only compares what has changed since a peer last caught up with it. On five nodes, distrusting
+5,000 spammers with a `settle` after each takes under 1 s and 70 MB, and so do 10,000 edits by 5,000
+volunteers. With a `wait 1` after each, 100,000 of their edits take 5 s. Spreading 3,000 people's edits
+among 300 nodes takes about 20 s and 1.4 GB.
 
 Listing 100,000 repeats of one value takes under 1 s. Each report goes through the node's edits to find
 the repeats, which takes about 10 ms for every 100,000.
 
-Approving 100,000 rows takes about 2 s, and half a million in one chain of a million edits takes 13 s and
-3 GB. A report goes through all that the approved edits were built on, which adds about 7 s for a
+Approving 100,000 rows takes about 2 s, and half a million in one chain of a million edits takes 10 s and
+2.7 GB. A report goes through all that the approved edits were built on, which takes about 14 s for a
 facility with 20,000 fields. If one facility's approvals are each made under different notices, that
 grows with the square of their number, and 5,000 take up to 5 s.
 
@@ -126,8 +137,8 @@ proofs say what belongs in the data and the two lists, and not that each row rea
   approval answers for just what the node distrusted then. It changes no edit, notice or field.
 - An approval stands just when the node holds no later decision of its moderator's about that edit. So
   once a node has heard that it was withdrawn, it stays withdrawn there, whatever arrives late.
-- The journal only grows, and a restart brings back the same edits, notices and decisions. So neither a
-  notice nor a crash erases an edit, and no crash undoes a lift or a `reopen`.
+- The journal only grows. Up or down, a node has just the edits, notices and decisions that its journal
+  says. So neither a notice nor a crash erases an edit, and no crash undoes a lift or a `reopen`.
 - An edit that it holds is listed for review, once, just when it's trusted and has an unanswered chain,
   of which the node holds every edit but perhaps the last. `relied on` has just the second edits of
   those chains. With no notice in force, none is listed.
@@ -146,13 +157,13 @@ proofs say what belongs in the data and the two lists, and not that each row rea
   same nodes at the same points.
 - Nodes that have heard the same edits, notices and decisions show the same data, and list the same
   edits for review. That the rest of what they print is the same is only tested.
-- A node answers a peer with every edit, notice, approval and `reopen` that it holds and the peer lacks,
-  whichever earlier ones either has missed. It makes nothing up.
 
 **For a script,** with any seed, faults, partitions and crashes:
 - Each person writes at only one node, so no two edits share a number. A parsed line that writes,
   moderates, approves or reopens makes just what it says if it's accepted, and no other line makes
   anything.
+- A node's answer to a peer has every edit, notice, approval and `reopen` that it holds and the peer
+  lacks, whichever earlier ones either has missed. It makes nothing up.
 - A node turns an edit or an allowed notice away only if the script crashed it. Checking the line's
   names is only tested.
 - At any `show`, if the node holds a trusted edit with a chain that's unanswered by its notices and
@@ -169,26 +180,29 @@ proofs say what belongs in the data and the two lists, and not that each row rea
   named beside them is only tested.
 
 ## What's only tested
-- That gossip gets through, so that `settle` ends, and that a `wait` spreads what it can.
+- That answers are sent and get through, so that `settle` ends, and that a `wait` spreads what it can.
 - That each line is read rightly and played once, in order. That a person's node is the one that the
   script named, and what `wait`, `partition`, `heal`, `crash`, `restart` and `show` do.
 - The rates and delays of the simulated faults, the options, the messages and the exit codes.
-- The memory that wide records need, and the work that notices, approvals and repeats take.
-- The printed text: that every row is there, their order and layout, the edits' labels, and the tables
-  of notices and approvals.
+- The memory that wide records need, and the work that notices, approvals, repeats, restarts and
+  gossip take.
+- The printed text: that every row is there and every cell is whole, their order and layout, the edits'
+  labels, and the tables of notices and approvals.
 
 Drawn scripts with two moderators compare the whole output, apart from its spacing, with a model's
 (src/script_model.tests). Without faults, the model also predicts what each node has heard. With
 faults it's told that, and works out the rest. Drawn runs with partial deliveries also check the two
-lists that each node prints against every edit that was made (src/gossip.tests).
+lists that each node prints against every edit that was made, and that an answer has nothing that the
+peer already held (src/gossip.tests).
 
 ## What's checked at run time
-An edit is later than all that it records having seen, a notice ends after it begins, and no approval
-answers for its own edit. A node is running when it's asked to do anything, indexes are in range, and
-numbers don't overflow. If one of these fails, the program stops.
+An edit is later than all that it records having seen, a notice ends after it begins, revisions and
+decisions count from 1, and no approval answers for its own edit. A node is running when it's asked to
+do anything, indexes are in range, and numbers don't overflow. If one of these fails, the program stops.
 
 ## The code
 The rules that a node follows are in src/: edits, spans, trust, coverage, approvals, moderation,
-dataset, credit, chains, review, replica, node and gossip. None of them does any input or output. network
-and cluster are the simulation, and script, session, report and main are the command. history, lifting,
-reliance and repeats are only for proofs. NOTES.md has the choices that the spec left open.
+dataset, credit, chains, review, replica, entries, numbers, summary, ledger, node and gossip. None of
+them does any input or output. network and cluster are the simulation, and script, session, report,
+layout and main are the command. history, lifting, reliance and repeats are only for proofs. NOTES.md
+has the choices that the spec left open.

@@ -76,6 +76,7 @@ pub fn answer(edit node: Node, peer: Int, theirs: Summary) -> List<Batch> {
   batches
 }
 
+// The order decides which faults a seed gives to which batches.
 table turn_of(topic: Topic) -> Int {
   :notice(_, _) => 0
   :edits(_)     => 1
