@@ -422,7 +422,7 @@ fn Cluster.deliver(edit self, packet: Packet<Message>, is_crashing: Bool, faults
 
 fn Cluster.answer(edit self, at: Int, asker: Int, theirs: Summary) -> List<Batch> {
   proved require is_true_of(theirs, @hosts, asker)
-  claim 0 <= at < @hosts.size and 0 <= asker < @hosts.size by { prove theirs.has(:edits(""), 0) }
+  claim 0 <= at < @hosts.size and 0 <= asker < @hosts.size
   claim identical(@network, old @network) and has_the_same_stopped(old @hosts, @hosts)
   claim every batch in result {
     every entry in batch { @history.accounts_for(entry) }

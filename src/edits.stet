@@ -56,8 +56,6 @@ pub fn Basis.of(shown: [Frozen<Edit>], earlier: Basis) -> Basis {
   starts = Map.of(earlier.parts, part => (part[0].time, part))
   var basis = Basis {}, done = 0
   while done < shown.size {
-    invariant 0 <= done <= shown.size
-
     // Shared or not, the parts hold the stamps of just the edits that are done.
     invariant every seen: Stamp {
       basis.has(seen) == any i in 0..done { shown[i].stamp == seen }

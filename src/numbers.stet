@@ -73,8 +73,6 @@ pub fn Numbers.missing_from(self, other: Numbers) -> List<Int> {
       missing.has(done) == (done >= number and @has(done) and not other.has(done))
     }
 
-    invariant every at in 1..missing.size { missing[at] < missing[at - 1] }
-
     if @has(number) and not other.has(number) { missing.push(number) }
   }
 

@@ -130,13 +130,6 @@ pub fn Summary.lead_over(self, other: Summary, since: Size) -> Lead {
 
   ahead.sort_by_int(each => each.added_at)
   prove every each in ahead { @line(each.topic)?.changed_at == each.changed_at }
-  prove every topic: Topic, number: Int {
-    if @has(topic, number) and not other.has(topic, number) and not @had(topic, number, since) {
-      @line(topic) is some(line)
-        and line.changed_at > since
-        and not other.numbers(topic).includes(line.numbers)
-    }
-  }
 
   prove every topic: Topic {
     if @line(topic) is some(line)
