@@ -1,4 +1,5 @@
-// These tests run the real main on a simulated machine.
+// These tests run the real main on a simulated machine, to try its options, input and exit
+// codes. Those in end_to_end/ use the helpers here to try the rules, one subject to a file.
 import server/scenarios { CommandResult, run_command, start_command }
 
 const example: [u8] = embed "../examples/bad-import.txt"
@@ -24,6 +25,17 @@ pub fn expect_mistake(input: Str, message: Str) {
   })
 }
 
+const cut_off = """
+  == taichung ==
+  Data:
+    facility      field    edit        value
+    daan-library  hours    importer#3  00:00-00:00
+    tainan-park   toilets  importer#4  400
+  Notices in force: none
+  Edits to review: none
+
+  """
+
 const cleaned = """
   == Every node, once settled ==
   Data:
@@ -38,17 +50,6 @@ const cleaned = """
   Edits to review:
     edit   relied on   status   facility     field  value
     hao#1  importer#4  current  tainan-park  note   bring your own paper for all 400
-
-  """
-
-const cut_off = """
-  == taichung ==
-  Data:
-    facility      field    edit        value
-    daan-library  hours    importer#3  00:00-00:00
-    tainan-park   toilets  importer#4  400
-  Notices in force: none
-  Edits to review: none
 
   """
 
@@ -108,341 +109,4 @@ test "a reader that goes away ends the tool with 141" with scenarios {
     process.close_output()
     expect process.wait_for_exit(1m) == 141
   })
-}
-
-test "a node passes on a reopen, though it missed the decision before it" with scenarios {
-  input = """
-    nodes a b c
-    contributor bot at a
-    contributor ann at a
-    moderator lin at a
-    set bot park toilets 400
-    set ann park note paper for 400
-    distrust lin bot after 0
-    settle
-    partition c
-    approve lin ann#1
-    wait 50
-    approve lin ann#1
-    reopen lin ann#1
-    wait 30
-    partition a
-    wait 1000
-    show b
-    show c
-
-    """
-  expect_output(input, options: "--seed 653", """
-    == b ==
-    Data:
-      facility  field  edit   value
-      park      note   ann#1  paper for 400
-    Notices in force:
-      contributor  distrusted after  moderator
-      bot          0                 lin
-    Edits to review:
-      edit   relied on  status   facility  field  value
-      ann#1  bot#1      current  park      note   paper for 400
-
-    == c ==
-    Data:
-      facility  field  edit   value
-      park      note   ann#1  paper for 400
-    Notices in force:
-      contributor  distrusted after  moderator
-      bot          0                 lin
-    Edits to review:
-      edit   relied on  status   facility  field  value
-      ann#1  bot#1      current  park      note   paper for 400
-
-    == Every node, once settled ==
-    Data:
-      facility  field  edit   value
-      park      note   ann#1  paper for 400
-    Notices in force:
-      contributor  distrusted after  moderator
-      bot          0                 lin
-    Edits to review:
-      edit   relied on  status   facility  field  value
-      ann#1  bot#1      current  park      note   paper for 400
-
-    """)
-}
-
-test "a node passes on a fresh approval, though it missed the decision before it" with scenarios {
-  input = """
-    nodes a b c
-    contributor bot at a
-    contributor ann at a
-    moderator lin at a
-    set bot park toilets 400
-    set ann park note paper for 400
-    distrust lin bot after 0
-    approve lin ann#1
-    settle
-    partition c
-    reopen lin ann#1
-    wait 50
-    approve lin ann#1
-    approve lin ann#1
-    wait 30
-    partition a
-    wait 1000
-    show b
-    show c
-
-    """
-  expect_output(input, options: "--seed 3381", """
-    == b ==
-    Data:
-      facility  field  edit   value
-      park      note   ann#1  paper for 400
-    Notices in force:
-      contributor  distrusted after  moderator
-      bot          0                 lin
-    Edits to review: none
-    Approvals:
-      edit   moderator
-      ann#1  lin
-
-    == c ==
-    Data:
-      facility  field  edit   value
-      park      note   ann#1  paper for 400
-    Notices in force:
-      contributor  distrusted after  moderator
-      bot          0                 lin
-    Edits to review: none
-    Approvals:
-      edit   moderator
-      ann#1  lin
-
-    == Every node, once settled ==
-    Data:
-      facility  field  edit   value
-      park      note   ann#1  paper for 400
-    Notices in force:
-      contributor  distrusted after  moderator
-      bot          0                 lin
-    Edits to review: none
-    Approvals:
-      edit   moderator
-      ann#1  lin
-
-    """)
-}
-
-test "nightly imports and a notice survive crashes" with scenarios {
-  input = """
-    nodes a b c d e
-    contributor bot at a
-    contributor ann at b
-    contributor mei at c
-    moderator lin at d
-    set bot park toilets 4
-    set bot pool hours 9-5
-    set ann park note night 1
-    settle
-    set bot park toilets 4
-    set bot pool hours 9-5
-    set ann park note night 2
-    settle
-    set bot park toilets 400
-    set bot pool hours 9-5
-    set ann park note night 3
-    settle
-    set mei park phone 555
-    distrust lin bot after 4
-    settle
-    crash d
-    crash b
-    restart d
-    restart b
-    show d
-    show b
-
-    """
-  expect_output(input, options: "--seed 7 --loss 60 --repeat 30 --crash 10", """
-    == d ==
-    Data:
-      facility  field    edit   value
-      park      note     ann#3  night 3
-      park      phone    mei#1  555
-      park      toilets  bot#1  4
-      pool      hours    bot#2  9-5
-    Notices in force:
-      contributor  distrusted after  moderator
-      bot          4                 lin
-    Edits to review:
-      edit   relied on  status   facility  field  value
-      mei#1  bot#5      current  park      phone  555
-
-    == b ==
-    Data:
-      facility  field    edit   value
-      park      note     ann#3  night 3
-      park      phone    mei#1  555
-      park      toilets  bot#1  4
-      pool      hours    bot#2  9-5
-    Notices in force:
-      contributor  distrusted after  moderator
-      bot          4                 lin
-    Edits to review:
-      edit   relied on  status   facility  field  value
-      mei#1  bot#5      current  park      phone  555
-
-    == Every node, once settled ==
-    Data:
-      facility  field    edit   value
-      park      note     ann#3  night 3
-      park      phone    mei#1  555
-      park      toilets  bot#1  4
-      pool      hours    bot#2  9-5
-    Notices in force:
-      contributor  distrusted after  moderator
-      bot          4                 lin
-    Edits to review:
-      edit   relied on  status   facility  field  value
-      mei#1  bot#5      current  park      phone  555
-
-    """)
-}
-
-test "spammers are distrusted one at a time, and a late node hears it all" with scenarios {
-  input = """
-    nodes a b c d e
-    moderator lin at b
-    contributor s0 at a
-    set s0 f0 hours spam
-    distrust lin s0 after 0
-    settle
-    contributor s1 at b
-    set s1 f1 hours spam
-    distrust lin s1 after 0
-    settle
-    contributor s2 at c
-    set s2 f2 hours spam
-    distrust lin s2 after 0
-    settle
-    contributor s3 at d
-    set s3 f3 hours spam
-    distrust lin s3 after 0
-    settle
-    lift lin s1
-    set s0 f1 note more spam
-    settle
-    nodes f
-    settle
-    show f
-
-    """
-  expect_output(input, options: "--crash 0", """
-    == f ==
-    Data:
-      facility  field  edit  value
-      f1        hours  s1#1  spam
-    Notices in force:
-      contributor  distrusted after  moderator
-      s0           0                 lin
-      s2           0                 lin
-      s3           0                 lin
-    Edits to review: none
-
-    == Every node, once settled ==
-    Data:
-      facility  field  edit  value
-      f1        hours  s1#1  spam
-    Notices in force:
-      contributor  distrusted after  moderator
-      s0           0                 lin
-      s2           0                 lin
-      s3           0                 lin
-    Edits to review: none
-
-    """)
-}
-
-test "a wide list of edits that were relied on doesn't widen the other rows" with scenarios {
-  input = """
-    nodes a
-    contributor importer at a
-    contributor ann at a
-    moderator lin at a
-    set importer park toilets 400
-    set ann park note paper
-    set importer hours f1 9-5
-    set importer hours f2 9-5
-    set importer hours f3 9-5
-    set importer hours f4 9-5
-    set importer hours f5 9-5
-    set importer hours f6 9-5
-    set importer hours f7 9-5
-    set importer hours f8 9-5
-    set importer hours f9 9-5
-    set importer hours f10 9-5
-    set importer hours f11 9-5
-    set importer hours f12 9-5
-    set ann hours f1 9-6
-    distrust lin importer after 0
-
-    """
-  expect_output(input, options: "", """
-    == Every node, once settled ==
-    Data:
-      facility  field  edit   value
-      hours     f1     ann#2  9-6
-      park      note   ann#1  paper
-    Notices in force:
-      contributor  distrusted after  moderator
-      importer     0                 lin
-    Edits to review:
-      edit   relied on   status   facility  field  value
-      ann#1  importer#1  current  park      note   paper
-      ann#2  importer#2 importer#3 importer#4 importer#5 importer#6 importer#7 importer#8 importer#9 importer#10 importer#11 importer#12 importer#13  current  hours     f1     9-6
-
-    """)
-}
-
-test "a cell of 120 columns sets its column's width, and one of 121 doesn't" with scenarios {
-  input = """
-    nodes a
-    contributor mei at a
-    set mei park hours 9-5
-    set mei xxxxxxxxxxxxxxxxxxxxxxxxxxxxxxxxxxxxxxxxxxxxxxxxxxxxxxxxxxxxxxxxxxxxxxxxxxxxxxxxxxxxxxxxxxxxxxxxxxxxxxxxxxxxxxxxxxxxxxxx hours 8-4
-    set mei yyyyyyyyyyyyyyyyyyyyyyyyyyyyyyyyyyyyyyyyyyyyyyyyyyyyyyyyyyyyyyyyyyyyyyyyyyyyyyyyyyyyyyyyyyyyyyyyyyyyyyyyyyyyyyyyyyyyyyyyy hours 7-3
-
-    """
-  expect_output(input, options: "", """
-    == Every node, once settled ==
-    Data:
-      facility                                                                                                                  field  edit   value
-      park                                                                                                                      hours  mei#1  9-5
-      xxxxxxxxxxxxxxxxxxxxxxxxxxxxxxxxxxxxxxxxxxxxxxxxxxxxxxxxxxxxxxxxxxxxxxxxxxxxxxxxxxxxxxxxxxxxxxxxxxxxxxxxxxxxxxxxxxxxxxxx  hours  mei#2  8-4
-      yyyyyyyyyyyyyyyyyyyyyyyyyyyyyyyyyyyyyyyyyyyyyyyyyyyyyyyyyyyyyyyyyyyyyyyyyyyyyyyyyyyyyyyyyyyyyyyyyyyyyyyyyyyyyyyyyyyyyyyyy  hours  mei#3  7-3
-    Notices in force: none
-    Edits to review: none
-
-    """)
-}
-
-test "a Chinese character counts as two columns toward a wide cell" with scenarios {
-  input = """
-    nodes a
-    contributor mei at a
-    set mei 公園 hours 9-5
-    set mei 館館館館館館館館館館館館館館館館館館館館館館館館館館館館館館館館館館館館館館館館館館館館館館館館館館館館館館館館館館館館館 note open
-    set mei 公園 zzzzzzzzzzzzzzzzzzzzzzzzzzzzzzzzzzzzzzzzzzzzzzzzzzzzzzzzzzzzzzzzzzzzzzzzzzzzzzzzzzzzzzzzzzzzzzzzzzzzzzzzzzzzzzzzzzzzzzzzzzzzzzzzzz yes
-
-    """
-  expect_output(input, options: "", """
-    == Every node, once settled ==
-    Data:
-      facility  field  edit   value
-      公園      hours  mei#1  9-5
-      公園      zzzzzzzzzzzzzzzzzzzzzzzzzzzzzzzzzzzzzzzzzzzzzzzzzzzzzzzzzzzzzzzzzzzzzzzzzzzzzzzzzzzzzzzzzzzzzzzzzzzzzzzzzzzzzzzzzzzzzzzzzzzzzzzzzz  mei#3  yes
-      館館館館館館館館館館館館館館館館館館館館館館館館館館館館館館館館館館館館館館館館館館館館館館館館館館館館館館館館館館館館館  note   mei#2  open
-    Notices in force: none
-    Edits to review: none
-
-    """)
 }
