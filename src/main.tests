@@ -62,6 +62,39 @@ test "the example is cleaned in the same way under any faults" with scenarios {
   })
 }
 
+test "the example's rollback can be finished, which leaves nothing to review" with scenarios {
+  ending = """
+    settle
+    narrow lin importer after 2 through 5
+    approve lin hao#1
+    settle
+    set importer tainan-park toilets 6
+
+    """
+  finished = """
+    == Every node, once settled ==
+    Data:
+      facility      field    edit        value
+      daan-library  address  importer#1  臺北市大安區辛亥路三段223號
+      daan-library  hours    mei#1       08:30-21:00
+      tainan-park   note     hao#1       bring your own paper for all 400
+      tainan-park   toilets  importer#6  6
+    Notices in force:
+      contributor  distrusted after  moderator
+      importer     2 through 5       lin
+    Edits to review: none
+    Approvals:
+      edit   moderator
+      hao#1  lin
+
+    """
+  with_tool(() => {
+    scenarios.write_file("finish.txt", concat([example, ending]))
+    result = run_command("finish.txt")
+    expect result.exit_code == 0 and result.stdout == "{cut_off}\n{finished}"
+  })
+}
+
 test "a seed repeats its faults, and another seed has others" with scenarios {
   with_tool(() => {
     first = run_command("example --seed 5")
@@ -88,6 +121,21 @@ test "a script saved on Windows can come on standard input" with scenarios {
   })
 }
 
+test "a comment may follow a byte order mark, and a full-width space ends a name" with scenarios {
+  input = "\u{feff}# saved on Windows\r\nnodes a\r\n\r\ncontributor mei at a\r\n"
+    + "set mei library address 223 Xinhai Road #2\r\nset mei 大安\u{3000}圖書館 hours 9-5\r\n"
+  expect_output(input, options: "-", """
+    == Every node, once settled ==
+    Data:
+      facility  field    edit   value
+      library   address  mei#1  223 Xinhai Road #2
+      大安      圖書館   mei#2  hours 9-5
+    Notices in force: none
+    Edits to review: none
+
+    """)
+}
+
 test "each way to fail has its message and exit code" with scenarios {
   with_tool(() => {
     expect run_command("", input: "nodes a\nshow a\nshow b")
@@ -100,6 +148,26 @@ test "each way to fail has its message and exit code" with scenarios {
     expect run_command("x")
       == CommandResult { exit_code: 2, stderr: "rollback: \"x\": no such file or folder\n" }
     expect run_command("example --loss 101").exit_code == 2
+  })
+}
+
+test "a mistake hides what was shown before it" with scenarios {
+  input = """
+    nodes a b
+    contributor mei at a
+    set mei park hours 9-5
+    show a
+    crash a
+    set mei park hours 9-6
+
+    """
+  expect_mistake(input, "line 6: that needs a node which has crashed, so restart it first")
+}
+
+test "an option that's out of range is named in the message" with scenarios {
+  with_tool(() => {
+    result = run_command("--loss 101", input: "nodes a\n")
+    expect result.exit_code == 2 and result.stdout == "" and result.stderr.contains("loss")
   })
 }
 

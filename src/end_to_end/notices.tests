@@ -49,3 +49,44 @@ test "narrow can't take away a notice's end" with scenarios {
     "line 8: narrow has to leave out some of the notice's numbers, and add none",
   )
 }
+
+test "notices cover edits that are made later, and lifting one leaves the other in force"
+    with scenarios {
+  input = """
+    nodes a b
+    contributor bot at a
+    contributor wu at a
+    moderator wu at b
+    moderator lin at a
+    distrust wu bot after 2
+    distrust lin bot after 0
+    settle
+    set bot park toilets 4
+    set bot park toilets 5
+    set bot park toilets 400
+    set wu pool hours 6-22
+    clear wu pool hours
+    show a
+    lift lin bot
+
+    """
+  expect_output(input, options: "", """
+    == a ==
+    Data: none
+    Notices in force:
+      contributor  distrusted after  moderator
+      bot          0                 lin
+      bot          2                 wu
+    Edits to review: none
+
+    == Every node, once settled ==
+    Data:
+      facility  field    edit   value
+      park      toilets  bot#2  5
+    Notices in force:
+      contributor  distrusted after  moderator
+      bot          2                 wu
+    Edits to review: none
+
+    """)
+}

@@ -86,3 +86,26 @@ test "a wide list of edits that were relied on doesn't widen the other rows" wit
 
     """)
 }
+
+test "a tab is replaced, and a direction mark is left out though it makes a new value"
+    with scenarios {
+  input = """
+    nodes a
+    contributor mei at a
+    contributor bot at a
+    set mei park hours 9-5
+    set bot park hours \u{200e}9-5
+    set mei park note a\tb
+
+    """
+  expect_output(input, options: "", """
+    == Every node, once settled ==
+    Data:
+      facility  field  edit   value
+      park      hours  bot#1  9-5
+      park      note   mei#2  a\u{fffd}b
+    Notices in force: none
+    Edits to review: none
+
+    """)
+}

@@ -208,3 +208,49 @@ test "a clear repeats a clear, but the word that's printed for one doesn't" with
 
     """)
 }
+
+test "work that followed a distrusted edit is listed, even if one of the two is a repeat"
+    with scenarios {
+  input = """
+    nodes a
+    contributor mei at a
+    contributor bot at a
+    contributor ann at a
+    moderator lin at a
+    set mei library hours 9-5
+    set bot library hours 0-0
+    set ann library hours 9-5
+    set mei pool hours 6-22
+    set bot pool hours 6-22
+    set ann pool note caps needed
+    distrust lin bot after 0
+    show a
+    lift lin bot
+
+    """
+  expect_output(input, options: "", """
+    == a ==
+    Data:
+      facility  field  edit   value
+      library   hours  mei#1  9-5
+      pool      hours  mei#2  6-22
+      pool      note   ann#2  caps needed
+    Notices in force:
+      contributor  distrusted after  moderator
+      bot          0                 lin
+    Edits to review:
+      edit   relied on  status   facility  field  value
+      ann#1  bot#1      current  library   hours  9-5
+      ann#2  bot#2      current  pool      note   caps needed
+
+    == Every node, once settled ==
+    Data:
+      facility  field  edit   value
+      library   hours  ann#1  9-5
+      pool      hours  mei#2  6-22
+      pool      note   ann#2  caps needed
+    Notices in force: none
+    Edits to review: none
+
+    """)
+}

@@ -2,6 +2,69 @@
 import server/scenarios
 import ../main { expect_output }
 
+test "a notice reaches a node that was cut off once time passes after the heal" with scenarios {
+  input = """
+    nodes a b
+    contributor bot at b
+    moderator lin at a
+    set bot park toilets 4
+    settle
+    partition b
+    distrust lin bot after 1
+    set bot park toilets 400
+    wait 400
+    heal
+    show b
+    wait 400
+    show b
+    show a
+    lift lin bot
+    show a
+
+    """
+  expect_output(input, options: "--crash 0", """
+    == b ==
+    Data:
+      facility  field    edit   value
+      park      toilets  bot#2  400
+    Notices in force: none
+    Edits to review: none
+
+    == b ==
+    Data:
+      facility  field    edit   value
+      park      toilets  bot#1  4
+    Notices in force:
+      contributor  distrusted after  moderator
+      bot          1                 lin
+    Edits to review: none
+
+    == a ==
+    Data:
+      facility  field    edit   value
+      park      toilets  bot#1  4
+    Notices in force:
+      contributor  distrusted after  moderator
+      bot          1                 lin
+    Edits to review: none
+
+    == a ==
+    Data:
+      facility  field    edit   value
+      park      toilets  bot#2  400
+    Notices in force: none
+    Edits to review: none
+
+    == Every node, once settled ==
+    Data:
+      facility  field    edit   value
+      park      toilets  bot#2  400
+    Notices in force: none
+    Edits to review: none
+
+    """)
+}
+
 test "nightly imports and a notice survive crashes" with scenarios {
   input = """
     nodes a b c d e
