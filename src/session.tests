@@ -1,5 +1,4 @@
 import random
-import tasks
 import ./approvals { DecisionId }
 import ./edits { EditId }
 import ./network { no_faults }
@@ -14,7 +13,7 @@ const cast = """
 
   """
 
-fn output_of(lines: Str, seed: Int = 1, faults: Faults = no_faults) -> Text {
+pub fn output_of(lines: Str, seed: Int = 1, faults: Faults = no_faults) -> Text {
   play("{cast}{lines}", seed, faults).output
 }
 
@@ -51,7 +50,7 @@ test "a line that can't be followed is reported with its number" {
   expect play("", 1, no_faults) fails :no_nodes
 }
 
-fn data_rows(output: Str) -> List<Text> {
+pub fn data_rows(output: Str) -> List<Text> {
   rows = output.cut_text("Notices in force").0.lines().filter(line => line.contains("#"))
   rows.map(row => row.words().list().join(" "))
 }
@@ -329,222 +328,4 @@ test "a tangle of repeats, clears and notices in one field prints what the model
   faults = Faults { loss: 30, repeat: 10, crash: 2 }
   model = rehearsed(steps, seed, faults)
   expect printed(model, seed, faults) == model.output()
-}
-
-// Plays the lines, and stops the test if they need more than 12 KB each.
-fn output_in_proportion(lines: [Text], faults: Faults = no_faults) -> Text {
-  limits = tasks.Limits { memory: lines.size * 12_000 }
-  tasks.isolated(limits: limits, () => output_of(lines.join("\n"), faults: faults))
-}
-
-test "an import that mixed up facilities and fields can be rolled back in little memory" {
-  lines = List.filled_by(2000, i => "set bot hours library-{i} 9") + ["distrust lin bot after 0"]
-  expect output_in_proportion(lines).contains("Data: none")
-}
-
-test "however edits are spread over facilities, fields and authors, they fit in little memory" {
-  set_time_limit(120s)
-  (facilities, fields) = each((1, 1), (1, 600), (1, 1200), (2, 600), (1200, 1))
-  authors = each(1, 1200)
-  var lines = List.filled_by(authors, i => "contributor c{i} at north")
-  for i in 0..1200 {
-    if i == 900 {
-      lines.append(["distrust lin c0 after 900", "crash north", "settle"])
-    }
-
-    lines.push("set c{i % authors} p{i % facilities} f{i / facilities % fields} v{i}")
-  }
-
-  expect data_rows(output_in_proportion(lines + ["lift lin c0"])).size == facilities * fields
-}
-
-test "a mixed-up import that goes on under a notice, beside other work, fits in little memory" {
-  lines = List.filled_by(1000, i => "set {["bot", "ann"][i % 2]} hours library-{i} 9")
-    + ["distrust lin bot after 500", "settle"]
-    + List.filled_by(1000, i => "set bot hours park-{i} 9")
-  expect data_rows(output_in_proportion(lines)).size == 1000
-}
-
-// Plays the lines, and stops the test if they need more than 30 us each. A test counts steps for
-// this, so the machine's speed doesn't matter.
-fn output_in_time(lines: [Text], faults: Faults = no_faults) -> Text {
-  limits = tasks.Limits { cpu: :total(30us * lines.size) }
-  tasks.isolated(limits: limits, () => output_of(lines.join("\n"), faults: faults))
-}
-
-test "a wave of spammers can be rolled back quickly, beside a large list" {
-  var lines = List.filled_by(2000, i => "set ann p{i} hours 9") + ["settle"]
-  for i in 0..400 {
-    lines.append([
-      "contributor c{i} at south",
-      "set c{i} p{i} hours spam",
-      "distrust lin c{i} after 0",
-    ])
-  }
-
-  expect data_rows(output_in_time(lines)).count(row => row.ends_with(" 9")) == 2000
-}
-
-test "no kind of notice is slowed by the facilities that it leaves as they were" {
-  (there, back) = each<(Text, Text)>(
-    ("distrust lin bot after 2999", "narrow lin bot after 3000"),
-    ("distrust lin bot after 3000", "distrust lin bot after 3000"),
-    ("distrust lin ann after 0", "lift lin ann"),
-    ("distrust lin bo after 0", "lift lin bo"),
-  )
-  var lines = List.filled_by(3000, i => "set bot p{i} hours 9")
-  lines.append(["set ann p0 phone 1", "distrust lin bot after 3000", "settle"])
-  for _ in 0..400 { lines.append([there, back]) }
-  expect data_rows(output_in_time(lines)).size == 3001
-}
-
-test "thousands of rows can be worked off quickly, even if they're all in one long chain" {
-  facilities = each(1, 3000)
-  var lines: List<Text> = ["contributor importer at south"]
-  for i in 0..3000 {
-    lines.append(["set importer p{i % facilities} hours 0", "set bo p{i % facilities} phone {i}"])
-  }
-
-  lines.append(["distrust lin importer after 0", "settle"])
-  for number in 1..3000 { lines.append(["approve lin bo#{number}", "wait 1"]) }
-  listed = output_in_time(lines).lines().filter(line => line.contains(" importer#"))
-  expect listed.size == 1 and listed[0].starts_with("  bo#3000  importer#3000  current")
-}
-
-test "a wave of spammers can be distrusted and worked off one at a time, in little memory" {
-  var lines = List<Text>()
-  for i in 1..=3000 {
-    lines.append([
-      "contributor c{i} at south\nset c{i} p{i} hours spam\nset bo p{i} phone 1",
-      "distrust lin c{i} after 0\napprove lin bo#{i}",
-    ])
-  }
-
-  expect output_in_proportion(lines).contains("Edits to review: none\nApprovals:")
-}
-
-test "thousands of repeats are listed quickly, even if as many changes arrive late between them" {
-  late_changes = each(0, 3000)
-  var lines: List<Text> = ["set bot park toilets 400", "settle"]
-  for i in 0..6000 {
-    lines.push("set bo park hours 9-5")
-    if i < late_changes { lines.push("set ann park hours 9-6") }
-  }
-
-  output = output_in_time(lines + ["distrust lin bot after 0"])
-  expect data_rows(output) == ["park hours bo#{late_changes + 1} 9-5"]
-  expect output.count(" current ") == 6000 - late_changes
-}
-
-test "nightly imports stay quick while nodes crash" {
-  var lines = List<Text>()
-  for night in 0..60 {
-    lines.append(List.filled_by(200, i => "set bot p{i} hours 9"))
-    lines.append(["set ann p0 note {night}", "set bo p1 note {night}", "settle"])
-  }
-
-  output = output_in_time(lines, Faults { loss: 60, repeat: 30, crash: 10 })
-  expect data_rows(output).size == 202 and output.contains(" ann#60 ")
-}
-
-test "no outage is slowed by what a node already holds, whatever that is" {
-  held = each(
-    "set bo p@ hours 9",
-    "set bo park hours @",
-    "distrust lin bot after 0 through @",
-    "approve lin bo#1",
-  )
-  (outage, crash) = each<(Text, network.Percent)>(
-    ("crash south\nrestart south", 0),
-    ("crash south\nsettle", 0),
-    ("wait 1", 50),
-  )
-  var lines: List<Text> = ["set bo pool hours 9", "distrust lin ann after 0"]
-  lines.append(List.filled_by(4000, i => held.replace("@", "{i + 1}")))
-  for i in 1..=200 { lines.append([outage, "set bo pool hours {i}"]) }
-  expect data_rows(output_in_time(lines, Faults { ..no_faults, crash })).last() is some(row)
-    and row.starts_with("pool hours bo#")
-    and row.ends_with(" 200")
-}
-
-// Plays the lines, and stops the test if they need more than 30 us each, and 60 us for each tick.
-fn output_in_step(lines: [Text], ticks: Int, faults: Faults = no_faults) -> Text {
-  limits = tasks.Limits { cpu: :total(30us * lines.size + 60us * ticks) }
-  tasks.isolated(limits: limits, () => output_of(lines.join("\n"), faults: faults))
-}
-
-test "spammers can be distrusted quickly one at a time, with a settle after each" {
-  var lines = List<Text>()
-  for i in 0..1000 {
-    lines.append([
-      "contributor c{i} at {["north", "south", "east"][i % 3]}",
-      "set c{i} p{i} hours spam",
-      "distrust lin c{i} after 0",
-      "settle",
-    ])
-  }
-
-  output = output_in_step(lines, ticks: 8000)
-  expect output.contains("Data: none") and output.count(" lin\n") == 1000
-}
-
-test "no tick is slowed by the people, notices or approvals that the nodes already agree on" {
-  set_time_limit(120s)
-  crowd = each(
-    "contributor c@ at east\nset c@ p@ hours 9",
-    "contributor c@ at east\ndistrust lin c@ after 0",
-    "moderator m@ at north\napprove m@ bo#1",
-  )
-  (work, ticks, faults) = each<(Text, Int, Faults)>(
-    ("wait 1", 1, no_faults),
-    ("set ann pool hours 8\nwait 1", 1, no_faults),
-    ("set ann pool hours 8\nsettle", 8, no_faults),
-    ("set ann pool hours 8\nwait 1", 2, Faults { loss: 20, repeat: 30, crash: 10 }),
-    ("partition east\nset ann pool hours 8\nwait 1", 1, no_faults),
-  )
-  lines = ["set bo pool hours 9", "distrust lin bot after 0", "settle"].map(line => "{line}")
-    + List.filled_by(2000, i => crowd.replace("@", "{i}"))
-    + ["settle"]
-    + List.filled(2000 / ticks, work)
-  expect output_in_step(lines, 2000, faults).contains(" pool ")
-}
-
-test "hundreds of nodes with little to share can gossip for long in little memory" {
-  lines = List.filled_by(300, i => "nodes n{i}") + ["set ann pool hours 9", "wait 300"]
-  expect data_rows(output_in_proportion(lines)) == ["pool hours ann#1 9"]
-}
-
-test "two nodes can add fields to one facility in turn, in little memory" {
-  lines = List.filled_by(2400, i => "set {["bot", "ann"][i % 2]} hours f{i} 9\nwait {i % 2}")
-  expect data_rows(output_in_proportion(lines)).size == 2400
-}
-
-test "wide records fit in little memory, whoever writes to them from wherever" {
-  set_time_limit(120s)
-  (authors, facilities, fields) = each((3, 1, 2400), (2400, 1, 2400), (3, 2, 1200), (3, 1, 1200))
-  faults = each(no_faults, Faults { loss: 30, repeat: 10, crash: 10 })
-  var rng = random.new(1), lines = List<Text>()
-  for i in 0..2400 {
-    author = "c{if authors == 3 { rng.below(3) } else { i }}"
-    lines.push("set {author} p{i % facilities} f{i / facilities % fields} 9\nwait {rng.below(2)}")
-  }
-
-  people = List.filled_by(authors, i => "contributor c{i} at {["north", "south", "east"][i % 3]}")
-  lines.insert(0, people.join("\n"))
-  expect data_rows(output_in_proportion(lines, faults)).size == facilities * fields
-}
-
-test "a wide record fits in little memory while notices take fields out of it and put them back" {
-  set_time_limit(120s)
-  var lines = List.filled_by(1200, i => "set bot hours f{i} 9")
-  for i in 1..=400 {
-    lines.push("distrust lin bot after 0 through {i}\nset bo hours out{i} 9")
-  }
-
-  for i in 1..400 {
-    lines.push("narrow lin bot after {i} through 400\nset bo hours in{i} 9")
-  }
-
-  lines.insert(1200, "settle")
-  expect data_rows(output_in_proportion(lines + ["lift lin bot"])).size == 1999
 }
