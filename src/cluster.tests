@@ -1,3 +1,4 @@
+import ./samples { hours_proposal }
 import ./spans { Span }
 
 const stormy = Faults { loss: 40, repeat: 30, crash: 10 }
@@ -8,10 +9,6 @@ fn three_nodes(seed: Int, faults: Faults) -> Cluster {
   cluster
 }
 
-fn hours(text: Str) -> Proposal {
-  Proposal { facility: "library", field: "hours", new_value: text }
-}
-
 fn Cluster.hours_at_each_node(edit self) -> List<Text> {
   var shown = List<Text>()
   for at in 0..@hosts.size { shown.push(@look_at(at).value("library", "hours") else "-") }
@@ -20,12 +17,12 @@ fn Cluster.hours_at_each_node(edit self) -> List<Text> {
 
 test "a notice and a bad edit cross a partition in opposite directions" {
   var cluster = three_nodes(each(0..20), stormy)
-  cluster.write(0, "ann", hours("9-21"))
+  cluster.write(0, "ann", hours_proposal("9-21"))
   cluster.settle()
 
   cluster.partition([2])
   cluster.moderate(2, "lin", "bot", :distrust(Span(0)))
-  cluster.write(1, "bot", hours("never"))
+  cluster.write(1, "bot", hours_proposal("never"))
   cluster.wait(300)
   expect cluster.hours_at_each_node() == ["never", "never", "9-21"]
   expect cluster.crashes > 0 and cluster.network.lost > 0 and cluster.network.repeated > 0
@@ -39,10 +36,10 @@ test "a notice and a bad edit cross a partition in opposite directions" {
 
 test "a crashed node takes no edits, and keeps the one that only it had" {
   var cluster = three_nodes(1, stormy)
-  cluster.write(0, "ann", hours("9-21"))
+  cluster.write(0, "ann", hours_proposal("9-21"))
   cluster.crash(0)
   cluster.wait(50)
-  expect cluster.write(0, "ann", hours("9-22")) fails NodeIsDown {}
+  expect cluster.write(0, "ann", hours_proposal("9-22")) fails NodeIsDown {}
   expect cluster.look_at(1).edits.is_empty()
 
   cluster.settle()
@@ -53,14 +50,14 @@ test "settling ends at the extremes of every fault" {
   faults = Faults { loss: each(0, 100), repeat: each(0, 100), crash: each(0, 100) }
   var cluster = three_nodes(1, faults)
   cluster.wait(3)
-  cluster.write(0, "ann", hours("9-21"))
+  cluster.write(0, "ann", hours_proposal("9-21"))
   cluster.settle()
   expect cluster.hours_at_each_node() == ["9-21", "9-21", "9-21"]
 }
 
 test "a node that joins late catches up, and a lone node needs no network" {
   var cluster = Cluster(1, stormy)
-  cluster.write(cluster.add_node(), "ann", hours("9-21"))
+  cluster.write(cluster.add_node(), "ann", hours_proposal("9-21"))
   cluster.wait(20)
   expect cluster.network.sent == 0
 
@@ -92,7 +89,7 @@ test "a node that's crashed on purpose stays down, even if it had just crashed a
 test "faults go on for 1,000 ticks of settling, pause until it's done, and then resume" {
   var cluster = three_nodes(1, Faults { ..no_faults, loss: 100 })
   cluster.wait(100)
-  cluster.write(0, "ann", hours("9-21"))
+  cluster.write(0, "ann", hours_proposal("9-21"))
   cluster.settle()
   expect cluster.network.lost == 3 * 1100
 
@@ -103,7 +100,7 @@ test "faults go on for 1,000 ticks of settling, pause until it's done, and then 
 test "settling leaves every node running, with all that was made" {
   var cluster = three_nodes(each(0..20), Faults { ..stormy, crash: 30 })
   for _ in 0..4 { _ = cluster.add_node() }
-  cluster.write(6, "bot", hours("never"))
+  cluster.write(6, "bot", hours_proposal("never"))
   cluster.moderate(3, "lin", "bot", :distrust(Span(0)))
   cluster.settle()
   for host in cluster.hosts { expect host.node.is_up() and host.node.journal.size == 2 }
@@ -120,7 +117,7 @@ test "an answer can be lost or repeated, like any other packet" {
   (loss, repeat, copies) =
     each<(network.Percent, network.Percent, Int)>((0, 0, 1), (100, 0, 0), (0, 100, 2))
   var cluster = three_nodes(1, no_faults)
-  cluster.write(0, "ann", hours("9-21"))
+  cluster.write(0, "ann", hours_proposal("9-21"))
   message = Message.ask(cluster.hosts[1].node.ledger.summary)
   cluster.deliver(Packet { from: 1, to: 0, message }, false, Faults { loss, repeat, crash: 0 })
   expect cluster.network.in_flight.values().sum(packets => packets.size) == copies
@@ -130,7 +127,7 @@ test "a crash can cut a batch short at any point, and the rest arrives later" {
   var stored = Set<Int>()
   for seed in 0..40 {
     var cluster = three_nodes(seed, no_faults)
-    for text in ["9-17", "9-21", "9-22"] { cluster.write(0, "ann", hours(text)) }
+    for text in ["9-17", "9-21", "9-22"] { cluster.write(0, "ann", hours_proposal(text)) }
     message = Message.answer(cluster.hosts[0].node.journal)
     cluster.deliver(Packet { from: 0, to: 1, message }, true, no_faults)
     cluster.crash(1)

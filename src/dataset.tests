@@ -1,45 +1,35 @@
-import ./edits { Stamp, Time }
-import ./spans { Cutoff }
-
-fn hours(author: Str, number: Int, time: Int, new_value: Text?) -> Frozen<Edit> {
-  stamp = Stamp { time: Time { clock: time }, id: EditId { author, number } }
-  Frozen.of(Edit { stamp, facility: "library", field: "hours", new_value })
-}
-
-fn about_bot(revision: Int, after: Cutoff?) -> Notice {
-  Notice { moderator: "lin", contributor: "bot", revision, span: after.map(number => Span(number)) }
-}
+import ./samples { about_bot, hours_edit }
 
 test "a field falls back to its latest trusted value, and returns as the notice is undone" {
   var dataset = Dataset()
-  dataset.add_edit(hours("bot", 1, time: 1, "9-17"))
-  dataset.add_edit(hours("ann", 1, time: 2, "9-21"))
-  dataset.add_edit(hours("bot", 2, time: 3, "9-22"))
-  dataset.add_edit(hours("bot", 3, time: 4, none))
+  dataset.add_edit(hours_edit("bot", 1, time: 1, "9-17"))
+  dataset.add_edit(hours_edit("ann", 1, time: 2, "9-21"))
+  dataset.add_edit(hours_edit("bot", 2, time: 3, "9-22"))
+  dataset.add_edit(hours_edit("bot", 3, time: 4, none))
   expect dataset.value("library", "hours") is none
 
-  dataset.add_notice(about_bot(1, after: 1))
+  dataset.add_notice(about_bot(1, Span(1)))
   expect dataset.value("library", "hours") == "9-21"
-  dataset.add_notice(about_bot(2, after: 2))
+  dataset.add_notice(about_bot(2, Span(2)))
   expect dataset.value("library", "hours") == "9-22"
-  dataset.add_notice(about_bot(3, after: none))
+  dataset.add_notice(about_bot(3, none))
   expect dataset.value("library", "hours") is none
 }
 
 test "an edit that arrives after its notice has no effect until that's lifted" {
   var dataset = Dataset()
-  dataset.add_notice(about_bot(1, after: 0))
-  dataset.add_edit(hours("bot", 1, time: 1, "never"))
+  dataset.add_notice(about_bot(1, Span(0)))
+  dataset.add_edit(hours_edit("bot", 1, time: 1, "never"))
   expect dataset.records.is_empty()
 
-  dataset.add_notice(about_bot(2, after: none))
-  dataset.add_notice(about_bot(1, after: 0))
+  dataset.add_notice(about_bot(2, none))
+  dataset.add_notice(about_bot(1, Span(0)))
   expect dataset.value("library", "hours") == "never"
 }
 
 test "ties and extreme times are settled the same way in either order of arrival" {
   time = each(Int.min_value(), 0, Int.max_value())
-  changes = [hours("ann", 1, time, "9-21"), hours("bo", 1, time, "9-17")]
+  changes = [hours_edit("ann", 1, time, "9-21"), hours_edit("bo", 1, time, "9-17")]
   first = each(0, 1)
   var dataset = Dataset()
   dataset.add_edit(changes[first])

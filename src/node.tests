@@ -1,13 +1,10 @@
+import ./samples { hours_proposal }
 import ./spans { Span }
-
-fn hours(text: Str) -> Proposal {
-  Proposal { facility: "library", field: "hours", new_value: text }
-}
 
 test "after a crash, a node still has its notices and carries on with the next number" {
   var node = Node()
-  node.write("bot", hours("9-17"), now: 1)
-  node.write("bot", hours("never"), now: 2)
+  node.write("bot", hours_proposal("9-17"), now: 1)
+  node.write("bot", hours_proposal("never"), now: 2)
   node.moderate("lin", "bot", :distrust(Span(1)))
   node.crash()
   expect not node.is_up()
@@ -21,7 +18,7 @@ test "after a crash, a node still has its notices and carries on with the next n
 
 test "what's heard twice is written once" {
   var home = Node(), other = Node()
-  home.write("bot", hours("9-17"), now: 1)
+  home.write("bot", hours_proposal("9-17"), now: 1)
   home.moderate("lin", "bot", :distrust(Span(0)))
   for entry in home.journal + home.journal { other.store(entry) }
   expect other.journal == home.journal
@@ -32,8 +29,8 @@ const by_ann = EditId { author: "ann", number: 1 }
 
 test "an approval needs a held, trusted edit and anybody's notice, but reopening needs neither" {
   var node = Node()
-  node.write("bot", hours("never"), now: 1)
-  node.write("ann", hours("9-17"), now: 2)
+  node.write("bot", hours_proposal("never"), now: 1)
+  node.write("ann", hours_proposal("9-17"), now: 2)
   expect node.decide("lin", by_ann, :approve) fails :none_in_force
 
   node.moderate("wu", "bot", :distrust(Span(0)))
@@ -51,7 +48,7 @@ test "an approval needs a held, trusted edit and anybody's notice, but reopening
 
 test "an approval answers for what was covered when it was made, even after a crash" {
   var node = Node()
-  node.write("ann", hours("9-17"), now: 1)
+  node.write("ann", hours_proposal("9-17"), now: 1)
   node.moderate("lin", "bot", :distrust(Span(0, through: 1)))
   node.decide("lin", by_ann, :approve)
   node.moderate("lin", "bot", each<Action>(:lift, :distrust(Span(0))))

@@ -1,7 +1,7 @@
 import ./edits { Basis, Time }
 import ./moderation
+import ./samples { about_bot }
 import ./spans { Cutoff, Span }
-import ./trust { Notice }
 
 fn stamp(author: Str, number: Int, time: Int) -> Stamp {
   Stamp { time: Time { clock: time }, id: EditId { author, number } }
@@ -31,8 +31,7 @@ fn history() -> List<Frozen<Edit>> {
 
 fn holding(changes: [Frozen<Edit>], after: Cutoff?) -> Dataset {
   var dataset = Dataset()
-  span = after.map(number => Span(number))
-  dataset.add_notice(Notice { moderator: "lin", contributor: "bot", revision: 1, span })
+  dataset.add_notice(about_bot(1, after.map(number => Span(number))))
   for change in changes { dataset.add_edit(change) }
   dataset
 }
