@@ -1,5 +1,6 @@
 #!/bin/sh
-# Runs four long jobs at full size in the built program, $PROGRAM. Each should take a few seconds.
+# Runs four long jobs at full size in the built program, $PROGRAM, whose nodes gossip all the way
+# through. Each should take a few seconds.
 set -eu
 
 # A month of nightly imports, while packets are lost and nodes crash.

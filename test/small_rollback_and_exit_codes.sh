@@ -1,5 +1,6 @@
 #!/bin/sh
-# Rolls a contributor back and forth in the built program, $PROGRAM. It runs in an empty folder.
+# Rolls a contributor back and forth in the built program, $PROGRAM, and tries the exit codes for a
+# mistake and for lost output. It runs in an empty folder.
 set -eu
 
 cat > edits <<'END'

@@ -1,7 +1,8 @@
 #!/bin/sh
-# Rolls back a bad import of 20,000 facilities in the built program, $PROGRAM, and lifts it again.
+# Checks the data and both lists after large rollbacks in the built program, $PROGRAM.
 set -eu
 
+# A bad import of 20,000 facilities is rolled back.
 awk 'BEGIN {
   print "nodes a b c d e"
   print "contributor bot at a"; print "contributor ann at b"; print "moderator lin at c"
@@ -31,6 +32,7 @@ test "$(awk '/ current / { printf "%s on %s, ", $1, $2 }' out)" = \
   'ann#5000 on bot#39997, bot#59997 on ann#5000, '
 test "$(grep -c '^  ann#[0-9]*  *lin$' out)" = 4999
 
+# Lifting the notice instead leaves no trace of it.
 "$PROGRAM" edits > expected
 test "$(grep -c ' wrong$' expected)" = 20000
 { cat distrusted; echo settle; echo 'lift lin bot'; } | "$PROGRAM" --seed 2 > out
