@@ -154,7 +154,7 @@ fn expect_matches(replica: Replica, model: Model) {
     }
   }
 
-  expect Set.of(review.flags(replica.dataset).map(flag => flag.change.stamp.id))
+  expect Set.of(review.edits_to_review(replica.dataset).map(listing => listing.change.stamp.id))
     == model.to_review()
 }
 

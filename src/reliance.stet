@@ -4,7 +4,7 @@ import ./chains { leads_to }
 import ./dataset { Dataset }
 import ./edits { EditId, Stamp }
 import ./history { History }
-import ./review { flags, is_listed, leads_to_lacking, not_yet_known }
+import ./review { edits_to_review, is_listed, leads_to_lacking, edits_not_yet_known }
 
 // The edit relied on `last`, directly or through others, wherever those are. None of the edits on
 // the way has an approval at this node that answers for it.
@@ -24,10 +24,12 @@ pub proof fn nothing_built_on_a_bad_edit_goes_unlisted(
   bad: EditId,
 ) {
   require made.includes(known)
-  require flags(known) returns _, not_yet_known(known, flags(known)) returns _
+  require edits_to_review(known) returns _,
+    edits_not_yet_known(known, edits_to_review(known)) returns _
   require known.edits.has(stamp.id) and not known.trust.distrusts(stamp.id)
   require known.trust.distrusts(bad) and is_built_on(made, known, stamp, bad)
-  claim is_listed(flags(known), stamp) or is_listed(not_yet_known(known, flags(known)), stamp)
+  claim is_listed(edits_to_review(known), stamp)
+    or is_listed(edits_not_yet_known(known, edits_to_review(known)), stamp)
 
   a_chain_is_held_or_broken(made, known, stamp, bad)
 }
@@ -52,8 +54,8 @@ pub proof fn only_what_was_built_on_a_bad_edit_is_reviewed(
   stamp: Stamp,
 ) {
   require made.includes(known)
-  require flags(known) returns _
-  require is_listed(flags(known), stamp)
+  require edits_to_review(known) returns _
+  require is_listed(edits_to_review(known), stamp)
   claim any bad: EditId {
     known.trust.distrusts(bad) and is_built_on(made, known, stamp, bad)
   }
@@ -81,6 +83,6 @@ proof fn a_held_chain_is_real(made: History, known: Dataset, stamp: Stamp, last:
 }
 
 pub proof fn no_edit_is_in_both_lists(known: Dataset, stamp: Stamp) {
-  claim not (is_listed(flags(known), stamp)
-    and is_listed(not_yet_known(known, flags(known)), stamp))
+  claim not (is_listed(edits_to_review(known), stamp)
+    and is_listed(edits_not_yet_known(known, edits_to_review(known)), stamp))
 }

@@ -5,11 +5,11 @@ import ./dataset { Dataset, shown }
 import ./edits { Edit }
 import ./layout { Row }
 import ./repeats { is_overwritten, is_source }
-import ./review { Flag }
+import ./review { Listing }
 
 pub fn describe(known: Dataset) -> Text {
-  to_review = review.flags(known)
-  all_sections(known, to_review, review.not_yet_known(known, to_review))
+  to_review = review.edits_to_review(known)
+  all_sections(known, to_review, review.edits_not_yet_known(known, to_review))
 }
 
 // Prints the same for a node that has heard everything, without the search for what it lacks.
@@ -17,19 +17,19 @@ pub fn describe_settled(known: Dataset) -> Text {
   proved require known.holds_every_basis()
   claim if describe(known) returns text { result == text }
 
-  all_sections(known, review.flags(known), unknown: [])
+  all_sections(known, review.edits_to_review(known), unknown: [])
 }
 
-fn all_sections(known: Dataset, to_review: [Flag], unknown: [Flag]) -> Text {
-  proved require to_review == review.flags(known)
-  proved require every flag in unknown {
-    known.edits.get(flag.change.stamp.id) == flag.change
-      and not known.trust.distrusts(flag.change.stamp.id)
+fn all_sections(known: Dataset, to_review: [Listing], unknown: [Listing]) -> Text {
+  proved require to_review == review.edits_to_review(known)
+  proved require every listing in unknown {
+    known.edits.get(listing.change.stamp.id) == listing.change
+      and not known.trust.distrusts(listing.change.stamp.id)
   }
 
   sources = Sources(known)
   main_sections(known, sources, to_review)
-    + unknown_section(unknown.map(flag => review_row(known, sources, flag)))
+    + unknown_section(unknown.map(listing => listing_row(known, sources, listing)))
     + approvals_section(known)
 }
 
@@ -38,8 +38,8 @@ fn unknown_section(rows: List<Row>) -> Text {
   section("Not yet known", ["edit", "waiting for", "status", "facility", "field", "value"], rows)
 }
 
-fn main_sections(known: Dataset, sources: Sources, to_review: [Flag]) -> Text {
-  proved require sources.are_for(known) and to_review == review.flags(known)
+fn main_sections(known: Dataset, sources: Sources, to_review: [Listing]) -> Text {
+  proved require sources.are_for(known) and to_review == review.edits_to_review(known)
 
   section("Data", ["facility", "field", "edit", "value"], data_rows(known, sources))
     + section(
@@ -50,7 +50,7 @@ fn main_sections(known: Dataset, sources: Sources, to_review: [Flag]) -> Text {
     + section(
       "Edits to review",
       ["edit", "relied on", "status", "facility", "field", "value"],
-      to_review.map(flag => review_row(known, sources, flag)),
+      to_review.map(listing => listing_row(known, sources, listing)),
     )
 }
 
@@ -128,26 +128,26 @@ fn notice_rows(known: Dataset) -> List<Row> {
   rows
 }
 
-fn review_row(known: Dataset, sources: Sources, flag: Flag) -> Row {
-  proved require known.edits.get(flag.change.stamp.id) == flag.change
-  proved require not known.trust.distrusts(flag.change.stamp.id)
+fn listing_row(known: Dataset, sources: Sources, listing: Listing) -> Row {
+  proved require known.edits.get(listing.change.stamp.id) == listing.change
+  proved require not known.trust.distrusts(listing.change.stamp.id)
   proved require sources.are_for(known)
   claim result.size == 6
-    and result[2] == if repeats.is_current(known, flag.change) { "current" } else { "replaced" }
+    and result[2] == if repeats.is_current(known, listing.change) { "current" } else { "replaced" }
 
   // Nobody is told that a value is gone while it still stands, or the other way around.
-  claim (result[2] == "replaced") == is_overwritten(known, flag.change)
+  claim (result[2] == "replaced") == is_overwritten(known, listing.change)
 
-  change = flag.change
-  relied_on = flag.relied_on.sorted_by(id => (id.author[..], id.number)).map(id => id.label())
+  change = listing.change
+  reasons = listing.reasons.sorted_by(id => (id.author[..], id.number)).map(id => id.label())
 
-  // A flagged edit is trusted, so its field shows either it or a later one.
+  // A listed edit is trusted, so its field shows either it or a later one.
   source = sources.of(known.records[change.facility][change.field])
   proof repeats.edits_are_current_from_the_source_on(known, source, change)
   is_current = not change.stamp.is_before(source.stamp)
   [
     change.stamp.id.label(),
-    relied_on.join(" "),
+    reasons.join(" "),
     if is_current { "current" } else { "replaced" },
     change.facility,
     change.field,

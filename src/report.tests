@@ -11,7 +11,7 @@ test "an empty node says so" {
   expect describe(Dataset()) == "Data: none\nNotices in force: none\nEdits to review: none\n"
 }
 
-test "the cleaned data, the notices and the flagged edits line up" {
+test "the cleaned data, the notices and the edits to review line up" {
   var node = Node()
   node.set("bot", "公園", "toilets", "2")
   node.set("bot", "library", "hours", "never")

@@ -6,9 +6,10 @@ import ./chains { Links, are_the_links, begins_chain, leads_to }
 import ./dataset { Dataset, has_heard_the_same }
 import ./edits { Edit, EditId, Stamp }
 
-pub data Flag {
+// An edit in either list.
+pub data Listing {
   change: Frozen<Edit>,
-  relied_on: List<EditId>,  // The edits in its basis that put it on its list.
+  reasons: List<EditId>,  // The edits in its basis that put it on its list.
 }
 
 // The node holds and trusts the edit, and knows of an unanswered chain from it.
@@ -81,13 +82,13 @@ fn is_doubtful(dataset: Dataset, seen: Stamp, flagged: Set<Stamp>) -> Bool {
   dataset.trust.distrusts(seen.id) or flagged.has(seen)
 }
 
-pub spec fn is_listed(list: [Flag], stamp: Stamp) -> Bool {
-  any flag in list { flag.change.stamp == stamp }
+pub spec fn is_listed(list: [Listing], stamp: Stamp) -> Bool {
+  any listing in list { listing.change.stamp == stamp }
 }
 
 // Returns the edits that need review, sorted by author and number.
-pub fn flags(dataset: Dataset) -> List<Flag> {
-  claim every flag in result { dataset.edits.get(flag.change.stamp.id) == flag.change }
+pub fn edits_to_review(dataset: Dataset) -> List<Listing> {
+  claim every listing in result { dataset.edits.get(listing.change.stamp.id) == listing.change }
   claim every stamp: Stamp { is_listed(result, stamp) == needs_review(dataset, stamp) }
 
   // Each is listed once, beside just those parts of its basis that put it on the list.
@@ -95,10 +96,10 @@ pub fn flags(dataset: Dataset) -> List<Flag> {
     every j in 0..i { result[i].change.stamp.id != result[j].change.stamp.id }
   }
 
-  claim every flag in result {
+  claim every listing in result {
     every id: EditId {
-      flag.relied_on.has(id) == any seen: Stamp {
-        seen.id == id and begins_chain(dataset, flag.change.stamp, seen)
+      listing.reasons.has(id) == any seen: Stamp {
+        seen.id == id and begins_chain(dataset, listing.change.stamp, seen)
       }
     }
   }
@@ -136,18 +137,23 @@ fn by_label(dataset: Dataset, stamps: Set<Stamp>) -> List<Frozen<Edit>> {
   in_order.map(stamp => dataset.edits[stamp.id])
 }
 
-fn flag_for(dataset: Dataset, change: Frozen<Edit>, approved: Links, flagged: Set<Stamp>) -> Flag {
+fn flag_for(
+  dataset: Dataset,
+  change: Frozen<Edit>,
+  approved: Links,
+  flagged: Set<Stamp>,
+) -> Listing {
   proved require are_the_links(dataset, approved) and is_judged_before(dataset, change, flagged)
   claim result.change == change
   claim every id: EditId {
-    result.relied_on.has(id)
+    result.reasons.has(id)
       == any seen: Stamp { seen.id == id and begins_chain(dataset, change.stamp, seen) }
   }
 
   proof without_an_approval_doubt_spreads(dataset, change.stamp)
   doubtful = approved.get(change.stamp)
     else change.basis.stamps().filter(seen => is_doubtful(dataset, seen, flagged))
-  Flag { change, relied_on: doubtful.map(seen => seen.id) }
+  Listing { change, reasons: doubtful.map(seen => seen.id) }
 }
 
 // The node lacks the edit, or one that it relied on, directly or through any others.
@@ -169,9 +175,9 @@ pub spec fn leads_to_lacking(dataset: Dataset, stamp: Stamp) -> Bool {
 
 // Returns the edits that may turn out to need review once more has arrived, sorted by author and
 // number. `to_review` is those that are known to.
-pub fn not_yet_known(dataset: Dataset, to_review: [Flag]) -> List<Flag> {
+pub fn edits_not_yet_known(dataset: Dataset, to_review: [Listing]) -> List<Listing> {
   proved require every stamp: Stamp { is_listed(to_review, stamp) == needs_review(dataset, stamp) }
-  claim every flag in result { dataset.edits.get(flag.change.stamp.id) == flag.change }
+  claim every listing in result { dataset.edits.get(listing.change.stamp.id) == listing.change }
   claim every id, change in dataset.edits {
     is_listed(result, change.stamp)
       == (not dataset.trust.has_none_in_force()
@@ -185,10 +191,10 @@ pub fn not_yet_known(dataset: Dataset, to_review: [Flag]) -> List<Flag> {
     every j in 0..i { result[i].change.stamp.id != result[j].change.stamp.id }
   }
 
-  claim every flag in result {
+  claim every listing in result {
     every id: EditId {
-      flag.relied_on.has(id) == any seen: Stamp {
-        flag.change.basis.has(seen) and seen.id == id and leads_to_lacking(dataset, seen)
+      listing.reasons.has(id) == any seen: Stamp {
+        listing.change.basis.has(seen) and seen.id == id and leads_to_lacking(dataset, seen)
       }
     }
   }
@@ -197,7 +203,7 @@ pub fn not_yet_known(dataset: Dataset, to_review: [Flag]) -> List<Flag> {
 
   if not dataset.trust.has_any_in_force() { return [] }
 
-  flagged = Set.of(to_review.map(flag => flag.change.stamp))
+  flagged = Set.of(to_review.map(listing => listing.change.stamp))
   prove every stamp: Stamp { is_listed(to_review, stamp) == flagged.has(stamp) }
   incomplete = incomplete_stamps(dataset, flagged)
   unknown = incomplete.filter(stamp => is_unsuspected(dataset, stamp, flagged))
@@ -307,10 +313,10 @@ fn is_awaited(dataset: Dataset, seen: Stamp, incomplete: Set<Stamp>) -> Bool {
   not dataset.edits.has(seen.id) or incomplete.has(seen)
 }
 
-fn unknown_flag_for(dataset: Dataset, change: Frozen<Edit>, incomplete: Set<Stamp>) -> Flag {
+fn unknown_flag_for(dataset: Dataset, change: Frozen<Edit>, incomplete: Set<Stamp>) -> Listing {
   claim result.change == change
   claim every id: EditId {
-    result.relied_on.has(id) == any seen: Stamp {
+    result.reasons.has(id) == any seen: Stamp {
       change.basis.has(seen)
         and seen.id == id
         and (not dataset.edits.has(id) or incomplete.has(seen))
@@ -318,14 +324,14 @@ fn unknown_flag_for(dataset: Dataset, change: Frozen<Edit>, incomplete: Set<Stam
   }
 
   awaited = change.basis.stamps().filter(seen => is_awaited(dataset, seen, incomplete))
-  Flag { change, relied_on: awaited.map(seen => seen.id) }
+  Listing { change, reasons: awaited.map(seen => seen.id) }
 }
 
 // Nodes that have heard the same list the same edits, in whatever order they heard them.
 pub proof fn the_same_edits_are_listed(a: Dataset, b: Dataset, stamp: Stamp) {
   require has_heard_the_same(a, b)
-  require flags(a) returns _, flags(b) returns _
-  claim is_listed(flags(a), stamp) == is_listed(flags(b), stamp)
+  require edits_to_review(a) returns _, edits_to_review(b) returns _
+  claim is_listed(edits_to_review(a), stamp) == is_listed(edits_to_review(b), stamp)
 
   prove every id: EditId { a.trust.distrusts(id) == b.trust.distrusts(id) }
   prove every approval: Frozen<Decision> {

@@ -36,49 +36,49 @@ fn holding(changes: [Frozen<Edit>], after: Cutoff?) -> Dataset {
   dataset
 }
 
-fn labels(list: [Flag]) -> List<Text> {
-  list.map(flag => {
-    "{flag.change.stamp.id.label()} on {flag.relied_on.map(id => id.label()).join(" ")}"
+fn labels(list: [Listing]) -> List<Text> {
+  list.map(listing => {
+    "{listing.change.stamp.id.label()} on {listing.reasons.map(id => id.label()).join(" ")}"
   })
 }
 
-fn listed(changes: [Frozen<Edit>], after: Cutoff?) -> List<Text> {
-  labels(flags(holding(changes, after)))
+fn to_review(changes: [Frozen<Edit>], after: Cutoff?) -> List<Text> {
+  labels(edits_to_review(holding(changes, after)))
 }
 
-fn waiting(changes: [Frozen<Edit>], after: Cutoff?) -> List<Text> {
+fn not_yet_known(changes: [Frozen<Edit>], after: Cutoff?) -> List<Text> {
   dataset = holding(changes, after)
-  labels(not_yet_known(dataset, flags(dataset)))
+  labels(edits_not_yet_known(dataset, edits_to_review(dataset)))
 }
 
 test "reliance is followed through other people's edits, in any order of arrival" {
   changes = if each(false, true) { history() } else { history().reversed() }
-  expect listed(changes, after: 1) == ["ann#1 on bo#1", "bo#1 on bot#2"]
-  expect listed(changes, after: 0) == ["ann#1 on bo#1", "bo#1 on bot#2", "cy#1 on bot#1"]
+  expect to_review(changes, after: 1) == ["ann#1 on bo#1", "bo#1 on bot#2"]
+  expect to_review(changes, after: 0) == ["ann#1 on bo#1", "bo#1 on bot#2", "cy#1 on bot#1"]
 }
 
-test "narrowing or lifting the notice clears the flags" {
-  expect listed(history(), after: 2) == []
-  expect listed(history(), after: none) == []
+test "narrowing or lifting the notice empties the review list" {
+  expect to_review(history(), after: 2) == []
+  expect to_review(history(), after: none) == []
 }
 
-test "an edit is flagged before the distrusted edit that it relied on has arrived" {
-  expect listed([history()[2]], after: 1) == ["bo#1 on bot#2"]
+test "an edit is up for review before the distrusted edit that it relied on has arrived" {
+  expect to_review([history()[2]], after: 1) == ["bo#1 on bot#2"]
 }
 
 test "an edit that relied on a trusted one is not yet known until that one has arrived" {
   [_, bad, by_bo, _, by_ann, _] = history() else panic("the history has six edits")
-  expect listed([bad, by_ann], after: 1) == []
-  expect waiting([bad, by_ann], after: 1) == ["ann#1 on bo#1"]
-  expect waiting([bad, by_ann, by_bo], after: 1) == []
-  expect listed([bad, by_ann, by_bo], after: 1) == ["ann#1 on bo#1", "bo#1 on bot#2"]
+  expect to_review([bad, by_ann], after: 1) == []
+  expect not_yet_known([bad, by_ann], after: 1) == ["ann#1 on bo#1"]
+  expect not_yet_known([bad, by_ann, by_bo], after: 1) == []
+  expect to_review([bad, by_ann, by_bo], after: 1) == ["ann#1 on bo#1", "bo#1 on bot#2"]
 }
 
 test "a notice that covers no edit yet is in force, and one that was lifted isn't" {
   [_, _, by_bo, _, by_ann, _] = history() else panic("the history has six edits")
   changes = each([by_ann, by_bo], [by_bo, by_ann])
-  expect waiting(changes, after: 99) == ["ann#1 on bo#1", "bo#1 on bot#2"]
-  expect waiting(changes, after: none) == []
+  expect not_yet_known(changes, after: 99) == ["ann#1 on bo#1", "bo#1 on bot#2"]
+  expect not_yet_known(changes, after: none) == []
 }
 
 test "an approved edit waits for a lacking one, even through one that's listed or distrusted" {
@@ -86,9 +86,9 @@ test "an approved edit waits for a lacking one, even through one that's listed o
   var dataset = holding([bad, by_bo, by_ann], after: 1)
   approval = moderation.draft_decision(dataset, "lin", by_ann.stamp.id, :approve)
   expect dataset.add_decision(Frozen.of(approval))
-  expect labels(flags(dataset)) == ["bo#1 on bot#2"]
-  expect labels(not_yet_known(dataset, flags(dataset))) == ["ann#1 on bo#1"]
+  expect labels(edits_to_review(dataset)) == ["bo#1 on bot#2"]
+  expect labels(edits_not_yet_known(dataset, edits_to_review(dataset))) == ["ann#1 on bo#1"]
 
   dataset.add_edit(first)
-  expect not_yet_known(dataset, flags(dataset)) == []
+  expect edits_not_yet_known(dataset, edits_to_review(dataset)) == []
 }
