@@ -9,7 +9,7 @@ import ./review { Listing }
 
 pub fn describe(known: Dataset) -> Text {
   to_review = review.edits_to_review(known)
-  all_sections(known, to_review, review.edits_not_yet_known(known, to_review))
+  tables(known, to_review, review.edits_not_yet_known(known, to_review))
 }
 
 // Prints the same for a node that has heard everything, without the search for what it lacks.
@@ -17,60 +17,48 @@ pub fn describe_settled(known: Dataset) -> Text {
   proved require known.holds_every_basis()
   claim if describe(known) returns text { result == text }
 
-  all_sections(known, review.edits_to_review(known), unknown: [])
+  tables(known, review.edits_to_review(known), not_yet_known: [])
 }
 
-fn all_sections(known: Dataset, to_review: [Listing], unknown: [Listing]) -> Text {
+// Prints a report's five tables.
+fn tables(known: Dataset, to_review: [Listing], not_yet_known: [Listing]) -> Text {
   proved require to_review == review.edits_to_review(known)
-  proved require every listing in unknown {
+  proved require every listing in not_yet_known {
     known.edits.get(listing.change.stamp.id) == listing.change
       and not known.trust.distrusts(listing.change.stamp.id)
   }
 
   sources = Sources(known)
-  main_sections(known, sources, to_review)
-    + unknown_section(unknown.map(listing => listing_row(known, sources, listing)))
-    + approvals_section(known)
-}
-
-fn unknown_section(rows: List<Row>) -> Text {
-  if rows.is_empty() { return "" }
-  section("Not yet known", ["edit", "waiting for", "status", "facility", "field", "value"], rows)
-}
-
-fn main_sections(known: Dataset, sources: Sources, to_review: [Listing]) -> Text {
-  proved require sources.are_for(known) and to_review == review.edits_to_review(known)
-
-  section("Data", ["facility", "field", "edit", "value"], data_rows(known, sources))
-    + section(
+  table_or_none("Data", ["facility", "field", "edit", "value"], data_rows(known, sources))
+    + table_or_none(
       "Notices in force",
       ["contributor", "distrusted after", "moderator"],
       notice_rows(known),
     )
-    + section(
+    + table_or_none(
       "Edits to review",
       ["edit", "relied on", "status", "facility", "field", "value"],
       to_review.map(listing => listing_row(known, sources, listing)),
     )
+    + table_if_any(
+      "Not yet known",
+      ["edit", "waiting for", "status", "facility", "field", "value"],
+      not_yet_known.map(listing => listing_row(known, sources, listing)),
+    )
+    + table_if_any("Approvals", ["edit", "moderator"], approval_rows(known))
 }
 
-fn approvals_section(known: Dataset) -> Text {
-  standing = known.approvals.all_standing()
-  if standing.is_empty() or not known.trust.has_any_in_force() { return "" }
-
-  in_order =
-    standing.sorted_by(each => (each.about.author[..], each.about.number, each.id.moderator[..]))
-  section("Approvals", ["edit", "moderator"], in_order.map(approval => approval_row(approval)))
-}
-
-fn approval_row(approval: Decision) -> Row { [approval.about.label(), approval.id.moderator] }
-
-fn section(title: Str, heading: Row, rows: List<Row>) -> Text {
+fn table_or_none(title: Str, heading: Row, rows: List<Row>) -> Text {
   if rows.is_empty() { return "{title}: none\n" }
 
   var text = "{title}:\n"
   for line in layout.lines([heading] + rows) { text.add("  {line}\n") }
   text
+}
+
+// Leaves out even the title if there are no rows.
+fn table_if_any(title: Str, heading: Row, rows: List<Row>) -> Text {
+  if rows.is_empty() { "" } else { table_or_none(title, heading, rows) }
 }
 
 // If the field has a value, there's a row for it.
@@ -154,3 +142,14 @@ fn listing_row(known: Dataset, sources: Sources, listing: Listing) -> Row {
     change.new_value else "(cleared)",
   ]
 }
+
+fn approval_rows(known: Dataset) -> List<Row> {
+  standing = known.approvals.all_standing()
+  if standing.is_empty() or not known.trust.has_any_in_force() { return [] }
+
+  in_order =
+    standing.sorted_by(each => (each.about.author[..], each.about.number, each.id.moderator[..]))
+  in_order.map(approval => approval_row(approval))
+}
+
+fn approval_row(approval: Decision) -> Row { [approval.about.label(), approval.id.moderator] }
