@@ -140,7 +140,7 @@ spec fn is_kept_at(hosts: [Host], home: Int?, entry: Entry) -> Bool {
 // The node was crashed on purpose, and hasn't been restarted.
 pub data NodeIsDown {}
 
-spec fn Host.is_stopped(self) -> Bool { not @node.is_up() and @restart_at is none }
+spec fn Host.is_stopped(self) -> Bool { not @node.is_up and @restart_at is none }
 
 spec fn has_the_same_stopped(before: [Host], now: [Host]) -> Bool {
   before.size == now.size and every at, host in before { now[at].is_stopped() == host.is_stopped() }
@@ -180,8 +180,8 @@ pub fn Cluster.write(edit self, home: Int, author: Str, proposal: Proposal) {
   }
 
   @wait_until_up(home)
-  proof a_home_knows_its_author(self, home, @hosts[home].node.running().next_id(author))
-  spec known = @hosts[home].node.running().dataset
+  proof a_home_knows_its_author(self, home, @hosts[home].node.replica.next_id(author))
+  spec known = @hosts[home].node.replica.dataset
   prove @history.includes(known)
   @clock += 1
   @hosts[home].node.write(author, proposal, now: @clock)
@@ -234,7 +234,7 @@ pub fn Cluster.decide(edit self, home: Int, moderator: Str, about: EditId, verdi
   proof a_home_knows_its_decisions(
     self,
     home,
-    @hosts[home].node.running().dataset.approvals.next_id(moderator),
+    @hosts[home].node.replica.dataset.approvals.next_id(moderator),
   )
   @hosts[home].node.decide(moderator, about, verdict)
   @issued.record(newest_entry(@hosts[home].node))
@@ -253,15 +253,15 @@ pub fn Cluster.look_at(edit self, at: Int) -> Dataset {
   claim if succeeds and @history.is_known_to(result) { result.holds_every_basis() }
 
   @wait_until_up(at)
-  @hosts[at].node.running().dataset
+  @hosts[at].node.replica.dataset
 }
 
 fn Cluster.wait_until_up(edit self, at: Int) {
   claim 0 <= at < @hosts.size and @hosts.size == (old @hosts).size
-  claim if succeeds { @hosts[at].node.is_up() }
+  claim if succeeds { @hosts[at].node.is_up }
   claim fails == (old @hosts)[at].is_stopped()
 
-  while not @hosts[at].node.is_up() {
+  while not @hosts[at].node.is_up {
     invariant has_the_same_stopped(old @hosts, @hosts)
 
     if @hosts[at].restart_at is none { fail NodeIsDown {} }
@@ -274,13 +274,13 @@ pub fn Cluster.crash(edit self, at: Int) {
   claim differ_only_at(old @hosts, @hosts, at)
 
   edit host = @hosts[at]
-  if host.node.is_up() { @crashes += 1 }
+  if host.node.is_up { @crashes += 1 }
   host.node.crash()
   host.restart_at = none
 }
 
 pub fn Cluster.restart(edit self, at: Int) {
-  claim differ_only_at(old @hosts, @hosts, at) and @hosts[at].node.is_up()
+  claim differ_only_at(old @hosts, @hosts, at) and @hosts[at].node.is_up
 
   edit host = @hosts[at]
   host.node.restart()
@@ -316,12 +316,12 @@ pub fn Cluster.settle(edit self) {
 
   for at in 0..@hosts.size {
     invariant every host in @hosts { @history.is_all_in(host.node.journal) }
-    invariant every i in 0..at { @hosts[i].node.is_up() }
+    invariant every i in 0..at { @hosts[i].node.is_up }
 
     @restart(at)
   }
 
-  prove every host in @hosts { @history.is_known_to(host.node.running().dataset) } by {
+  prove every host in @hosts { @history.is_known_to(host.node.replica.dataset) } by {
     history.a_full_journal_is_known(@history, host.node)
   }
 }
@@ -329,7 +329,7 @@ pub fn Cluster.settle(edit self) {
 // Every node is running, and has heard all that was made anywhere.
 pub spec fn Cluster.is_settled(self) -> Bool {
   every host in @hosts {
-    host.node.is_up() and @history.is_known_to(host.node.running().dataset)
+    host.node.is_up and @history.is_known_to(host.node.replica.dataset)
   }
 }
 
@@ -337,7 +337,7 @@ pub spec fn Cluster.is_settled(self) -> Bool {
 pub fn Cluster.agreed(self) -> read Dataset {
   proved require @is_settled()
   claim @history.is_known_to(result) and result.holds_every_basis()
-  claim every host in @hosts { has_heard_the_same(host.node.running().dataset, result) }
+  claim every host in @hosts { has_heard_the_same(host.node.replica.dataset, result) }
 
   // Each field has the value of the last trusted line that wrote it.
   claim every facility: Text, field: Text {
@@ -346,14 +346,14 @@ pub fn Cluster.agreed(self) -> read Dataset {
     history.the_last_trusted_line_decides(@history, result, facility, field)
   }
 
-  @hosts[0].node.running().dataset
+  @hosts[0].node.replica.dataset
 }
 
 fn Cluster.is_caught_up(edit self, at: Int) -> Bool {
   claim if result { @history.is_all_in(@hosts[at].node.journal) }
 
   node = @hosts[at].node
-  if not node.is_up() { return false }
+  if not node.is_up { return false }
   lacking = @issued.compare(at, node.ledger.summary)
   prove if lacking.is_empty() { @history.is_all_in(node.journal) } by {
     history.a_node_that_has_heard_everything_holds_it(@history, node)
@@ -371,7 +371,7 @@ fn Cluster.tick(edit self, faults: Faults) {
     invariant is_crashing.size == at
       and every i in 0..at { not (is_crashing[i] and @hosts[i].is_stopped()) }
 
-    is_crashing.push(host.node.is_up() and happens(faults.crash, edit @rng))
+    is_crashing.push(host.node.is_up and happens(faults.crash, edit @rng))
   }
 
   for packet in take @network.tick() {
@@ -399,7 +399,7 @@ fn Cluster.deliver(edit self, packet: Packet<Message>, is_crashing: Bool, faults
   proved require if packet.message is :ask(summary) { is_true_of(summary, @hosts, packet.from) }
   claim has_the_same_stopped(old @hosts, @hosts)
 
-  if not @hosts[packet.to].node.is_up() { return }
+  if not @hosts[packet.to].node.is_up { return }
 
   match packet.message {
     :ask(summary) => {
@@ -431,8 +431,8 @@ fn Cluster.answer(edit self, at: Int, asker: Int, theirs: Summary) -> List<Batch
   // Nothing is held back. This goes by what the two nodes hold, and not by what their summaries and
   // bookmarks say.
   claim every entry: Entry {
-    if holds(@hosts[at].node.tables, entry)
-        and not has_heard(@hosts[asker].node.tables, entry.topic(), entry.number()) {
+    if holds(@hosts[at].node.replica, entry)
+        and not has_heard(@hosts[asker].node.replica, entry.topic(), entry.number()) {
       any batch in result { batch.has(entry) }
     }
   }
@@ -449,7 +449,7 @@ fn Cluster.answer(edit self, at: Int, asker: Int, theirs: Summary) -> List<Batch
 fn Cluster.ask_a_peer(edit self, from: Int, faults: Faults) {
   claim identical(@hosts, old @hosts)
 
-  if not @hosts[from].node.is_up() or @hosts.size == 1 { return }
+  if not @hosts[from].node.is_up or @hosts.size == 1 { return }
 
   to = (from + 1 + @rng.below(@hosts.size - 1)) % @hosts.size
   message = Message.ask(@hosts[from].node.ledger.summary)
@@ -464,10 +464,10 @@ pub fn Cluster.statistics(self) -> Text {
 // An author's next number at their home is the next one anywhere, and no node is ahead of the
 // clock.
 proof fn a_home_knows_its_author(cluster: Cluster, home: Int, next: EditId) {
-  require 0 <= home < cluster.hosts.size and cluster.hosts[home].node.is_up()
+  require 0 <= home < cluster.hosts.size
   require (cluster.history.author_homes.get(next.author) else home) == home
 
-  spec replica = cluster.hosts[home].node.running()
+  spec replica = cluster.hosts[home].node.replica
   claim (replica.edit_counts.get(next.author) else 0) == cluster.history.count_by(next.author)
   claim replica.latest_time.clock <= cluster.clock
 
@@ -484,15 +484,15 @@ proof fn a_home_knows_its_author(cluster: Cluster, home: Int, next: EditId) {
 }
 
 proof fn a_home_knows_its_notice(cluster: Cluster, home: Int, moderator: Text, contributor: Text) {
-  require 0 <= home < cluster.hosts.size and cluster.hosts[home].node.is_up()
+  require 0 <= home < cluster.hosts.size
   require (cluster.history.moderator_homes.get(moderator) else home) == home
-  claim cluster.hosts[home].node.running().dataset.trust.notice(moderator, contributor)
+  claim cluster.hosts[home].node.replica.dataset.trust.notice(moderator, contributor)
     == cluster.history.notices.get((moderator, contributor))
 }
 
 proof fn a_home_knows_its_decisions(cluster: Cluster, home: Int, id: DecisionId) {
-  require 0 <= home < cluster.hosts.size and cluster.hosts[home].node.is_up()
+  require 0 <= home < cluster.hosts.size
   require (cluster.history.moderator_homes.get(id.moderator) else home) == home
-  claim cluster.hosts[home].node.running().dataset.approvals.decisions.has(id)
+  claim cluster.hosts[home].node.replica.dataset.approvals.decisions.has(id)
     == cluster.history.decisions.has(id)
 }

@@ -103,7 +103,7 @@ test "settling leaves every node running, with all that was made" {
   cluster.write(6, "bot", hours_proposal("never"))
   cluster.moderate(3, "lin", "bot", :distrust(Span(0)))
   cluster.settle()
-  for host in cluster.hosts { expect host.node.is_up() and host.node.journal.size == 2 }
+  for host in cluster.hosts { expect host.node.is_up and host.node.journal.size == 2 }
 }
 
 test "nodes crash as often as was asked" {

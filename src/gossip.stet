@@ -50,27 +50,27 @@ spec fn is_batch_for(batch: [Entry], own: Replica, theirs: Summary, topic: Topic
 // a batch always begins at or before the edit that its asker needs next. Distrusted edits are sent
 // too, since a notice may be lifted.
 pub fn answer(edit node: Node, peer: Int, theirs: Summary) -> List<Batch> {
-  claim identical(node.tables, (old node).tables) and node.is_up() == (old node).is_up()
+  claim identical(node.replica, (old node).replica) and node.is_up == (old node).is_up
 
   // Nothing is made up or altered.
   claim every batch in result {
-    every entry in batch { holds(node.tables, entry) }
+    every entry in batch { holds(node.replica, entry) }
   }
 
   // Nothing that the asker lacks is held back, unless it has said before that it has it.
   claim every entry: Entry {
-    if holds(node.tables, entry) and not theirs.has(entry.topic(), entry.number()) {
+    if holds(node.replica, entry) and not theirs.has(entry.topic(), entry.number()) {
       (old node).ledger.assumes(peer, entry.topic(), entry.number())
-        or any batch in result { is_batch_for(batch, node.tables, theirs, entry.topic()) }
+        or any batch in result { is_batch_for(batch, node.replica, theirs, entry.topic()) }
     }
   }
 
   var topics = node.compare(peer, theirs)
   topics.sort_by_int(turn_of)
   batches = topics.map(topic => batch_for(node, theirs, topic))
-  prove every at, topic in topics { is_batch_for(batches[at], node.tables, theirs, topic) }
+  prove every at, topic in topics { is_batch_for(batches[at], node.replica, theirs, topic) }
   prove every entry: Entry {
-    if holds(node.tables, entry) { node.ledger.summary.has(entry.topic(), entry.number()) }
+    if holds(node.replica, entry) { node.ledger.summary.has(entry.topic(), entry.number()) }
   }
 
   batches
@@ -84,11 +84,11 @@ table turn_of(topic: Topic) -> Int {
 }
 
 fn batch_for(node: Node, theirs: Summary, topic: Topic) -> Batch {
-  claim is_batch_for(result, node.tables, theirs, topic)
+  claim is_batch_for(result, node.replica, theirs, topic)
 
-  known = node.running().dataset
+  known = node.replica.dataset
   heard = node.ledger.summary.numbers(topic)
-  prove every number: Int { heard.has(number) == has_heard(node.tables, topic, number) }
+  prove every number: Int { heard.has(number) == has_heard(node.replica, topic, number) }
   prove every number: Int {
     theirs.numbers(topic).has(number) == theirs.has(topic, number)
   }

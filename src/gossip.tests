@@ -183,19 +183,18 @@ test "each node follows the model at every step, and they end up agreeing" (
   for step in steps {
     world.run(step)
     for node in world.nodes {
-      expect_matches(node.running(), Model(node.journal))
-      expect_approvals(node.running(), Model(node.journal))
+      expect_matches(node.replica, Model(node.journal))
+      expect_approvals(node.replica, Model(node.journal))
     }
   }
 
   everything = Model(world.nodes.flat_map(node => node.journal))
   world.pull_everything()
   for node in world.nodes {
-    expect node.running().dataset.edits.size == steps.count(step => step is :write(..))
-    expect_matches(node.running(), everything)
-    expect_approvals(node.running(), everything)
-    expect report.describe(node.running().dataset)
-      == report.describe(world.nodes[0].running().dataset)
+    expect node.replica.dataset.edits.size == steps.count(step => step is :write(..))
+    expect_matches(node.replica, everything)
+    expect_approvals(node.replica, everything)
+    expect report.describe(node.replica.dataset) == report.describe(world.nodes[0].replica.dataset)
   }
 
   expect world.answer_for(:ann, :bo).is_empty()
@@ -218,7 +217,7 @@ test "lifting every notice gives the data of a world that never had any" (steps:
   moderated.pull_everything()
   untouched.pull_everything()
   for node in moderated.nodes {
-    expect_matches(node.running(), Model(untouched.nodes[0].journal))
+    expect_matches(node.replica, Model(untouched.nodes[0].journal))
   }
 }
 
@@ -234,7 +233,7 @@ test "with one clock, however coarse, no field shows an edit older than another 
 
     clock += elapsed
     for _ in 0..=repeats {
-      made_at[world.nodes[Int(who)].running().next_id(who.name)] = clock
+      made_at[world.nodes[Int(who)].replica.next_id(who.name)] = clock
       world.write(who, place, field, clears, now: clock)
     }
   }
@@ -243,7 +242,7 @@ test "with one clock, however coarse, no field shows an edit older than another 
   model = Model(world.nodes[0].journal)
   for change in model.changes.filter(change => not model.distrusts(change.stamp.id)) {
     for node in world.nodes {
-      latest = node.running().dataset.records[change.facility][change.field]
+      latest = node.replica.dataset.records[change.facility][change.field]
       expect made_at[latest.stamp.id] >= made_at[change.stamp.id]
     }
   }
@@ -262,7 +261,7 @@ fn World.built_on_distrusted(self, heard: Model) -> List<Text> {
 // Returns the first word of each row below this title.
 fn printed_under(title: Str, node: Node) -> List<Text> {
   var labels = List<Text>(), is_below = false
-  for line in report.describe(node.running().dataset).lines() {
+  for line in report.describe(node.replica.dataset).lines() {
     if not line.starts_with(" ") { is_below = line == "{title}:" }
     if is_below and line.contains("#") { labels.push(line.trim().cut(' ').0) }
   }
@@ -316,12 +315,11 @@ test "neither a batch that's cut short nor a late copy brings back a withdrawn a
     node.store(entry)
     node.crash()
     node.restart()
-    expect node.running().dataset.approvals.standing("ann", EditId { author: "bo", number: 1 })
+    expect node.replica.dataset.approvals.standing("ann", EditId { author: "bo", number: 1 })
       is none
   }
 
-  expect node.running().dataset.approvals.all_standing().map(made => made.about.label())
-    == ["ann#1"]
+  expect node.replica.dataset.approvals.all_standing().map(made => made.about.label()) == ["ann#1"]
 }
 
 // Returns what the asker would write down, of all that's in its peer's journal.
@@ -329,7 +327,7 @@ fn news_for(asker: Node, peer: Node) -> List<Entry> {
   var trial = copy asker
   for entry in peer.journal {
     is_revised = entry is :notice(notice)
-      and peer.running().dataset.trust.notice(notice.moderator, notice.contributor) != notice
+      and peer.replica.dataset.trust.notice(notice.moderator, notice.contributor) != notice
     if not is_revised { trial.store(entry) }
   }
 

@@ -173,24 +173,24 @@ pub proof fn a_node_that_has_heard_everything_holds_it(made: History, node: Node
   claim made.is_all_in(node.journal)
 
   prove every id: EditId {
-    if made.edits.has(id) { has_heard(node.tables, :edits(id.author), id.number) }
+    if made.edits.has(id) { has_heard(node.replica, :edits(id.author), id.number) }
   }
 
   prove every id: DecisionId {
-    if made.decisions.has(id) { has_heard(node.tables, :decisions(id.moderator), id.number) }
+    if made.decisions.has(id) { has_heard(node.replica, :decisions(id.moderator), id.number) }
   }
 
   prove every moderator: Text, contributor: Text {
     if made.notices.get((moderator, contributor)) is some(notice) {
-      has_heard(node.tables, :notice(moderator, contributor), notice.revision)
+      has_heard(node.replica, :notice(moderator, contributor), notice.revision)
     }
   }
 }
 
 pub proof fn a_full_journal_is_known(made: History, node: Node) {
-  require made.is_filed_by_name() and node.is_up() and made.is_all_in(node.journal)
+  require made.is_filed_by_name() and made.is_all_in(node.journal)
   require every entry in node.journal { made.accounts_for(entry) }
-  claim made.is_known_to(node.running().dataset)
+  claim made.is_known_to(node.replica.dataset)
 }
 
 pub spec fn History.is_filed_by_name(self) -> Bool {

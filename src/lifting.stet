@@ -13,15 +13,15 @@ import ./trust { Notice }
 // The methods below are all that can happen to a node, so this covers any number of nodes, with any
 // clocks, and any order of events. A claim on Node rules out any other way to add to its journal.
 pub type Twins { moderated: Node, untouched: Node }
-  claim @moderated.is_up() and @untouched.is_up()
-  claim has_the_same_work(@moderated.tables.dataset, @untouched.tables.dataset)
-  claim @untouched.tables.dataset.trust.has_none_in_force()
+  claim @moderated.is_up and @untouched.is_up
+  claim has_the_same_work(@moderated.replica.dataset, @untouched.replica.dataset)
+  claim @untouched.replica.dataset.trust.has_none_in_force()
 
 pub fn Twins.new() -> Twins { Twins { moderated: Node(), untouched: Node() } }
 
 // The two edits get different bases if a notice hides something from their author.
 pub fn Twins.write(edit self, author: Str, proposal: Proposal, now: Int) {
-  proof next_stamps_agree(@moderated.running(), @untouched.running())
+  proof next_stamps_agree(@moderated.replica, @untouched.replica)
   @moderated.write(author, proposal, now)
   @untouched.write(author, proposal, now)
 }
@@ -29,12 +29,12 @@ pub fn Twins.write(edit self, author: Str, proposal: Proposal, now: Int) {
 // Offers each twin the edit that its own peer holds. An edit never changes, so a peer still holds
 // any that it sent earlier.
 pub fn Twins.hear_edit(edit self, peer: Twins, id: EditId) {
-  proof next_stamps_agree(@moderated.running(), @untouched.running())
-  if peer.moderated.running().dataset.edits.get(id) is some(change) {
+  proof next_stamps_agree(@moderated.replica, @untouched.replica)
+  if peer.moderated.replica.dataset.edits.get(id) is some(change) {
     @moderated.store(:change(change))
   }
 
-  if peer.untouched.running().dataset.edits.get(id) is some(change) {
+  if peer.untouched.replica.dataset.edits.get(id) is some(change) {
     @untouched.store(:change(change))
   }
 }
@@ -59,7 +59,7 @@ pub fn Twins.reboot(edit self, is_moderated: Bool) {
 }
 
 fn reboot(edit node: Node) {
-  require node.is_up()
+  require node.is_up
 
   node.crash()
   node.restart()
@@ -67,15 +67,12 @@ fn reboot(edit node: Node) {
 
 // Whatever has happened, a node with no notice in force shows what it would have without them.
 pub proof fn lifting_undoes_any_history(twins: Twins, facility: Text, field: Text) {
-  require twins.moderated.running().dataset.trust.has_none_in_force()
-  claim twins.moderated.running().dataset.value(facility, field)
-    == twins.untouched.running().dataset.value(facility, field)
+  require twins.moderated.replica.dataset.trust.has_none_in_force()
+  claim twins.moderated.replica.dataset.value(facility, field)
+    == twins.untouched.replica.dataset.value(facility, field)
 
   lifting_restores_the_data(
-    twins.moderated.running().dataset,
-    twins.untouched.running().dataset,
-    facility,
-    field,
+    twins.moderated.replica.dataset, twins.untouched.replica.dataset, facility, field,
   )
 }
 
@@ -85,16 +82,13 @@ pub proof fn lifting_restores_the_credit(
   lifted: Frozen<Edit>,
   untouched: Frozen<Edit>,
 ) {
-  require twins.moderated.running().dataset.trust.has_none_in_force()
-  require is_source(twins.moderated.running().dataset, lifted, lifted.facility, lifted.field)
-  require is_source(twins.untouched.running().dataset, untouched, lifted.facility, lifted.field)
+  require twins.moderated.replica.dataset.trust.has_none_in_force()
+  require is_source(twins.moderated.replica.dataset, lifted, lifted.facility, lifted.field)
+  require is_source(twins.untouched.replica.dataset, untouched, lifted.facility, lifted.field)
   claim lifted.stamp.id == untouched.stamp.id
 
   only_trusted_edits_decide_the_credit(
-    twins.moderated.running().dataset,
-    lifted,
-    twins.untouched.running().dataset,
-    untouched,
+    twins.moderated.replica.dataset, lifted, twins.untouched.replica.dataset, untouched,
   )
 }
 

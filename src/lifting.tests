@@ -12,8 +12,8 @@ test "work that's done under a notice has another basis, and lifting still resto
   twins.reboot(is_moderated: true)
   twins.moderate("lin", "bot", :lift)
 
-  lifted = twins.moderated.running().dataset
-  untouched = twins.untouched.running().dataset
+  lifted = twins.moderated.replica.dataset
+  untouched = twins.untouched.replica.dataset
   by_ann = EditId { author: "ann", number: 1 }
   expect lifted.edits[by_ann].basis.stamps().is_empty()
     and untouched.edits[by_ann].basis.stamps().size == 1

@@ -1,6 +1,6 @@
-// A replica that's kept on disk, as a database is. Whatever it takes in is written to its journal
-// and its tables before anybody can see it, so a crash can't make it forget a notice, or give out
-// an edit's number twice. A restart opens the tables as they were saved, and replays nothing.
+// A node keeps its replica on disk, as a database would. Whatever it takes in is written to that
+// and to its journal before anybody can see it, so a crash can't make it forget a notice, or give
+// out an edit's number twice. A crash only stops it, and a restart has nothing to replay.
 import ./approvals { Approvals, Decision, DecisionId }
 import ./dataset { has_heard_the_same }
 import ./edits { Basis, Edit, EditId, Stamp }
@@ -13,12 +13,12 @@ import ./trust { Notice, Trust }
 
 pub type Node {
   pub readonly journal: List<Entry>,
-  pub readonly tables: Replica,
+  pub readonly replica: Replica,
   pub readonly ledger: Ledger,
   // By facility. Each node has a record's fields in the order that it heard of them, so a new basis
   // has most in common with the last one that was made here.
   last_made: Map<Text, Frozen<Edit>> = Map(),
-  is_running: Bool = true,  // All the other fields stand for the disk.
+  pub readonly is_up: Bool = true,  // All the other fields stand for the disk.
 }
   claim is_numbered_in_order(@journal) and has_no_rival_notices(@journal)
   claim has_no_rival_decisions(@journal)
@@ -32,14 +32,14 @@ pub type Node {
   // too.
   claim every method except [store, write, moderate, decide] { @journal == old @journal }
 
-  // Up or down, the tables have all that's in the journal, and nothing that wasn't written there.
-  claim has_the_edits(@tables, @journal)
-  claim has_the_notices(@tables.dataset.trust, @journal)
-  claim has_the_decisions(@tables.dataset.approvals, @journal)
+  // Up or down, the replica has all that's in the journal, and nothing that wasn't written there.
+  claim has_the_edits(@replica, @journal)
+  claim has_the_notices(@replica.dataset.trust, @journal)
+  claim has_the_decisions(@replica.dataset.approvals, @journal)
 
   // What it tells its peers is true.
   claim every topic: Topic, number: Int {
-    @ledger.summary.has(topic, number) == has_heard(@tables, topic, number)
+    @ledger.summary.has(topic, number) == has_heard(@replica, topic, number)
   }
 
   // It never takes back what it has told them.
@@ -131,30 +131,23 @@ spec fn has_the_decisions(heard: Approvals, journal: [Entry]) -> Bool {
     }
 }
 
-pub fn Node.new() -> Node { Node { journal: [], tables: Replica(), ledger: Ledger() } }
+pub fn Node.new() -> Node { Node { journal: [], replica: Replica(), ledger: Ledger() } }
 
-pub fn Node.is_up(self) -> Bool { @is_running }
-
-pub fn Node.running(self) -> read Replica {
-  require @is_up()
-
-  @tables
-}
-
-// Takes in an edit, a notice or a decision, unless it's a repeat, stale or out of turn.
+// Takes in an edit, a notice or a decision. It ignores one that it already holds, a notice that it
+// has a later revision of, and an edit that would leave a gap in its author's numbers.
 pub fn Node.store(edit self, entry: Entry) {
-  require @is_up()
-  spec before = old @running()
+  require @is_up
+  spec before = old @replica
   spec is_due = match entry {
     :change(change) => change.stamp.id == before.next_id(change.stamp.id.author)
     :notice(notice) => before.dataset.trust.is_news(notice)
     :decision(decision) => not before.dataset.approvals.decisions.has(decision.id)
   }
 
-  claim @is_up()
+  claim @is_up
   claim @journal == if is_due { old @journal + [entry] } else { old @journal }
 
-  if not apply(edit @tables, entry) { return }
+  if not apply(edit @replica, entry) { return }
   @ledger.record(entry)
   @journal.push(entry)
 }
@@ -169,9 +162,9 @@ fn apply(edit replica: Replica, entry: Entry) -> Bool {
 
 // Makes an edit for a contributor whose home this is.
 pub fn Node.write(edit self, author: Str, proposal: Proposal, now: Int) {
-  require @is_up()
-  spec before = old @running()
-  claim @is_up() and @journal.size == (old @journal).size + 1
+  require @is_up
+  spec before = old @replica
+  claim @is_up and @journal.size == (old @journal).size + 1
 
   // The new entry is what was proposed, under the author's next number, with what they could see.
   claim @journal.last() is some(:change(made))
@@ -182,16 +175,16 @@ pub fn Node.write(edit self, author: Str, proposal: Proposal, now: Int) {
     and is_based_on(made, before.dataset)
 
   earlier = @last_made.get(proposal.facility)?.basis else Basis {}
-  change = Frozen.of(@running().draft_edit(author, proposal, now, earlier))
+  change = Frozen.of(@replica.draft_edit(author, proposal, now, earlier))
   @last_made[proposal.facility] = change
   @store(:change(change))
 }
 
 // Changes the notice of a moderator whose home this is.
 pub fn Node.moderate(edit self, moderator: Str, contributor: Str, action: Action) {
-  require @is_up()
-  spec before = (old @running()).dataset.trust.notice(moderator, contributor)
-  claim @is_up() and succeeds == is_allowed(action, before?.span)
+  require @is_up
+  spec before = (old @replica).dataset.trust.notice(moderator, contributor)
+  claim @is_up and succeeds == is_allowed(action, before?.span)
   claim if fails { identical(self, old self) } else { @journal.size == (old @journal).size + 1 }
 
   // The new entry is the notice that was asked for, as its next revision, and it's in force at
@@ -200,18 +193,18 @@ pub fn Node.moderate(edit self, moderator: Str, contributor: Str, action: Action
     @journal.last() is some(:notice(made))
       and carries_out(made, moderator, contributor, action)
       and made.revision == (before?.revision else 0) + 1
-      and @running().dataset.trust.notice(moderator, contributor) == made
+      and @replica.dataset.trust.notice(moderator, contributor) == made
   }
 
-  notice = moderation.draft_notice(@running().dataset.trust, moderator, contributor, action)
+  notice = moderation.draft_notice(@replica.dataset.trust, moderator, contributor, action)
   @store(:notice(notice))
 }
 
 // Approves or reopens an edit, for a moderator whose home this is.
 pub fn Node.decide(edit self, moderator: Str, about: EditId, verdict: Verdict) {
-  require @is_up()
-  spec before = (old @running()).dataset
-  claim @is_up() and succeeds == may_decide(before, moderator, about, verdict)
+  require @is_up
+  spec before = (old @replica).dataset
+  claim @is_up and succeeds == may_decide(before, moderator, about, verdict)
   claim if fails { identical(self, old self) } else { @journal.size == (old @journal).size + 1 }
 
   // The new entry is the decision that was asked for, under the moderator's next number.
@@ -222,13 +215,13 @@ pub fn Node.decide(edit self, moderator: Str, about: EditId, verdict: Verdict) {
       and made.id == before.approvals.next_id(moderator)
   }
 
-  decision = moderation.draft_decision(@running().dataset, moderator, about, verdict)
+  decision = moderation.draft_decision(@replica.dataset, moderator, about, verdict)
   @store(:decision(Frozen.of(decision)))
 }
 
 // Returns the topics in which the peer lacks something, and notes how far it has caught up.
 pub fn Node.compare(edit self, peer: Int, theirs: Summary) -> List<Topic> {
-  require @is_up()
+  require @is_up
   claim identical(self, Node { ..old self, ledger: @ledger })
   claim @ledger.is_compared(old @ledger, peer, theirs, result)
 
@@ -236,21 +229,21 @@ pub fn Node.compare(edit self, peer: Int, theirs: Summary) -> List<Topic> {
 }
 
 pub fn Node.crash(edit self) {
-  claim not @is_up() and @journal == old @journal
+  claim not @is_up and @journal == old @journal
 
-  @is_running = false
+  @is_up = false
 }
 
 pub fn Node.restart(edit self) {
-  claim @is_up() and @journal == old @journal
+  claim @is_up and @journal == old @journal
 
-  @is_running = true
+  @is_up = true
 }
 
-// A running node knows just what its journal says. So a crash and a restart change nothing: no edit
-// is lost, and no notice that was narrowed or lifted comes back, nor a withdrawn approval.
+// Up or down, a node knows just what its journal says. So a crash and a restart change nothing: no
+// edit is lost, and no notice that was narrowed or lifted comes back, nor a withdrawn approval.
 pub proof fn the_journal_decides_what_is_known(a: Node, b: Node) {
-  require a.is_up() and b.is_up() and a.journal == b.journal
+  require a.journal == b.journal
 
-  claim has_heard_the_same(a.running().dataset, b.running().dataset)
+  claim has_heard_the_same(a.replica.dataset, b.replica.dataset)
 }

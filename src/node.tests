@@ -7,13 +7,14 @@ test "after a crash, a node still has its notices and carries on with the next n
   node.write("bot", hours_proposal("never"), now: 2)
   node.moderate("lin", "bot", :distrust(Span(1)))
   node.crash()
-  expect not node.is_up()
+  expect not node.is_up
 
   node.restart()
-  expect node.running().dataset.value("library", "hours") == "9-17"
-  expect node.running().next_id("bot").number == 3
+  expect node.is_up
+  expect node.replica.dataset.value("library", "hours") == "9-17"
+  expect node.replica.next_id("bot").number == 3
   node.moderate("lin", "bot", :lift)
-  expect node.running().dataset.value("library", "hours") == "never"
+  expect node.replica.dataset.value("library", "hours") == "never"
 }
 
 test "what's heard twice is written once" {
@@ -54,8 +55,8 @@ test "an approval answers for what was covered when it was made, even after a cr
   node.moderate("lin", "bot", each<Action>(:lift, :distrust(Span(0))))
   node.crash()
   node.restart()
-  expect node.running().dataset.approvals.answers_for(by_ann, by_bot)
-  expect not node.running().dataset.approvals.answers_for(by_ann, EditId { ..by_bot, number: 2 })
+  expect node.replica.dataset.approvals.answers_for(by_ann, by_bot)
+  expect not node.replica.dataset.approvals.answers_for(by_ann, EditId { ..by_bot, number: 2 })
 }
 
 type Person = ann | bo
@@ -91,6 +92,6 @@ test "a restart brings back exactly what the node knew, which is just what its j
 
     var replayed = Node()
     for entry in node.journal { replayed.store(entry) }
-    expect node.running() == replayed.running()
+    expect node.replica == replayed.replica
   }
 }

@@ -9,7 +9,7 @@ fn Replica.write(edit self, author: Str, field: Str, text: Str, now: Int) -> Fro
   change
 }
 
-test "a repeat and an edit that skips a number are turned away" {
+test "a second copy and an edit that skips a number are turned away" {
   var home = Replica(), other = Replica()
   first = home.write("ann", "hours", "9-17", now: 1)
   second = home.write("ann", "hours", "9-21", now: 2)

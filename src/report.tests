@@ -21,7 +21,7 @@ test "the cleaned data, the notices and the edits to review line up" {
   node.moderate("lin", "bot", :distrust(Span(1)))
   node.moderate("wu", "ann", :distrust(Span(0)))
   node.moderate("wu", "ann", :lift)
-  expect describe(node.running().dataset) == """
+  expect describe(node.replica.dataset) == """
     Data:
       facility  field    edit   value
       library   address  bo#1   大安路 1 號
@@ -39,7 +39,7 @@ test "the cleaned data, the notices and the edits to review line up" {
 }
 
 fn statuses(node: Node) -> List<Text> {
-  words = describe(node.running().dataset).words().map(word => copy word)
+  words = describe(node.replica.dataset).words().map(word => copy word)
   words.filter(word => word is "current" | "replaced")
 }
 
@@ -59,7 +59,7 @@ test "an edit stays replaced when its value is put back, unless the change is di
 test "a value can't send commands to the terminal" {
   var node = Node()
   node.set("bot", "library", "hours", "{Char(u8(27))}[2J")
-  expect not describe(node.running().dataset).has(27)
+  expect not describe(node.replica.dataset).has(27)
 }
 
 test "approvals are sorted by author, number and moderator, and only shown under a notice" {
@@ -71,7 +71,7 @@ test "approvals are sorted by author, number and moderator, and only shown under
   node.decide("lin", EditId { author: "ann", number: 10 }, :approve)
   node.decide("wu", EditId { author: "ann", number: 2 }, :approve)
   node.decide("lin", EditId { author: "ann", number: 2 }, :approve)
-  expect describe(node.running().dataset).ends_with("""
+  expect describe(node.replica.dataset).ends_with("""
     Edits to review: none
     Approvals:
       edit    moderator
@@ -83,5 +83,5 @@ test "approvals are sorted by author, number and moderator, and only shown under
     """)
 
   node.moderate("lin", "bot", :lift)
-  expect describe(node.running().dataset).ends_with("Edits to review: none\n")
+  expect describe(node.replica.dataset).ends_with("Edits to review: none\n")
 }
