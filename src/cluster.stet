@@ -468,7 +468,7 @@ proof fn a_home_knows_its_author(cluster: Cluster, home: Int, next: EditId) {
   require (cluster.history.author_homes.get(next.author) else home) == home
 
   spec replica = cluster.hosts[home].node.replica
-  claim (replica.edit_counts.get(next.author) else 0) == cluster.history.count_by(next.author)
+  claim replica.edit_count(next.author) == cluster.history.count_by(next.author)
   claim replica.latest_time.clock <= cluster.clock
 
   prove every id: EditId {
@@ -477,7 +477,7 @@ proof fn a_home_knows_its_author(cluster: Cluster, home: Int, next: EditId) {
 
   spec last = EditId {
     ..next,
-    number: max(replica.edit_counts.get(next.author) else 0, cluster.history.count_by(next.author)),
+    number: max(replica.edit_count(next.author), cluster.history.count_by(next.author)),
   }
 
   prove replica.dataset.edits.has(last) == cluster.history.edits.has(last)

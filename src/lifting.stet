@@ -94,13 +94,8 @@ pub proof fn lifting_restores_the_credit(
 
 proof fn next_stamps_agree(one: Replica, other: Replica) {
   require has_the_same_work(one.dataset, other.dataset)
-  claim every author: Text {
-    (one.edit_counts.get(author) else 0) == (other.edit_counts.get(author) else 0)
-  } by {
-    spec last = EditId {
-      author,
-      number: max(one.edit_counts.get(author) else 0, other.edit_counts.get(author) else 0),
-    }
+  claim every author: Text { one.edit_count(author) == other.edit_count(author) } by {
+    spec last = EditId { author, number: max(one.edit_count(author), other.edit_count(author)) }
 
     prove is_same_work(one.dataset.edits.get(last), other.dataset.edits.get(last))
   }

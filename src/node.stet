@@ -102,9 +102,7 @@ spec fn has_no_rival_decisions(journal: [Entry]) -> Bool {
 }
 
 spec fn has_the_edits(replica: Replica, journal: [Entry]) -> Bool {
-  (every author: Text {
-    (replica.edit_counts.get(author) else 0) == edits_by(author, journal)
-  })
+  (every author: Text { replica.edit_count(author) == edits_by(author, journal) })
     and (every entry in journal {
       if entry is :change(change) { replica.dataset.edits.get(change.stamp.id) == change }
     })

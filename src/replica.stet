@@ -8,12 +8,12 @@ const earliest = Time { clock: 0 }
 
 pub type Replica {
   pub readonly dataset: Dataset,
-  pub readonly edit_counts: Map<Text, Size>,  // By author.
+  edit_counts: Map<Text, Size>,  // By author.
   pub readonly latest_time: Time,
 }
   // A contributor's edits are held from the first on with no gap, so one number describes them.
   claim every id: EditId {
-    @dataset.edits.has(id) == (1 <= id.number <= (@edit_counts.get(id.author) else 0))
+    @dataset.edits.has(id) == (1 <= id.number <= @edit_count(id.author))
   }
 
   // The latest time depends on the edits alone, so no notice or restart can shift it.
@@ -44,8 +44,11 @@ pub fn Replica.new() -> Replica {
   Replica { dataset: Dataset(), edit_counts: Map(), latest_time: earliest }
 }
 
+// Returns how many of the author's edits are held, which is also the last one's number.
+pub fn Replica.edit_count(self, author: Str) -> Size { @edit_counts.get(author) else 0 }
+
 pub fn Replica.next_id(self, author: Str) -> EditId {
-  EditId { author, number: (@edit_counts.get(author) else 0) + 1 }
+  EditId { author, number: @edit_count(author) + 1 }
 }
 
 // Returns false for an edit that's already held, or that would leave a gap. Trust plays no part.
@@ -58,8 +61,9 @@ pub fn Replica.add_edit(edit self, change: Frozen<Edit>) -> Bool {
 
   claim identical(@dataset.trust, old @dataset.trust)
 
+  // This doesn't call next_id, which would copy the author's name for every edit that arrives.
   id = change.stamp.id
-  if id.number != (@edit_counts.get(id.author) else 0) + 1 { return false }
+  if id.number != @edit_count(id.author) + 1 { return false }
   @dataset.add_edit(change)
   @edit_counts[id.author] = id.number
   @latest_time = max(@latest_time, change.stamp.time)
