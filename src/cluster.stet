@@ -1,4 +1,6 @@
 // Runs several nodes on the simulated network, and crashes them. The seed decides every fault.
+part cluster_proofs
+
 import random
 import ./approvals { DecisionId }
 import ./dataset { Dataset, has_heard_the_same }
@@ -31,22 +33,27 @@ pub type Cluster {
   faults: Faults,
   rng: random.Rng,
   clock: Int = 0,  // The nodes' clocks agree, and move on between any two edits.
-  // All that was made anywhere. No node sees this: it tells `settle` when to stop.
+  // The ledger of all that was made anywhere. No node sees it. `settle` compares each node's
+  // summary with it, to tell when to stop.
   issued: Ledger,
   crashes: Int = 0,
   pub readonly history: ProofOnly<History> = proof_only(History.new()),
 }
-  // The tally and the clock keep step with what's made, and no fault or outage changes that.
-  claim @history.is_filed_by_name() and is_tallied(@history, @issued.summary)
+  // The `issued` ledger and the clock keep step with what's made, and no fault or outage changes
+  // that.
+  claim @history.is_filed_by_name() and is_summarized(@history, @issued.summary)
   claim @history.is_stamped_in_order() and @clock == @history.writes.size
   claim every method except [write, moderate, decide] { identical(@history, old @history) }
 
   // No edit waits for one that can never arrive.
   claim @history.has_every_basis()
 
-  // No node ever forgets.
-  claim every method { have_only_grown(old @hosts, @hosts) }
-  claim every method { have_heard_no_less(old @hosts, @hosts) }
+  // No node ever forgets an entry.
+  claim every method { journals_only_grew(old @hosts, @hosts) }
+
+  // Asks and bookmarks name topics and numbers, not entries, so the claims about them below need
+  // the same to be said of summaries.
+  claim every method { summaries_only_grew(old @hosts, @hosts) }
 
   // No node or packet holds anything that nobody made, so an edit's number names one edit
   // everywhere.
@@ -77,80 +84,8 @@ pub type Cluster {
     }
   }
 
-spec fn is_tallied(made: History, issued: Summary) -> Bool {
-  (every id: EditId {
-    made.edits.has(id) == (1 <= id.number <= made.count_by(id.author))
-  }) and every topic: Topic, number: Int { issued.has(topic, number) == made.has(topic, number) }
-}
-
-spec fn have_only_grown(before: [Host], now: [Host]) -> Bool {
-  before.size <= now.size and every at, host in before {
-    every entry in host.node.journal { now[at].node.journal.has(entry) }
-  }
-}
-
-spec fn is_genuine(message: Message, made: History) -> Bool {
-  if message is :answer(batch) {
-    every entry in batch { made.accounts_for(entry) }
-  } else {
-    true
-  }
-}
-
-spec fn carries_only(network: Network<Message>, made: History) -> Bool {
-  every _, packets in network.in_flight {
-    every packet in packets { is_genuine(packet.message, made) }
-  }
-}
-
-spec fn is_heard_at(hosts: [Host], at: Int, topic: Topic, number: Int) -> Bool {
-  0 <= at < hosts.size and hosts[at].node.ledger.summary.has(topic, number)
-}
-
-spec fn have_heard_no_less(before: [Host], now: [Host]) -> Bool {
-  every at: Int, topic: Topic, number: Int {
-    if is_heard_at(before, at, topic, number) { is_heard_at(now, at, topic, number) }
-  }
-}
-
-spec fn is_true_of(summary: Summary, hosts: [Host], at: Int) -> Bool {
-  every topic: Topic, number: Int {
-    if summary.has(topic, number) { is_heard_at(hosts, at, topic, number) }
-  }
-}
-
-spec fn asks_truly(network: Network<Message>, hosts: [Host]) -> Bool {
-  every _, packets in network.in_flight {
-    every packet in packets {
-      if packet.message is :ask(summary) { is_true_of(summary, hosts, packet.from) }
-    }
-  }
-}
-
-spec fn assumes_truly(ledger: Ledger, hosts: [Host]) -> Bool {
-  every peer: Int, topic: Topic, number: Int {
-    if ledger.assumes(peer, topic, number) { is_heard_at(hosts, peer, topic, number) }
-  }
-}
-
-spec fn is_kept_at(hosts: [Host], home: Int?, entry: Entry) -> Bool {
-  home is some(at) and 0 <= at < hosts.size and hosts[at].node.journal.has(entry)
-}
-
 // The node was crashed on purpose, and hasn't been restarted.
 pub data NodeIsDown {}
-
-spec fn Host.is_stopped(self) -> Bool { not @node.is_up and @restart_at is none }
-
-spec fn has_the_same_stopped(before: [Host], now: [Host]) -> Bool {
-  before.size == now.size and every at, host in before { now[at].is_stopped() == host.is_stopped() }
-}
-
-spec fn differ_only_at(before: [Host], now: [Host], at: Int) -> Bool {
-  0 <= at < now.size
-    and before.size == now.size
-    and every i, host in before { i == at or identical(now[i], host) }
-}
 
 pub fn Cluster.new(seed: Int, faults: Faults) -> Cluster {
   issued = Ledger()
@@ -459,40 +394,4 @@ fn Cluster.ask_a_peer(edit self, from: Int, faults: Faults) {
 pub fn Cluster.statistics(self) -> Text {
   "ticks {@network.ticks}, packets {@network.sent}, lost {@network.lost}, "
     + "repeated {@network.repeated}, crashes {@crashes}"
-}
-
-// An author's next number at their home is the next one anywhere, and no node is ahead of the
-// clock.
-proof fn a_home_knows_its_author(cluster: Cluster, home: Int, next: EditId) {
-  require 0 <= home < cluster.hosts.size
-  require (cluster.history.author_homes.get(next.author) else home) == home
-
-  spec replica = cluster.hosts[home].node.replica
-  claim replica.edit_count(next.author) == cluster.history.count_by(next.author)
-  claim replica.latest_time.clock <= cluster.clock
-
-  prove every id: EditId {
-    if replica.dataset.edits.get(id) is some(change) { cluster.history.edits.get(id) == change }
-  }
-
-  spec last = EditId {
-    ..next,
-    number: max(replica.edit_count(next.author), cluster.history.count_by(next.author)),
-  }
-
-  prove replica.dataset.edits.has(last) == cluster.history.edits.has(last)
-}
-
-proof fn a_home_knows_its_notice(cluster: Cluster, home: Int, moderator: Text, contributor: Text) {
-  require 0 <= home < cluster.hosts.size
-  require (cluster.history.moderator_homes.get(moderator) else home) == home
-  claim cluster.hosts[home].node.replica.dataset.trust.notice(moderator, contributor)
-    == cluster.history.notices.get((moderator, contributor))
-}
-
-proof fn a_home_knows_its_decisions(cluster: Cluster, home: Int, id: DecisionId) {
-  require 0 <= home < cluster.hosts.size
-  require (cluster.history.moderator_homes.get(id.moderator) else home) == home
-  claim cluster.hosts[home].node.replica.dataset.approvals.decisions.has(id)
-    == cluster.history.decisions.has(id)
 }
