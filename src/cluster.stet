@@ -1,4 +1,6 @@
 // Runs several nodes on the simulated network, and crashes them. The seed decides every fault.
+//
+// The ticks come first, then outages and settling, and last what people do and see at a node.
 part cluster_proofs
 
 import random
@@ -26,6 +28,9 @@ type Host {
   node: Node,
   restart_at: Int? = none,  // The tick at which it comes back from a random crash.
 }
+
+// The node was crashed on purpose, and hasn't been restarted.
+pub data NodeIsDown {}
 
 pub type Cluster {
   hosts: List<Host>,
@@ -84,9 +89,6 @@ pub type Cluster {
     }
   }
 
-// The node was crashed on purpose, and hasn't been restarted.
-pub data NodeIsDown {}
-
 pub fn Cluster.new(seed: Int, faults: Faults) -> Cluster {
   issued = Ledger()
   Cluster { hosts: [], network: Network.new<Message>(), faults, rng: random.new(seed), issued }
@@ -96,6 +98,193 @@ pub fn Cluster.new(seed: Int, faults: Faults) -> Cluster {
 pub fn Cluster.add_node(edit self) -> Int {
   @hosts.push(Host { node: Node() })
   @hosts.size - 1
+}
+
+pub fn Cluster.wait(edit self, ticks: Int) {
+  for _ in 0..ticks { @tick(@faults) }
+}
+
+// One tick chooses the nodes that will crash, and delivers the packets that are due. Then those
+// nodes crash, any whose downtime is over restart, and each running node asks one peer for what it
+// lacks.
+fn Cluster.tick(edit self, faults: Faults) {
+  // A random crash never leaves a node down for good, and a node that was stopped stays down.
+  claim has_the_same_stopped(old @hosts, @hosts)
+
+  var is_crashing = List<Bool>()
+  for at, host in @hosts {
+    invariant is_crashing.size == at
+      and every i in 0..at { not (is_crashing[i] and @hosts[i].is_stopped()) }
+
+    is_crashing.push(host.node.is_up and happens(faults.crash, edit @rng))
+  }
+
+  for packet in take @network.tick() {
+    invariant has_the_same_stopped(old @hosts, @hosts)
+
+    @deliver(packet, is_crashing[packet.to], faults)
+  }
+
+  for at in 0..@hosts.size {
+    invariant has_the_same_stopped(old @hosts, @hosts)
+
+    if is_crashing[at] {
+      @crash(at)
+      @hosts[at].restart_at = @network.ticks + 1 + @rng.below(max_downtime_ticks)
+    } else if @hosts[at].restart_at == @network.ticks {
+      @restart(at)
+    }
+
+    @ask_a_peer(at, faults)
+  }
+}
+
+fn Cluster.ask_a_peer(edit self, from: Int, faults: Faults) {
+  claim identical(@hosts, old @hosts)
+
+  if not @hosts[from].node.is_up or @hosts.size == 1 { return }
+
+  to = (from + 1 + @rng.below(@hosts.size - 1)) % @hosts.size
+  message = Message.ask(@hosts[from].node.ledger.summary)
+  @network.send(Packet { from, to, message }, faults, edit @rng)
+}
+
+fn Cluster.deliver(edit self, packet: Packet<Message>, is_crashing: Bool, faults: Faults) {
+  proved require is_genuine(packet.message, @history)
+  proved require if packet.message is :ask(summary) { is_true_of(summary, @hosts, packet.from) }
+  claim has_the_same_stopped(old @hosts, @hosts)
+
+  if not @hosts[packet.to].node.is_up { return }
+
+  match packet.message {
+    :ask(summary) => {
+      batches = @answer(packet.to, packet.from, summary)
+      for batch in take batches {
+        invariant carries_only(@network, @history)
+
+        reply = Packet { from: packet.to, to: packet.from, message: Message.answer(batch) }
+        prove is_genuine(reply.message, @history)
+        @network.send(reply, faults, edit @rng)
+      }
+    }
+    :answer(batch) => {
+      // A crash can come partway through a batch.
+      stored = if is_crashing { @rng.below(batch.size + 1) } else { batch.size }
+      for entry in batch[..stored] { @hosts[packet.to].node.store(entry) }
+    }
+  }
+}
+
+fn Cluster.answer(edit self, at: Int, asker: Int, theirs: Summary) -> List<Batch> {
+  proved require is_true_of(theirs, @hosts, asker)
+  claim 0 <= at < @hosts.size and 0 <= asker < @hosts.size
+  claim identical(@network, old @network) and has_the_same_stopped(old @hosts, @hosts)
+  claim every batch in result {
+    every entry in batch { @history.accounts_for(entry) }
+  }
+
+  // Nothing is held back. This goes by what the two nodes hold, and not by what their summaries and
+  // bookmarks say.
+  claim every entry: Entry {
+    if holds(@hosts[at].node.replica, entry)
+        and not has_heard(@hosts[asker].node.replica, entry.topic(), entry.number()) {
+      any batch in result { batch.has(entry) }
+    }
+  }
+
+  edit node = @hosts[at].node
+  batches = gossip.answer(edit node, asker, theirs)
+  prove every batch in batches {
+    every entry in batch { node.journal.has(entry) }
+  }
+
+  batches
+}
+
+pub fn Cluster.partition(edit self, nodes: [Int]) { @network.partition(nodes) }
+
+pub fn Cluster.heal(edit self) { @network.heal() }
+
+// The node stays down until it's restarted.
+pub fn Cluster.crash(edit self, at: Int) {
+  claim differ_only_at(old @hosts, @hosts, at)
+
+  edit host = @hosts[at]
+  if host.node.is_up { @crashes += 1 }
+  host.node.crash()
+  host.restart_at = none
+}
+
+pub fn Cluster.restart(edit self, at: Int) {
+  claim differ_only_at(old @hosts, @hosts, at) and @hosts[at].node.is_up
+
+  edit host = @hosts[at]
+  host.node.restart()
+  host.restart_at = none
+}
+
+fn Cluster.wait_until_up(edit self, at: Int) {
+  claim 0 <= at < @hosts.size and @hosts.size == (old @hosts).size
+  claim if succeeds { @hosts[at].node.is_up }
+  claim fails == (old @hosts)[at].is_stopped()
+
+  while not @hosts[at].node.is_up {
+    invariant has_the_same_stopped(old @hosts, @hosts)
+
+    if @hosts[at].restart_at is none { fail NodeIsDown {} }
+    @tick(@faults)
+  }
+}
+
+// Heals the network, restarts every node, and runs until each has heard everything.
+pub fn Cluster.settle(edit self) {
+  claim @is_settled()
+
+  @heal()
+  for at in 0..@hosts.size { @restart(at) }
+
+  // A node never forgets, so one that has caught up needn't be looked at again.
+  calm_from = @network.ticks + faulty_settling_ticks
+  for at in 0..@hosts.size {
+    invariant every i in 0..at { @history.is_all_in(@hosts[i].node.journal) }
+
+    while not @is_caught_up(at) {
+      invariant every i in 0..at { @history.is_all_in(@hosts[i].node.journal) }
+
+      @tick(if @network.ticks < calm_from { @faults } else { no_faults })
+    }
+  }
+
+  for at in 0..@hosts.size {
+    invariant every host in @hosts { @history.is_all_in(host.node.journal) }
+    invariant every i in 0..at { @hosts[i].node.is_up }
+
+    @restart(at)
+  }
+
+  prove every host in @hosts { @history.is_known_to(host.node.replica.dataset) } by {
+    history.a_full_journal_is_known(@history, host.node)
+  }
+}
+
+fn Cluster.is_caught_up(edit self, at: Int) -> Bool {
+  claim if result { @history.is_all_in(@hosts[at].node.journal) }
+
+  node = @hosts[at].node
+  if not node.is_up { return false }
+  lacking = @issued.compare(at, node.ledger.summary)
+  prove if lacking.is_empty() { @history.is_all_in(node.journal) } by {
+    history.a_node_that_has_heard_everything_holds_it(@history, node)
+  }
+
+  lacking.is_empty()
+}
+
+// Every node is running, and has heard all that was made anywhere.
+pub spec fn Cluster.is_settled(self) -> Bool {
+  every host in @hosts {
+    host.node.is_up and @history.is_known_to(host.node.replica.dataset)
+  }
 }
 
 pub fn Cluster.write(edit self, home: Int, author: Str, proposal: Proposal) {
@@ -191,83 +380,6 @@ pub fn Cluster.look_at(edit self, at: Int) -> Dataset {
   @hosts[at].node.replica.dataset
 }
 
-fn Cluster.wait_until_up(edit self, at: Int) {
-  claim 0 <= at < @hosts.size and @hosts.size == (old @hosts).size
-  claim if succeeds { @hosts[at].node.is_up }
-  claim fails == (old @hosts)[at].is_stopped()
-
-  while not @hosts[at].node.is_up {
-    invariant has_the_same_stopped(old @hosts, @hosts)
-
-    if @hosts[at].restart_at is none { fail NodeIsDown {} }
-    @tick(@faults)
-  }
-}
-
-// The node stays down until it's restarted.
-pub fn Cluster.crash(edit self, at: Int) {
-  claim differ_only_at(old @hosts, @hosts, at)
-
-  edit host = @hosts[at]
-  if host.node.is_up { @crashes += 1 }
-  host.node.crash()
-  host.restart_at = none
-}
-
-pub fn Cluster.restart(edit self, at: Int) {
-  claim differ_only_at(old @hosts, @hosts, at) and @hosts[at].node.is_up
-
-  edit host = @hosts[at]
-  host.node.restart()
-  host.restart_at = none
-}
-
-pub fn Cluster.partition(edit self, nodes: [Int]) { @network.partition(nodes) }
-
-pub fn Cluster.heal(edit self) { @network.heal() }
-
-pub fn Cluster.wait(edit self, ticks: Int) {
-  for _ in 0..ticks { @tick(@faults) }
-}
-
-// Heals the network, restarts every node, and runs until each has heard everything.
-pub fn Cluster.settle(edit self) {
-  claim @is_settled()
-
-  @heal()
-  for at in 0..@hosts.size { @restart(at) }
-
-  // A node never forgets, so one that has caught up needn't be looked at again.
-  calm_from = @network.ticks + faulty_settling_ticks
-  for at in 0..@hosts.size {
-    invariant every i in 0..at { @history.is_all_in(@hosts[i].node.journal) }
-
-    while not @is_caught_up(at) {
-      invariant every i in 0..at { @history.is_all_in(@hosts[i].node.journal) }
-
-      @tick(if @network.ticks < calm_from { @faults } else { no_faults })
-    }
-  }
-
-  for at in 0..@hosts.size {
-    invariant every host in @hosts { @history.is_all_in(host.node.journal) }
-    invariant every i in 0..at { @hosts[i].node.is_up }
-
-    @restart(at)
-  }
-
-  prove every host in @hosts { @history.is_known_to(host.node.replica.dataset) } by {
-    history.a_full_journal_is_known(@history, host.node)
-  }
-}
-
-// Every node is running, and has heard all that was made anywhere.
-pub spec fn Cluster.is_settled(self) -> Bool {
-  every host in @hosts {
-    host.node.is_up and @history.is_known_to(host.node.replica.dataset)
-  }
-}
-
 // Returns what every node knows.
 pub fn Cluster.agreed(self) -> read Dataset {
   proved require @is_settled()
@@ -282,113 +394,6 @@ pub fn Cluster.agreed(self) -> read Dataset {
   }
 
   @hosts[0].node.replica.dataset
-}
-
-fn Cluster.is_caught_up(edit self, at: Int) -> Bool {
-  claim if result { @history.is_all_in(@hosts[at].node.journal) }
-
-  node = @hosts[at].node
-  if not node.is_up { return false }
-  lacking = @issued.compare(at, node.ledger.summary)
-  prove if lacking.is_empty() { @history.is_all_in(node.journal) } by {
-    history.a_node_that_has_heard_everything_holds_it(@history, node)
-  }
-
-  lacking.is_empty()
-}
-
-fn Cluster.tick(edit self, faults: Faults) {
-  // A random crash never leaves a node down for good, and a node that was stopped stays down.
-  claim has_the_same_stopped(old @hosts, @hosts)
-
-  var is_crashing = List<Bool>()
-  for at, host in @hosts {
-    invariant is_crashing.size == at
-      and every i in 0..at { not (is_crashing[i] and @hosts[i].is_stopped()) }
-
-    is_crashing.push(host.node.is_up and happens(faults.crash, edit @rng))
-  }
-
-  for packet in take @network.tick() {
-    invariant has_the_same_stopped(old @hosts, @hosts)
-
-    @deliver(packet, is_crashing[packet.to], faults)
-  }
-
-  for at in 0..@hosts.size {
-    invariant has_the_same_stopped(old @hosts, @hosts)
-
-    if is_crashing[at] {
-      @crash(at)
-      @hosts[at].restart_at = @network.ticks + 1 + @rng.below(max_downtime_ticks)
-    } else if @hosts[at].restart_at == @network.ticks {
-      @restart(at)
-    }
-
-    @ask_a_peer(at, faults)
-  }
-}
-
-fn Cluster.deliver(edit self, packet: Packet<Message>, is_crashing: Bool, faults: Faults) {
-  proved require is_genuine(packet.message, @history)
-  proved require if packet.message is :ask(summary) { is_true_of(summary, @hosts, packet.from) }
-  claim has_the_same_stopped(old @hosts, @hosts)
-
-  if not @hosts[packet.to].node.is_up { return }
-
-  match packet.message {
-    :ask(summary) => {
-      batches = @answer(packet.to, packet.from, summary)
-      for batch in take batches {
-        invariant carries_only(@network, @history)
-
-        reply = Packet { from: packet.to, to: packet.from, message: Message.answer(batch) }
-        prove is_genuine(reply.message, @history)
-        @network.send(reply, faults, edit @rng)
-      }
-    }
-    :answer(batch) => {
-      // A crash can come partway through a batch.
-      stored = if is_crashing { @rng.below(batch.size + 1) } else { batch.size }
-      for entry in batch[..stored] { @hosts[packet.to].node.store(entry) }
-    }
-  }
-}
-
-fn Cluster.answer(edit self, at: Int, asker: Int, theirs: Summary) -> List<Batch> {
-  proved require is_true_of(theirs, @hosts, asker)
-  claim 0 <= at < @hosts.size and 0 <= asker < @hosts.size
-  claim identical(@network, old @network) and has_the_same_stopped(old @hosts, @hosts)
-  claim every batch in result {
-    every entry in batch { @history.accounts_for(entry) }
-  }
-
-  // Nothing is held back. This goes by what the two nodes hold, and not by what their summaries and
-  // bookmarks say.
-  claim every entry: Entry {
-    if holds(@hosts[at].node.replica, entry)
-        and not has_heard(@hosts[asker].node.replica, entry.topic(), entry.number()) {
-      any batch in result { batch.has(entry) }
-    }
-  }
-
-  edit node = @hosts[at].node
-  batches = gossip.answer(edit node, asker, theirs)
-  prove every batch in batches {
-    every entry in batch { node.journal.has(entry) }
-  }
-
-  batches
-}
-
-fn Cluster.ask_a_peer(edit self, from: Int, faults: Faults) {
-  claim identical(@hosts, old @hosts)
-
-  if not @hosts[from].node.is_up or @hosts.size == 1 { return }
-
-  to = (from + 1 + @rng.below(@hosts.size - 1)) % @hosts.size
-  message = Message.ask(@hosts[from].node.ledger.summary)
-  @network.send(Packet { from, to, message }, faults, edit @rng)
 }
 
 pub fn Cluster.statistics(self) -> Text {
