@@ -315,8 +315,7 @@ pub fn Cluster.write(edit self, home: Int, author: Str, proposal: Proposal) {
     }
   }
 
-  @issued.record(newest_entry(@hosts[home].node))
-  @history = proof_only(@history.with_entry(newest_entry(@hosts[home].node), home))
+  record_as_made(edit @issued, edit @history, newest_entry(@hosts[home].node), home)
 }
 
 pub fn Cluster.moderate(edit self, home: Int, moderator: Str, contributor: Str, action: Action) {
@@ -337,8 +336,7 @@ pub fn Cluster.moderate(edit self, home: Int, moderator: Str, contributor: Str, 
   @wait_until_up(home)
   proof a_home_knows_its_notice(self, home, moderator, contributor)
   @hosts[home].node.moderate(moderator, contributor, action)
-  @issued.record(newest_entry(@hosts[home].node))
-  @history = proof_only(@history.with_entry(newest_entry(@hosts[home].node), home))
+  record_as_made(edit @issued, edit @history, newest_entry(@hosts[home].node), home)
 }
 
 pub fn Cluster.decide(edit self, home: Int, moderator: Str, about: EditId, verdict: Verdict) {
@@ -361,8 +359,15 @@ pub fn Cluster.decide(edit self, home: Int, moderator: Str, about: EditId, verdi
     @hosts[home].node.replica.dataset.approvals.next_id(moderator),
   )
   @hosts[home].node.decide(moderator, about, verdict)
-  @issued.record(newest_entry(@hosts[home].node))
-  @history = proof_only(@history.with_entry(newest_entry(@hosts[home].node), home))
+  record_as_made(edit @issued, edit @history, newest_entry(@hosts[home].node), home)
+}
+
+// This takes the two fields, since a Cluster's claims don't hold until both have the new entry.
+fn record_as_made(edit issued: Ledger, edit made: ProofOnly<History>, entry: Entry, home: Int) {
+  proved require issued.summary.can_take(entry)
+
+  issued.record(entry)
+  made = proof_only(made.with_entry(entry, home))
 }
 
 fn newest_entry(node: Node) -> read Entry {
