@@ -1,25 +1,28 @@
 // A node's summary, and how far each of its peers is known to have caught up with that. A peer
 // never forgets, so a comparison only has to go through what has changed since an earlier one.
+// gossip.stet follows one exchange from ask to answer.
 import ./entries { Entry, Topic }
-import ./summary { Summary }
+import ./summary { Comparison, Summary }
 
-// The peer's summary of this version lacked nothing in the topics that last changed by `through`.
-data Bookmark { their_version: Size, through: Size }
+// The peer's summary at `their_version` lacked nothing in the topics that are unchanged here since
+// `caught_up_through`, which is a version of this ledger's own summary.
+data Bookmark { their_version: Size, caught_up_through: Size }
 
 // A summary may arrive after a few newer ones, and needs a bookmark that's no newer than itself.
 const bookmarks_per_peer = 5
 
 pub type Ledger { pub readonly summary: Summary, bookmarks: Map<Int, List<Bookmark>> }
   claim every _, marks in @bookmarks {
-    every mark in marks { mark.through <= @summary.version }
+    every mark in marks { mark.caught_up_through <= @summary.version }
   }
 
 // A bookmark says that the peer has this entry, so a comparison may pass over it.
 pub spec fn Ledger.assumes(self, peer: Int, topic: Topic, number: Int) -> Bool {
   opaque
 
-  @bookmarks.get(peer) is some(marks)
-    and any mark in marks { @summary.had(topic, number, mark.through) }
+  @bookmarks.get(peer) is some(marks) and any mark in marks {
+    @summary.has_unchanged_since(topic, number, mark.caught_up_through)
+  }
 }
 
 pub fn Ledger.new() -> Ledger {
@@ -66,15 +69,15 @@ pub fn Ledger.compare(edit self, peer: Int, theirs: Summary) -> List<Topic> {
 
   // Among thousands of nodes, the bookmarks could otherwise take more room than the entries.
   if @bookmarks.size >= @summary.version and not @bookmarks.has(peer) {
-    return @summary.lead_over(theirs, since: 0).topics
+    return @summary.compare(theirs, since: 0).lacking
   }
 
   edit marks = @bookmarks.get_or_insert(peer, [])
-  since = marks.last_where(mark => mark.their_version <= theirs.version)?.through else 0
-  lead = @summary.lead_over(theirs, since)
+  since = marks.last_where(mark => mark.their_version <= theirs.version)?.caught_up_through else 0
+  Comparison { lacking, caught_up_through } = @summary.compare(theirs, since)
 
   marks.retain(mark => mark.their_version != theirs.version)
   if marks.size == bookmarks_per_peer { _ = marks.remove(0) }
-  marks.push(Bookmark { their_version: theirs.version, through: lead.level_through })
-  lead.topics
+  marks.push(Bookmark { their_version: theirs.version, caught_up_through })
+  lacking
 }

@@ -17,7 +17,7 @@ test "a copy says what had been heard then, whatever is recorded later" (heard: 
   for (earlier, then) in copies {
     changed = revisions.keys().filter(each => then.get(each) != revisions[each])
     topics = changed.map(each => revision_of(each, 1).topic())
-    for since in [0, earlier.version] { expect summary.lead_over(earlier, since).topics == topics }
-    expect earlier.lead_over(summary, since: 0).topics.is_empty()
+    for since in [0, earlier.version] { expect summary.compare(earlier, since).lacking == topics }
+    expect earlier.compare(summary, since: 0).lacking.is_empty()
   }
 }
