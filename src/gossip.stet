@@ -1,5 +1,23 @@
 // How nodes catch up. A node sends a summary of what it holds, and its peer sends back the rest.
 // Nothing is acknowledged, since what's lost is simply missing from the next summary too.
+//
+// Each entry has a topic, such as one author's edits. A summary's version counts the entries that
+// its node has recorded, so it can only be compared with that node's other versions. Say that north
+// has recorded ann#1, bo#1 and bo#2, in that order, and south has just ann#1.
+//
+// 1. South asks, by sending its summary, which is at version 1 (Cluster.ask_a_peer).
+// 2. North has no bookmark for south, so it compares every topic (Ledger.compare). South lacks some
+//    of bo's edits, a topic that last changed at north's version 3.
+// 3. North keeps a bookmark, which says that south's version 1 has caught up through north's
+//    version 2. That doesn't mean that south has north's first two entries, but only that it lacks
+//    nothing in the topics that haven't changed since then. Here that's ann's edits.
+// 4. North answers with a batch of bo#1 and bo#2 (`answer`, below).
+// 5. South stores them (Node.store), which brings its summary to version 3.
+// 6. When south next asks, north starts from the bookmark, and so only compares bo's edits. If the
+//    answer was lost, it sends them again. Otherwise it sends nothing, and keeps a bookmark that
+//    south's version 3 has caught up through north's version 3.
+// 7. If a late copy of the first ask arrives now, north doesn't start from that newer bookmark. So
+//    bookmarks only save work, and never change an answer.
 import ./approvals { DecisionId }
 import ./edits { EditId }
 import ./entries { Entry, Topic }
