@@ -83,8 +83,12 @@ fn next_part(rest: [Frozen<Edit>], starts: Map<Time, Part>, earlier: Basis) -> P
     }
   }
 
-  others = changes[1..].find_where(change => starts.has(change.stamp.time)) else changes.size - 1
-  Frozen.of(changes[..others + 1].map(change => change.stamp))
+  // A new part stops just before the next edit that begins an earlier part. If it went on, the
+  // parts after it would no longer line up with the earlier ones, and couldn't be shared. It always
+  // takes the first edit, and `after_first` counts the rest that it takes.
+  after_first =
+    changes[1..].find_where(change => starts.has(change.stamp.time)) else changes.size - 1
+  Frozen.of(changes[..after_first + 1].map(change => change.stamp))
 }
 
 fn has_stamps(changes: [Frozen<Edit>], stamps: [Stamp]) -> Bool {

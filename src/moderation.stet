@@ -61,6 +61,9 @@ fn next_span(current: Span?, action: Action) -> Span? {
     :narrow(span) => {
       before = current else fail Refusal.no_notice
       if before.includes(span) and span != before { return span }
+
+      // Anything else is refused, and only the message differs. If neither span has an end, the one
+      // way to narrow is a higher number, so the message can say just that.
       if before.through is none and span.through is none { fail Refusal.not_narrower }
       fail Refusal.not_inside
     }

@@ -111,11 +111,15 @@ fn span_with_end(after_word: Str, through_word: Str) -> Span {
   Span(after, through)
 }
 
-// A command with two usages has the one with `through` last.
+// Gives the usage of the line's command. Of two usages, it picks by whether the line has an end.
 fn misuse(words: [Str]) -> Mistake {
   forms = usages.filter(usage => usage.cut(' ').0 == words[0])
-  has_end = words.find_last_where(word => word == "through") is some(at) and at > 2
-  usage = (if has_end { forms.last() } else { forms.first() })
-    else return Mistake { message: "there's no command called {words[0]}" }
+  if forms.is_empty() {
+    return Mistake { message: "there's no command called {words[0]}" }
+  }
+
+  // The moderator or the contributor may be called "through", so only a later word counts.
+  has_end = words is [_command, _moderator, _contributor, ..] and words[3..].has("through")
+  usage = forms.first_where(form => form.contains(" through ") == has_end) else forms[0]
   Mistake { message: "expected: {usage}" }
 }

@@ -47,6 +47,8 @@ test "a mistake says what was expected" {
   }
 
   expect parse("heal now") fails Mistake { message: "expected: heal" }
+  expect misuse(["lift", "lin", "bot", "through", "2"]).message
+    == "expected: lift MODERATOR CONTRIBUTOR"
   expect parse("undo") fails Mistake { message: "there's no command called undo" }
   expect parse("wait {each("-1", "1.5", "9223372036854775808")}") fails Mistake { .. }
 }
