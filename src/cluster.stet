@@ -306,7 +306,7 @@ pub fn Cluster.write(edit self, home: Int, author: Str, proposal: Proposal) {
   @wait_until_up(home)
   proof a_home_knows_its_author(self, home, @hosts[home].node.replica.next_id(author))
   spec known = @hosts[home].node.replica.dataset
-  prove @history.includes(known)
+  proof history.a_node_only_holds_edits_that_were_made(@history, @hosts[home].node)
   @clock += 1
   @hosts[home].node.write(author, proposal, now: @clock)
   prove @history.with_entry(newest_entry(@hosts[home].node), home).has_every_basis() by {

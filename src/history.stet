@@ -162,6 +162,11 @@ pub spec fn History.is_known_to(self, known: Dataset) -> Bool {
     }
 }
 
+pub proof fn a_node_only_holds_edits_that_were_made(made: History, node: Node) {
+  require every entry in node.journal { made.accounts_for(entry) }
+  claim made.includes(node.replica.dataset)
+}
+
 pub proof fn a_node_that_has_heard_everything_holds_it(made: History, node: Node) {
   require made.is_filed_by_name()
   require every id: EditId { id.number >= 1 or not made.edits.has(id) }

@@ -146,6 +146,13 @@ pub fn Node.store(edit self, entry: Entry) {
   claim @journal == if is_due { old @journal + [entry] } else { old @journal }
 
   if not apply(edit @replica, entry) { return }
+  prove every topic: Topic, number: Int {
+    has_heard(@replica, topic, number)
+      == (has_heard(before, topic, number)
+        or (topic == entry.topic()
+          and (number == entry.number() or (entry is :notice(_) and number < entry.number()))))
+  }
+
   @ledger.record(entry)
   @journal.push(entry)
 }

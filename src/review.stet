@@ -128,6 +128,11 @@ pub fn edits_not_yet_known(dataset: Dataset, to_review: [Listing]) -> List<Listi
 
   found = search.run(dataset)
   to_list = found.filter(stamp => is_unsuspected(dataset, stamp, listed))
+  prove every _, change in dataset.edits {
+    to_list.has(change.stamp)
+      == (is_unsuspected(dataset, change.stamp, listed) and leads_to_lacking(dataset, change.stamp))
+  }
+
   list = search.listings(dataset, found, to_list)
   prove list.is_empty() or leads_to_lacking(dataset, list[0].change.stamp)
   list
