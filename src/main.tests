@@ -3,6 +3,8 @@
 import server/scenarios { CommandResult, run_command, start_command }
 
 const example: [u8] = embed "../examples/bad-import.txt"
+const readme_example: [u8] = embed "../examples/start-to-finish.txt"
+const readme: [u8] = embed "../README.md"
 
 fn with_tool(scene: fn()) {
   scenarios.run(main, autostart: false, () => {
@@ -92,6 +94,15 @@ test "the example's rollback can be finished, which leaves nothing to review" wi
     scenarios.write_file("finish.txt", concat([example, ending]))
     result = run_command("finish.txt")
     expect result.exit_code == 0 and result.stdout == "{cut_off}\n{finished}"
+  })
+}
+
+test "the example in README.md runs as it's shown there" with scenarios {
+  shown = readme.utf8_lossy().lines().map(line => line.trim_prefix("    ")).join("\n")
+  expect shown.contains(":\n\n{readme_example.utf8_lossy()}\n")
+  with_tool(() => {
+    result = run_command("", input: readme_example.utf8_lossy())
+    expect result.exit_code == 0 and shown.contains(":\n\n{result.stdout}\n")
   })
 }
 
