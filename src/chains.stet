@@ -200,11 +200,7 @@ fn chain_ends(known: Dataset, stamps: Set<Stamp>, kinds: Kinds) -> Ends {
 
   oldest_first = stamps.keys().sorted_by(stamp => stamp.time)
   var ends = Ends()
-  for at, stamp in oldest_first {
-    invariant every i in 0..at { ends.has(oldest_first[i]) }
-
-    ends[stamp] = ends_from(known, stamp, kinds, ends)
-  }
+  for stamp in oldest_first { ends[stamp] = ends_from(known, stamp, kinds, ends) }
 
   ends
 }

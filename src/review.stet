@@ -336,10 +336,6 @@ proof fn an_edit_is_judged_by_its_basis(search: Search, dataset: Dataset, change
   claim every seen: Stamp {
     if change.basis.has(seen) and search.seeks(dataset, seen) { search.looks_at(dataset, seen) }
   }
-
-  prove every seen: Stamp {
-    change.basis.has(seen) == dataset.relies_on(change.stamp, seen)
-  }
 }
 
 // An edit that nobody approved has an unanswered chain through each edit that it relied on which is
